@@ -1,0 +1,46 @@
+# Notes
+
+## Open questions
+- **Should a guest be told that a concern exists?** The brief only hides names and text. In a small group, the moment that a concern appears can give away who raised it, so a guest is told nothing at all.
+- **What becomes of a concern whose author has left?** Only its author may withdraw it, so it stays open, and the guest can't be admitted. A coordinator can bring the author back to withdraw it. There's no override.
+- **How do the first members get in?** A coordinator invites them as founding members, with no vouches. That would be a way round the rule, so it ends for good when the first guest is admitted. Until then the coordinator is trusted with it.
+- **May a coordinator vouch?** Yes. A coordinator is a member, and counts as one of the three like any other.
+
+## Rules that always hold
+Who may see and do what:
+- A **visitor** can only sign in or reset a password. Everyone comes in by invitation.
+- A **guest** sees how many of the three vouches they have, and their own projects and teammates. They don't see who vouched, or anything about a concern.
+- A **member** sees every person, project, vouch and open concern. They vouch and raise concerns.
+- A **coordinator** is a member who also invites people, records projects, admits guests and marks who has left. Only coordinators see email addresses.
+- **Someone who has left** can't sign in.
+
+Vouches:
+- Only a member can vouch, only for a guest, and only by citing projects that they both worked on.
+- Nobody can give, change or withdraw a vouch in someone else's name.
+- No member and no project counts twice toward the three.
+- If three separate vouches can be picked from what's been cited, the app finds them.
+
+Concerns:
+- Only a member can raise a concern, in their own name, and only about a guest.
+- Only the member who raised a concern can withdraw it. A coordinator can't.
+- A guest never sees the name or the text behind a concern about them, even after they're admitted.
+
+Admission:
+- Only a coordinator admits a guest, and only with three vouches from three different members on three different projects.
+- Nobody is admitted while a concern about them is open, even one that was saved a moment earlier.
+- A guest becomes a member in no other way, and the record of an admission is never changed.
+
+People and projects:
+- Only a coordinator records projects and who worked on them.
+- Only a coordinator adds people, or marks them as having left. Only you can edit your profile.
+- A guest can't be made a coordinator.
+
+## Other rules
+- A member has one vouch for each guest. It may cite several projects, and the app picks the one that helps most.
+- A citation counts only while its author is still a member, and both people are on that project's team. If a team is corrected, a project is deleted or the author leaves, the count can drop. An admission that has been made stands.
+- A vouch and a concern are independent. A member may have both, and raising a concern never changes the guest's count.
+- A member may raise several concerns. A concern can't be edited, and a withdrawn one is deleted.
+- Once a guest is admitted, their vouches can't be changed, and they can read them like any member.
+- A guest who has left can't be vouched for or admitted. If they come back, their vouches and concerns are as they were.
+- An invitation can be deleted only until it's accepted, and only while no project, vouch or concern names that person.
+- A coordinator can demote any other coordinator or mark them as having left, but can't do either to themselves.
