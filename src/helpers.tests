@@ -1,0 +1,57 @@
+// The people and the steps that scenes share.
+import calls { ExportCall }
+import test_tabs { BrowserTab }
+import server/scenarios {
+  Checkpoint, TestClient, anonymous, as_user, becomes_true, checkpoint, last_as_reply,
+}
+import ./account
+import ./reset
+import ./roll { Invitation, InvitedAs }
+
+// Someone who is signed in.
+pub data Actor { id: Text, client: TestClient }
+
+pub fn Actor.send<R: Owned>(self, call: ExportCall<R>) -> R { @client.send(call) }
+pub fn Actor.open_tab(self, path: Str) -> BrowserTab { @client.open_tab(path) }
+
+// The settings in `play` add her.
+pub fn coordinator() -> TestClient { signed_in("Cora") }
+
+pub fn founder(name: Str) -> Actor { accepted(name, :founder) }
+pub fn guest(name: Str) -> Actor { accepted(name, :guest) }
+
+pub fn invitation(name: Str, invited_as: InvitedAs) -> Invitation {
+  Invitation { name, email: address_of(name), craft: "", invited_as }
+}
+
+fn accepted(name: Str, invited_as: InvitedAs) -> Actor {
+  since = checkpoint()
+  id = coordinator().send(Server.roll.invite(invitation(name, invited_as)))
+  anonymous().send(Server.reset.set_password(mailed_code(name, since), "a-password"))
+  Actor { id, client: signed_in(name) }
+}
+
+fn address_of(name: Str) -> Text { "{name.lower_ascii()}@example.com" }
+
+pub fn signed_in(name: Str) -> TestClient {
+  signing_in = Server.account.sign_in(address_of(name), "a-password")
+  as_user(name).with_login(anonymous().post_call(signing_in))
+}
+
+pub fn sign_in_by_form(tab: BrowserTab, name: Str, password: Str) {
+  tab.type("Email", address_of(name))
+  tab.type("Password", password)
+  tab.click("Sign in")
+}
+
+// Waits for a mail to them, and returns the text of the newest.
+pub fn mail_to(name: Str, since: Checkpoint) -> Text {
+  to_them: Text = "MAIL {address_of(name)}"
+  expect becomes_true(20s, () => not since.outgoing_calls(to_them).is_empty())
+  copy last_as_reply(since.outgoing_calls(to_them)).body
+}
+
+// An invitation or a reset begins with a link that ends in its code.
+pub fn mailed_code(name: Str, since: Checkpoint) -> Text {
+  Text(mail_to(name, since).lines()[0].cut('#').1 else panic("the mail has no code"))
+}

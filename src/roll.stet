@@ -1,0 +1,117 @@
+// How coordinators keep the roll: who is invited, who coordinates and who has left. Nobody can do
+// these to their own account, so a coordinator is always left.
+//
+// Nothing here sets a password or an address, since whoever could would be able to vouch, or
+// withdraw a concern, as anyone. People choose their own passwords, by a link that's mailed to
+// them.
+import calls
+import server/backend { After, Staff, Tx }
+import server/members
+import server/password_reset
+import ./access
+import ./account_mail
+import ./roles
+import ./rows { Person, Profile }
+import ./state { database, State }
+
+pub type InvitedAs = rows.InvitedAs
+
+// The first coordinator comes from the server's settings, so a stranger can't take over a new one.
+// If no coordinator can sign in, a new ADMIN_EMAIL adds another.
+pub fn add_first_coordinator() {
+  members.add_admin_from_env_with(
+    "ADMIN_EMAIL",
+    "ADMIN_PASSWORD",
+    database,
+    roles.coordinator,
+    (draft, added) => {
+      if draft.tx.user_id != added.id or draft.tx.role != roles.coordinator {
+        panic("this change is made as the coordinator that it adds")
+      }
+
+      profile = Profile { name: "Coordinator" }
+      person = Person { profile, invited_as: :founder, invited_at: draft.tx.now }
+      draft.state.people.insert(added.id, person)
+    },
+  )
+}
+
+pub data Invitation { name: rows.Name, email: Text, craft: rows.Line, invited_as: InvitedAs }
+
+// Checking the mail settings needs a port, which a transaction can't use. So this returns `After`,
+// and Invitation's `save` is the transaction.
+export mutation invite(_: Staff, invitation: Invitation) -> After<Invitation, Text> {
+  account_mail.check_can_send()
+  After(invitation)
+}
+
+Invitation is backend.Change {
+  fn save(self, staff: Staff, edit db: State, edit tx: Tx) -> Text {
+    invitee = password_reset.invite(edit tx, @email, members.as_staff(staff), database)
+
+    // A second invitation could otherwise turn a guest into a founding member.
+    if db.people.has(invitee.id) {
+      name = db.name_of(invitee.id)
+      fail calls.invalid("{name} has already been invited at that address.", field: "email")
+    }
+
+    profile = Profile { name: @name, craft: @craft }
+    db.people.insert(invitee.id, Person { profile, invited_as: @invited_as, invited_at: tx.now })
+    invitee.id
+  }
+}
+
+// Mails a new link to someone who hasn't accepted, and ends their old one.
+export mutation invite_again(_: Staff, id: Text) -> After<Reminder, ()> {
+  account_mail.check_can_send()
+  After(Reminder { id })
+}
+
+data Reminder { id: Text }
+
+Reminder is backend.Change {
+  fn save(self, staff: Staff, edit _db: State, edit tx: Tx) {
+    invitee = tx.members.get(@id) else fail calls.not_found("That invitation has been deleted.")
+    if not invitee.invited {
+      fail calls.invalid("They've already accepted their invitation.")
+    }
+
+    if invitee.disabled {
+      fail calls.invalid("They've left, so bring them back first.")
+    }
+
+    _ = password_reset.invite(edit tx, invitee.name, members.as_staff(staff), database)
+  }
+}
+
+// Removes someone who hasn't accepted, which ends their link and frees their address.
+export mutation delete_invitation(staff: Staff, edit db: State, edit tx: Tx, id: Text) {
+  members.withdraw_invitation(edit tx, id, members.as_staff(staff), database)
+  db.people.remove(id)
+}
+
+export mutation set_coordinator(
+  staff: Staff,
+  edit db: State,
+  edit tx: Tx,
+  id: Text,
+  is_coordinator: Bool,
+) {
+  if is_coordinator and db.standing(id) is not :member {
+    fail calls.invalid("Only a member can be a coordinator.")
+  }
+
+  rank = if is_coordinator { roles.coordinator } else { roles.ordinary }
+  members.set_role(edit tx, id, rank, members.as_staff(staff), database)
+}
+
+// Someone who has left is signed out and can't sign in. Their rows stay, in case they come back.
+export mutation set_left(staff: Staff, edit db: State, edit tx: Tx, id: Text, has_left: Bool) {
+  person = access.person(db, access.as_coordinator(db, staff), id)
+  db.people.put(id, Person { ..person, has_left })
+  if has_left {
+    members.disable(edit tx, id, members.as_staff(staff), database)
+  } else {
+    members.enable(edit tx, id, members.as_staff(staff), database)
+  }
+}

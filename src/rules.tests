@@ -1,0 +1,42 @@
+// These tests break each rule on purpose. The mutations never do, so nothing else would notice if
+// one were weakened.
+import server/saved_state
+import ./roles
+import ./rows { InvitedAs, Person, Profile }
+
+// Cora is the coordinator. Ann, Bo and Cy are members too, and Gil is a guest.
+fn sample() -> State {
+  var db = State {}
+  for id in ["cora", "ann", "bo", "cy"] { db.people.put(id, person(:founder)) }
+  db.people.put("gil", person(:guest))
+  db
+}
+
+fn person(invited_as: InvitedAs) -> Person {
+  Person { profile: Profile { name: "Someone" }, invited_as, invited_at: Moment.epoch() }
+}
+
+fn is_allowed(caller_id: Str, before: State = sample(), change: fn(edit State)) -> Bool {
+  role = if caller_id == "cora" { roles.coordinator } else { roles.ordinary }
+  var after = copy before, tx = saved_state.fake_tx(caller_id, Moment.epoch(), role)
+  change(edit after)
+  saved_state.run_rules(before, after, edit tx)
+  tx.broken_rule is none
+}
+
+fn mark_as_left(edit db: State, id: Str) {
+  _ = db.people.update(id, leaver => { leaver.has_left = true })
+}
+
+test "only a coordinator adds people, or marks them as having left" {
+  caller = each("cora", "ann", "gil", "di")
+  expect is_allowed(caller, db => db.people.put("di", person(:guest))) == (caller == "cora")
+  expect is_allowed(caller, db => mark_as_left(edit db, "ann")) == (caller == "cora")
+  expect is_allowed(caller, db => db.people.remove("bo")) == (caller == "cora")
+}
+
+test "only you can edit your profile" {
+  caller = each("cora", "ann", "bo")
+  renamed = Person { ..person(:founder), profile: Profile { name: "Annie" } }
+  expect is_allowed(caller, db => db.people.put("ann", renamed)) == (caller == "ann")
+}
