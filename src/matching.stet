@@ -1,0 +1,90 @@
+// Picks the vouches that count. A vouch may cite several projects, so taking each member's first
+// would miss sets: if Ann cites Atlas and Birch, and Bo cites only Atlas, Ann has to count for
+// Birch.
+
+pub const needed = 3
+
+// One way for a vouch to count: this member, on this project.
+pub data Link { member_id: Text, project_id: Text }
+
+pub fn are_separate(a: Link, b: Link) -> Bool {
+  a.member_id != b.member_id and a.project_id != b.project_id
+}
+
+// Returns as many links as can count together, up to the three that are needed.
+pub fn best_set(links: [Link]) -> List<Link> {
+  // Nothing is made up, and no member or project counts twice.
+  claim result.size <= needed and every link in result { links.has(link) }
+  claim repeats_nothing(result)
+
+  // No larger set is missed.
+  claim links.is_empty() or result.size >= 1
+  claim every link in links {
+    if is_one_of_two(link, links) { result.size >= 2 }
+  }
+
+  claim every link in links {
+    if is_one_of_three(link, links) { result.size == 3 }
+  }
+
+  // Any member can be swapped into a set that lacks them, in place of whoever has their project. So
+  // it's enough to try the sets that have the first member in them.
+  anchor = links.first() else return []
+  var best: List<Link> = [anchor]
+  for done, first in links {
+    invariant every i in 0..done {
+      if links[i].member_id == anchor.member_id { best.size >= most_with(links[i], links) }
+    }
+
+    if first.member_id != anchor.member_id { continue }
+    found = best_set_with(first, links)
+    if found.size == needed { return found }
+    if found.size > best.size { best = found }
+  }
+
+  best
+}
+
+fn best_set_with(first: Link, links: [Link]) -> List<Link> {
+  claim result.size >= most_with(first, links)
+
+  var best: List<Link> = [first]
+  for second in links {
+    if not are_separate(first, second) { continue }
+    if best.size == 1 { best = [first, second] }
+    for third in links {
+      if are_separate(first, third) and are_separate(second, third) {
+        return [first, second, third]
+      }
+    }
+  }
+
+  best
+}
+
+// ## What the claims mean
+// These don't call `are_separate`, so a slip in that can't change the claims as well.
+
+spec fn differ(a: Link, b: Link) -> Bool {
+  not (a.member_id == b.member_id or a.project_id == b.project_id)
+}
+
+pub spec fn repeats_nothing(set: [Link]) -> Bool {
+  every i in 0..set.size {
+    every j in 0..i { differ(set[i], set[j]) }
+  }
+}
+
+spec fn is_one_of_two(a: Link, links: [Link]) -> Bool {
+  any b in links { differ(a, b) }
+}
+
+pub spec fn is_one_of_three(a: Link, links: [Link]) -> Bool {
+  any b in links {
+    any c in links { differ(a, b) and differ(a, c) and differ(b, c) }
+  }
+}
+
+spec fn most_with(link: Link, links: [Link]) -> Int {
+  if is_one_of_three(link, links) { 3 } else if is_one_of_two(link, links) { 2 } else { 1 }
+}
