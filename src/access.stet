@@ -3,7 +3,7 @@
 import calls
 import server/backend { Staff, User }
 import ./roles
-import ./rows { Person }
+import ./rows { Person, Project }
 import ./state { State }
 
 // A caller who is a member. Only `as_member` can make one, so an export can't skip the test.
@@ -30,4 +30,18 @@ pub fn people(db: State, _: Member) -> List<(Text, Person)> { db.people.all().to
 
 pub fn person(db: State, _: Member, id: Str) -> Person {
   db.people.get(id) else fail calls.not_found("We can't find that person.")
+}
+
+// ## Projects
+
+// The latest year comes first, and within a year, the last to be recorded.
+fn all_projects(db: State) -> List<(Text, Project)> {
+  db.projects.all().reversed().to_list().sorted_by(((_, it)) => -it.year)
+}
+
+pub fn projects(db: State, _: Member) -> List<(Text, Project)> { all_projects(db) }
+
+pub fn project(db: State, _: Member, id: Str) -> Project {
+  db.projects.get(id)
+    else fail calls.not_found("We can't find that project. It may have been deleted.")
 }

@@ -5,6 +5,7 @@ import server/scenarios {
   Checkpoint, TestClient, anonymous, as_user, becomes_true, checkpoint, last_as_reply,
 }
 import ./account
+import ./projects { Details }
 import ./reset
 import ./roll { Invitation, InvitedAs }
 
@@ -29,6 +30,11 @@ fn accepted(name: Str, invited_as: InvitedAs) -> Actor {
   id = coordinator().send(Server.roll.invite(invitation(name, invited_as)))
   anonymous().send(Server.reset.set_password(mailed_code(name, since), "a-password"))
   Actor { id, client: signed_in(name) }
+}
+
+// Records a project, and returns its id.
+pub fn project_of(title: Str, team: List<Text>) -> Text {
+  coordinator().send(Server.projects.record(Details { title, year: 2026, team }))
 }
 
 fn address_of(name: Str) -> Text { "{name.lower_ascii()}@example.com" }

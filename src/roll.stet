@@ -87,7 +87,17 @@ Reminder is backend.Change {
 // Removes someone who hasn't accepted, which ends their link and frees their address.
 export mutation delete_invitation(staff: Staff, edit db: State, edit tx: Tx, id: Text) {
   members.withdraw_invitation(edit tx, id, members.as_staff(staff), database)
+  if is_mentioned(db, id) {
+    fail calls.invalid(
+      "They're already in the collective's records. Mark them as having left instead."
+    )
+  }
+
   db.people.remove(id)
+}
+
+fn is_mentioned(db: State, id: Str) -> Bool {
+  db.projects.all().values().any(project => project.team.has(id))
 }
 
 export mutation set_coordinator(

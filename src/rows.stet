@@ -1,4 +1,5 @@
 // The rows that the server saves. A form shows the message that follows each `where`.
+import unicode
 
 pub type Name = Text
   where not it.is_blank() and it.char_count() <= 80, "Enter a name of up to 80 characters."
@@ -16,4 +17,21 @@ pub data Person {
   invited_as: InvitedAs,
   invited_at: Moment,
   has_left: Bool = false,
+}
+
+pub type Title = Text
+  where not it.is_blank() and it.char_count() <= 80, "Enter a title of up to 80 characters."
+
+// Titles are the same if they differ only in capitals or spacing.
+pub fn title_key(title: Str) -> Text { unicode.name_key(title).words().list().join(" ") }
+
+pub type Year = Int where 1_000 <= it <= 9_999, "Enter a year, such as 2026."
+pub type Team = List<Text> where Set.of(it).size == it.size, "List each person only once."
+
+pub data Project {
+  title: Title,
+  client: Line = "",
+  year: Year,
+  summary: Paragraph = "",
+  team: Team = [],
 }

@@ -16,3 +16,9 @@ pub fn profiles_are_personal(before: State, after: State, caller: Caller) -> Boo
     id == caller.id or was is none or now is none or was?.profile == now?.profile
   })
 }
+
+// ## Projects
+
+pub fn coordinator_records_projects(before: State, after: State, caller: Caller) -> Bool {
+  after.projects.all_changes(before.projects, (_, _, _) => caller.is_coordinator)
+}

@@ -2,18 +2,25 @@
 // one were weakened.
 import server/saved_state
 import ./roles
-import ./rows { InvitedAs, Person, Profile }
+import ./rows { InvitedAs, Person, Profile, Project }
 
-// Cora is the coordinator. Ann, Bo and Cy are members too, and Gil is a guest.
+// Cora is the coordinator. Ann, Bo and Cy are members too, and Gil is a guest. Those four worked on
+// Atlas, Birch and Coral, but Ann did Dune alone.
 fn sample() -> State {
   var db = State {}
   for id in ["cora", "ann", "bo", "cy"] { db.people.put(id, person(:founder)) }
   db.people.put("gil", person(:guest))
+  for id in ["atlas", "birch", "coral"] { put_project(edit db, id, ["ann", "bo", "cy", "gil"]) }
+  put_project(edit db, "dune", ["ann"])
   db
 }
 
 fn person(invited_as: InvitedAs) -> Person {
   Person { profile: Profile { name: "Someone" }, invited_as, invited_at: Moment.epoch() }
+}
+
+fn put_project(edit db: State, id: Str, team: List<Text>) {
+  db.projects.put(id, Project { title: id, year: 2026, team })
 }
 
 fn is_allowed(caller_id: Str, before: State = sample(), change: fn(edit State)) -> Bool {
@@ -39,4 +46,11 @@ test "only you can edit your profile" {
   caller = each("cora", "ann", "bo")
   renamed = Person { ..person(:founder), profile: Profile { name: "Annie" } }
   expect is_allowed(caller, db => db.people.put("ann", renamed)) == (caller == "ann")
+}
+
+test "only a coordinator records projects and who worked on them" {
+  caller = each("cora", "ann", "gil")
+  id = each("dune", "new")
+  expect is_allowed(caller, db => put_project(edit db, id, ["ann", "gil"])) == (caller == "cora")
+  expect is_allowed(caller, db => db.projects.remove("dune")) == (caller == "cora")
 }

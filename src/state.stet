@@ -3,14 +3,23 @@ import server/members
 import server/saved_state
 import server/store
 import ./roles
-import ./rows { Person }
+import ./rows { Person, Project }
 import ./rules
 
 pub type State {
   pub people: store.Table<Text, Person> = store.Table(),  // by account id
+  pub projects: store.Table<Text, Project, store.InMemory, ProjectIndexes> = store.Table(),
 }
 
 pub State is store.Tables
+
+pub data ProjectIndexes { title: store.Index<Text> }
+
+pub ProjectIndexes is store.Indexes<Text, Project> {
+  fn add_keys(edit self, _id: Text, project: Project) {
+    @title.add_unique(rows.title_key(project.title))
+  }
+}
 
 pub const database = saved_state.Database<State>.new()
 
@@ -32,7 +41,7 @@ pub State is saved_state.Stored {
   // has the prover show that no mutation ever breaks that rule.
   fn rules(before: State, after: State, edit tx: saved_state.Tx) {
     // A new table won't compile until it's listed here, as a reminder to give it a rule.
-    State { people: _ } = after
+    State { people: _, projects: _ } = after
     caller = rules.Caller { id: tx.user_id, is_coordinator: tx.role >= roles.coordinator }
 
     kept_roll = tx.keeps_rule(
@@ -46,6 +55,12 @@ pub State is saved_state.Stored {
       rules.profiles_are_personal(before, after, caller),
     )
     proved require kept_profiles
+
+    kept_projects = tx.keeps_rule(
+      "only a coordinator records projects and who worked on them",
+      rules.coordinator_records_projects(before, after, caller),
+    )
+    proved require kept_projects
   }
 }
 

@@ -1,0 +1,70 @@
+// The projects and who worked on each. Members read them, and coordinators record them.
+import calls { Edit, Seen }
+import server/backend { Staff, Tx, User }
+import ./access
+import ./names { Named }
+import ./rows { Project }
+import ./state { State }
+
+pub data Details {
+  title: rows.Title,
+  client: rows.Line = "",
+  year: rows.Year,
+  summary: rows.Paragraph = "",
+  team: rows.Team = [],
+}
+
+fn Details.new(project: Project) -> Details {
+  Project { title, client, year, summary, team } = project
+  Details { title, client, year, summary, team }
+}
+
+pub data Listing { key id: Text, details: Details, team: List<Named> }
+
+pub fn Listing.new(db: State, id: Str, project: Project) -> Listing {
+  team = project.team.map(person_id => names.person(db, person_id))
+  Listing { id, details: Details(project), team }
+}
+
+export query list(user: User, db: State) -> List<Listing> {
+  access.projects(db, access.as_member(db, user)).map(((id, project)) => Listing(db, id, project))
+}
+
+export query one(user: User, db: State, id: Text) -> Listing {
+  Listing(db, id, access.project(db, access.as_member(db, user), id))
+}
+
+export mutation record(_: Staff, edit db: State, edit tx: Tx, details: Details) -> Text {
+  id = tx.new_id()
+  save(edit db, id, details)
+  id
+}
+
+export mutation correct(staff: Staff, edit db: State, id: Text, change: Edit<Details>) -> Details {
+  saved = access.project(db, access.as_coordinator(db, staff), id)
+  details = change.over(Details(saved))
+  save(edit db, id, details)
+  details
+}
+
+export mutation delete(staff: Staff, edit db: State, id: Text, seen: Seen<Details>) {
+  saved = access.project(db, access.as_coordinator(db, staff), id)
+  seen.check_unchanged(Details(saved))
+  db.projects.remove(id)
+}
+
+fn save(edit db: State, id: Str, details: Details) {
+  Details { title, client, year, summary, team } = details
+
+  // A project that was recorded twice could count twice.
+  namesake = db.projects.find(it => it.title, rows.title_key(title))
+  if namesake is some((other_id, other)) and other_id != id {
+    fail calls.invalid("There's already a project called {other.title}.", field: "title")
+  }
+
+  if not team.all(person_id => db.people.has(person_id)) {
+    fail calls.invalid("Someone on this team is no longer listed. Remove them, and save again.")
+  }
+
+  db.projects.put(id, Project { title, client, year, summary, team })
+}

@@ -1,0 +1,58 @@
+import server/scenarios
+import ./helpers { coordinator, founder, guest, invitation, project_of }
+import ./main { play }
+import ./roll
+
+with scenarios
+
+test "members see the projects, latest year first, with their teams" {
+  play(() => {
+    (cora, ann, gil) = (coordinator(), founder("Ann"), guest("Gil"))
+    for (title, year) in [("Atlas", 2025), ("Birch", 2027), ("Coral", 2026)] {
+      _ = cora.send(Server.projects.record(Details { title, year, team: [gil.id, ann.id] }))
+    }
+
+    listings = ann.send(Server.projects.list())
+    expect listings.map(it => Text(it.details.title)) == ["Birch", "Coral", "Atlas"]
+    expect listings[0].team.map(it => it.name) == ["Gil", "Ann"]
+  })
+}
+
+test "a project can't be recorded twice, however its title is typed" {
+  play(() => {
+    _ = project_of("Night Atlas", [])
+    again = Details { title: each("Night Atlas", " night  ATLAS "), year: 2026 }
+    expect coordinator().send(Server.projects.record(again)) fails e
+      and e.message == "There's already a project called Night Atlas."
+  })
+}
+
+test "a project that has changed can't be corrected or deleted from a screen that's behind" {
+  play(() => {
+    (cora, id) = (coordinator(), project_of("Atlas", []))
+    first = cora.send(Server.projects.one(id)).details
+    second = cora.send(Server.projects.correct(id, Edit.of(first, Details { ..first, year: 2020 })))
+
+    late_edit = Edit.of(first, Details { ..first, year: 2021 })
+    expect cora.send(Server.projects.correct(id, late_edit)) fails e
+      and e.code == "changed_elsewhere"
+    expect cora.send(Server.projects.delete(id, Seen.of(first))) fails e
+      and e.code == "changed_elsewhere"
+    cora.send(Server.projects.delete(id, Seen.of(second)))
+    expect cora.send(Server.projects.list()).is_empty()
+  })
+}
+
+test "a team never names someone who isn't listed" {
+  play(() => {
+    cora = coordinator()
+    gil = cora.send(Server.roll.invite(invitation("Gil", :guest)))
+    hana = cora.send(Server.roll.invite(invitation("Hana", :guest)))
+    _ = project_of("Atlas", [gil])
+    expect cora.send(Server.roll.delete_invitation(gil)) fails e
+      and e.message.contains("Mark them as having left")
+
+    cora.send(Server.roll.delete_invitation(hana))
+    expect project_of("Birch", [hana]) fails e and e.message.contains("no longer listed")
+  })
+}
