@@ -3,7 +3,7 @@
 import calls
 import server/backend { Staff, User }
 import ./roles
-import ./rows { Person, Project }
+import ./rows { Person, Project, Vouch }
 import ./state { State }
 
 // A caller who is a member. Only `as_member` can make one, so an export can't skip the test.
@@ -45,3 +45,23 @@ pub fn project(db: State, _: Member, id: Str) -> Project {
   db.projects.get(id)
     else fail calls.not_found("We can't find that project. It may have been deleted.")
 }
+
+pub fn own_projects(db: State, user: User) -> List<Project> {
+  all_projects(db).map(row => row.1).filter(it => it.team.has(user.id))
+}
+
+// ## Guests and their vouches
+
+// A member's right to weigh in on someone who is still a guest.
+pub check Candidacy { pub readonly member_id: Text, pub readonly guest_id: Text }
+
+pub fn candidacy(db: State, user: User, guest_id: Str) -> Candidacy {
+  name = person(db, as_member(db, user), guest_id).profile.name
+  match db.standing(guest_id) {
+    :guest => Candidacy { member_id: user.id, guest_id }
+    :member => fail calls.invalid("{name} is already a member.")
+    :left => fail calls.invalid("{name} has left the collective.")
+  }
+}
+
+pub fn own_vouch(db: State, of: Candidacy) -> Vouch? { db.vouches.get((of.guest_id, of.member_id)) }

@@ -1,7 +1,7 @@
 import server/access_test { Customer }
 import server/scenarios { anonymous }
 import server/two_worlds
-import ./helpers { coordinator, founder, guest, invitation }
+import ./helpers { coordinator, founder, guest, invitation, project_of }
 import ./main { play }
 import ./roll { Invitation }
 
@@ -17,12 +17,14 @@ test "each export refuses those that it isn't for" {
 // Each role is refused everything but what's listed after `except`.
 const not_for_guests = """
   /_calls/* except /_calls/account/* /_calls/reset/* /_calls/session /_calls/sign_out
+  /_calls/progress/mine
   """
 
 fn set_up(name: Str) -> Customer {
   (cora, member, visitor) = (coordinator(), founder(name), guest("guest-{name}"))
   leaver = founder("left-{name}")
   cora.send(Server.roll.set_left(leaver.id, true))
+  member.vouch(visitor, [project_of("Atlas {name}", [member.id, visitor.id])])
   Customer {
     people: [member.client],
     staff: [cora],

@@ -1,5 +1,5 @@
 // The people and the steps that scenes share.
-import calls { ExportCall }
+import calls { Edit, ExportCall }
 import test_tabs { BrowserTab }
 import server/scenarios {
   Checkpoint, TestClient, anonymous, as_user, becomes_true, checkpoint, last_as_reply,
@@ -8,6 +8,7 @@ import ./account
 import ./projects { Details }
 import ./reset
 import ./roll { Invitation, InvitedAs }
+import ./vouches { Backing }
 
 // Someone who is signed in.
 pub data Actor { id: Text, client: TestClient }
@@ -30,11 +31,6 @@ fn accepted(name: Str, invited_as: InvitedAs) -> Actor {
   id = coordinator().send(Server.roll.invite(invitation(name, invited_as)))
   anonymous().send(Server.reset.set_password(mailed_code(name, since), "a-password"))
   Actor { id, client: signed_in(name) }
-}
-
-// Records a project, and returns its id.
-pub fn project_of(title: Str, team: List<Text>) -> Text {
-  coordinator().send(Server.projects.record(Details { title, year: 2026, team }))
 }
 
 fn address_of(name: Str) -> Text { "{name.lower_ascii()}@example.com" }
@@ -60,4 +56,54 @@ pub fn mail_to(name: Str, since: Checkpoint) -> Text {
 // An invitation or a reset begins with a link that ends in its code.
 pub fn mailed_code(name: Str, since: Checkpoint) -> Text {
   Text(mail_to(name, since).lines()[0].cut('#').1 else panic("the mail has no code"))
+}
+
+// ## Projects and vouches
+
+// Three members and a guest, Gil, who all worked on three projects. Nobody has vouched yet.
+pub data Studio {
+  ann: Actor,
+  bo: Actor,
+  cy: Actor,
+  gil: Actor,
+  atlas: Text,
+  birch: Text,
+  coral: Text,
+}
+
+pub fn studio() -> Studio {
+  (ann, bo, cy, gil) = (founder("Ann"), founder("Bo"), founder("Cy"), guest("Gil"))
+  team: List<Text> = [ann.id, bo.id, cy.id, gil.id]
+  atlas = project_of("Atlas", team)
+  birch = project_of("Birch", team)
+  coral = project_of("Coral", team)
+  Studio { ann, bo, cy, gil, atlas, birch, coral }
+}
+
+pub fn Studio.give_three_vouches(self) {
+  @ann.vouch(@gil, [@atlas])
+  @bo.vouch(@gil, [@birch])
+  @cy.vouch(@gil, [@coral])
+}
+
+// Records a project, and returns its id.
+pub fn project_of(title: Str, team: List<Text>) -> Text {
+  coordinator().send(Server.projects.record(Details { title, year: 2026, team }))
+}
+
+pub fn set_team(project_id: Str, team: List<Text>) {
+  cora = coordinator()
+  saved = cora.send(Server.projects.one(project_id)).details
+  _ = cora.send(Server.projects.correct(project_id, Edit.of(saved, Details { ..saved, team })))
+}
+
+// The call that gives someone's first vouch.
+pub fn vouching(candidate: Actor, project_ids: List<Text>) -> ExportCall<Backing> {
+  Server.vouches.give(candidate.id, Edit.of(Backing {}, Backing { project_ids }))
+}
+
+// Gives a vouch, or replaces the one that's there.
+pub fn Actor.vouch(self, candidate: Actor, project_ids: List<Text>, note: Str = "") {
+  saved = @send(Server.vouches.mine(candidate.id)).backing
+  _ = @send(Server.vouches.give(candidate.id, Edit.of(saved, Backing { project_ids, note })))
 }

@@ -97,7 +97,7 @@ export mutation delete_invitation(staff: Staff, edit db: State, edit tx: Tx, id:
 }
 
 fn is_mentioned(db: State, id: Str) -> Bool {
-  db.projects.all().values().any(project => project.team.has(id))
+  not db.projects_of(id).is_empty() or db.vouches.count_under(id) > 0
 }
 
 export mutation set_coordinator(

@@ -4,10 +4,12 @@ import server/http
 import ./account
 import ./account_mail
 import ./people
+import ./progress
 import ./projects
 import ./reset
 import ./roll
 import ./state { database }
+import ./vouches
 
 // To keep one user from filling the server, add `calls_per_tenant` (`stet doc OVERLOAD`).
 pub fn config() -> http.Config {
@@ -20,9 +22,11 @@ pub fn config() -> http.Config {
 pub fn add(edit router: backend.Router) {
   account.add_routes(edit router)
   people.add_routes(edit router)
+  progress.add_routes(edit router)
   projects.add_routes(edit router)
   reset.add_routes(edit router)
   roll.add_routes(edit router)
+  vouches.add_routes(edit router)
   backend.add_sign_out(edit router, database)
   router.background(() => account_mail.send_links(database))
 }

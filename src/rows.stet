@@ -35,3 +35,7 @@ pub data Project {
   summary: Paragraph = "",
   team: Team = [],
 }
+
+pub type Citations = List<Text> where 1 <= it.size and Set.of(it).size == it.size
+
+pub data Vouch { project_ids: Citations, note: Paragraph, given_at: Moment }

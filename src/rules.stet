@@ -1,4 +1,5 @@
 // The rules that state.stet names. Each compares the State before a change with the State after it.
+import ./matching { Link }
 import ./state { State }
 
 // Whoever is making the change.
@@ -22,3 +23,38 @@ pub fn profiles_are_personal(before: State, after: State, caller: Caller) -> Boo
 pub fn coordinator_records_projects(before: State, after: State, caller: Caller) -> Bool {
   after.projects.all_changes(before.projects, (_, _, _) => caller.is_coordinator)
 }
+
+// ## Vouches
+
+pub fn vouches_are_personal(before: State, after: State, caller: Caller) -> Bool {
+  after.vouches.all_changes(before.vouches, ((_, member_id), _, _) => member_id == caller.id)
+}
+
+pub fn vouches_cite_shared_work(before: State, after: State) -> Bool {
+  after.vouches.all_changes(before.vouches, ((guest_id, member_id), _, now) => {
+    if before.standing(guest_id) is not :guest { return false }
+    vouch = now else return true
+    vouch.project_ids.all(project_id => stands(after, guest_id, Link { member_id, project_id }))
+  })
+}
+
+// Whether a current member has vouched for this guest by citing a project that both worked on.
+pub fn stands(db: State, guest_id: Str, link: Link) -> Bool {
+  vouch = db.vouches.get((guest_id, link.member_id)) else return false
+  project = db.projects.get(link.project_id) else return false
+  db.standing(link.member_id) is :member
+    and vouch.project_ids.has(link.project_id)
+    and project.team.has(link.member_id)
+    and project.team.has(guest_id)
+}
+
+// Whether these are vouches from three different members on three different projects.
+pub fn are_enough(db: State, guest_id: Str, a: Link, b: Link, c: Link) -> Bool {
+  all_differ(a.member_id, b.member_id, c.member_id)
+    and all_differ(a.project_id, b.project_id, c.project_id)
+    and stands(db, guest_id, a)
+    and stands(db, guest_id, b)
+    and stands(db, guest_id, c)
+}
+
+fn all_differ(a: Str, b: Str, c: Str) -> Bool { a != b and a != c and b != c }

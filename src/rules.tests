@@ -2,16 +2,17 @@
 // one were weakened.
 import server/saved_state
 import ./roles
-import ./rows { InvitedAs, Person, Profile, Project }
+import ./rows { InvitedAs, Person, Profile, Project, Vouch }
 
-// Cora is the coordinator. Ann, Bo and Cy are members too, and Gil is a guest. Those four worked on
-// Atlas, Birch and Coral, but Ann did Dune alone.
+// Cora is the coordinator, and Gil is a guest. Ann, Bo and Cy are members who worked with Gil on
+// Atlas, Birch and Coral, and each has cited all three. Ann did Dune alone.
 fn sample() -> State {
   var db = State {}
   for id in ["cora", "ann", "bo", "cy"] { db.people.put(id, person(:founder)) }
   db.people.put("gil", person(:guest))
   for id in ["atlas", "birch", "coral"] { put_project(edit db, id, ["ann", "bo", "cy", "gil"]) }
   put_project(edit db, "dune", ["ann"])
+  for id in ["ann", "bo", "cy"] { put_vouch(edit db, "gil", id, ["atlas", "birch", "coral"]) }
   db
 }
 
@@ -21,6 +22,10 @@ fn person(invited_as: InvitedAs) -> Person {
 
 fn put_project(edit db: State, id: Str, team: List<Text>) {
   db.projects.put(id, Project { title: id, year: 2026, team })
+}
+
+fn put_vouch(edit db: State, guest_id: Str, member_id: Str, project_ids: List<Text>) {
+  db.vouches.put((guest_id, member_id), Vouch { project_ids, note: "", given_at: Moment.epoch() })
 }
 
 fn is_allowed(caller_id: Str, before: State = sample(), change: fn(edit State)) -> Bool {
@@ -53,4 +58,17 @@ test "only a coordinator records projects and who worked on them" {
   id = each("dune", "new")
   expect is_allowed(caller, db => put_project(edit db, id, ["ann", "gil"])) == (caller == "cora")
   expect is_allowed(caller, db => db.projects.remove("dune")) == (caller == "cora")
+}
+
+test "nobody can give, change or withdraw a vouch in someone else's name" {
+  caller = each("cora", "ann", "bo", "gil")
+  expect is_allowed(caller, db => put_vouch(edit db, "gil", "ann", ["atlas"])) == (caller == "ann")
+  expect is_allowed(caller, db => db.vouches.remove(("gil", "ann"))) == (caller == "ann")
+}
+
+test "a member vouches for a guest, by citing projects that they shared" {
+  expect not is_allowed("ann", db => put_vouch(edit db, "gil", "ann", ["atlas", "dune"]))
+  expect not is_allowed("cora", db => put_vouch(edit db, "gil", "cora", ["atlas"]))
+  expect not is_allowed("gil", db => put_vouch(edit db, "gil", "gil", ["atlas"]))
+  expect not is_allowed("ann", db => put_vouch(edit db, "bo", "ann", ["atlas"]))
 }

@@ -3,21 +3,23 @@ import server/members
 import server/saved_state
 import server/store
 import ./roles
-import ./rows { Person, Project }
+import ./rows { Person, Project, Vouch }
 import ./rules
 
 pub type State {
   pub people: store.Table<Text, Person> = store.Table(),  // by account id
   pub projects: store.Table<Text, Project, store.InMemory, ProjectIndexes> = store.Table(),
+  pub vouches: store.Table<(Text, Text), Vouch> = store.Table(),  // by guest and member
 }
 
 pub State is store.Tables
 
-pub data ProjectIndexes { title: store.Index<Text> }
+pub data ProjectIndexes { title: store.Index<Text>, worker: store.Index<Text> }
 
 pub ProjectIndexes is store.Indexes<Text, Project> {
   fn add_keys(edit self, _id: Text, project: Project) {
     @title.add_unique(rows.title_key(project.title))
+    for person_id in project.team { @worker.add(person_id) }
   }
 }
 
@@ -41,7 +43,7 @@ pub State is saved_state.Stored {
   // has the prover show that no mutation ever breaks that rule.
   fn rules(before: State, after: State, edit tx: saved_state.Tx) {
     // A new table won't compile until it's listed here, as a reminder to give it a rule.
-    State { people: _, projects: _ } = after
+    State { people: _, projects: _, vouches: _ } = after
     caller = rules.Caller { id: tx.user_id, is_coordinator: tx.role >= roles.coordinator }
 
     kept_roll = tx.keeps_rule(
@@ -61,6 +63,18 @@ pub State is saved_state.Stored {
       rules.coordinator_records_projects(before, after, caller),
     )
     proved require kept_projects
+
+    kept_own_vouches = tx.keeps_rule(
+      "nobody can give, change or withdraw a vouch in someone else's name",
+      rules.vouches_are_personal(before, after, caller),
+    )
+    proved require kept_own_vouches
+
+    kept_citations = tx.keeps_rule(
+      "a member vouches for a guest, by citing projects that they shared",
+      rules.vouches_cite_shared_work(before, after),
+    )
+    proved require kept_citations
   }
 }
 
@@ -74,3 +88,20 @@ pub fn State.standing(self, id: Str) -> Standing {
 }
 
 pub fn State.name_of(self, id: Str) -> Text { @people.get(id)?.profile.name else "Someone" }
+
+pub fn State.title_of(self, id: Str) -> Text { @projects.get(id)?.title else "A deleted project" }
+
+pub fn State.worked_together(self, one_id: Str, other_id: Str, project_id: Str) -> Bool {
+  @projects.get(project_id) is some(project)
+    and project.team.has(one_id)
+    and project.team.has(other_id)
+}
+
+// The ids of the projects that someone worked on, in the order that they were recorded.
+pub fn State.projects_of(self, person_id: Str) -> List<Text> {
+  @projects.all_with_key(it => it.worker, person_id).keys()
+}
+
+pub fn State.shared_projects(self, member_id: Str, guest_id: Str) -> List<Text> {
+  @projects_of(guest_id).filter(id => @worked_together(member_id, guest_id, id))
+}

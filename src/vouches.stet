@@ -1,0 +1,55 @@
+// A member's own vouch for a guest.
+import calls { Edit, Seen }
+import server/backend { Tx, User }
+import ./access { Candidacy }
+import ./names { Named }
+import ./rows { Citations, Vouch }
+import ./state { State }
+
+// What a member fills in. It's blank until they've vouched.
+pub data Backing { project_ids: List<Text> = [], note: rows.Paragraph = "" }
+
+pub data OwnVouch { is_given: Bool, backing: Backing, shared_projects: List<Named> }
+
+export query mine(user: User, db: State, guest_id: Text) -> OwnVouch {
+  candidacy = access.candidacy(db, user, guest_id)
+  OwnVouch {
+    is_given: access.own_vouch(db, candidacy) is not none,
+    backing: own_backing(db, candidacy),
+    shared_projects: db.shared_projects(user.id, guest_id).map(id => names.project(db, id)),
+  }
+}
+
+// Gives a vouch, or changes the one that's there.
+export mutation give(
+  user: User,
+  edit db: State,
+  edit tx: Tx,
+  guest_id: Text,
+  change: Edit<Backing>,
+) -> Backing {
+  backing = change.over(own_backing(db, access.candidacy(db, user, guest_id)))
+  if not backing.project_ids.all(id => db.worked_together(user.id, guest_id, id)) {
+    fail calls.invalid(
+      "You can only cite a project that you and {db.name_of(guest_id)} both worked on."
+    )
+  }
+
+  project_ids = Citations.of(backing.project_ids)
+    else fail calls.invalid("Choose at least one project, and each only once.")
+  db.vouches.put((guest_id, user.id), Vouch { project_ids, note: backing.note, given_at: tx.now })
+  backing
+}
+
+export mutation withdraw(user: User, edit db: State, guest_id: Text, seen: Seen<Backing>) {
+  seen.check_unchanged(own_backing(db, access.candidacy(db, user, guest_id)))
+  db.vouches.remove((guest_id, user.id))
+}
+
+// This leaves out a citation that has lapsed, since the form has no box with which to untick it.
+fn own_backing(db: State, candidacy: Candidacy) -> Backing {
+  vouch = access.own_vouch(db, candidacy) else return Backing {}
+  project_ids =
+    vouch.project_ids.filter(id => db.worked_together(candidacy.member_id, candidacy.guest_id, id))
+  Backing { project_ids, note: vouch.note }
+}
