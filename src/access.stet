@@ -2,8 +2,9 @@
 // test the caller themselves. An export that's only for coordinators says so by taking `Staff`.
 import calls
 import server/backend { Staff, User }
+import server/private_rows { Private }
 import ./roles
-import ./rows { Person, Project, Vouch }
+import ./rows { Concern, Person, Project, Vouch }
 import ./state { State }
 
 // A caller who is a member. Only `as_member` can make one, so an export can't skip the test.
@@ -65,3 +66,31 @@ pub fn candidacy(db: State, user: User, guest_id: Str) -> Candidacy {
 }
 
 pub fn own_vouch(db: State, of: Candidacy) -> Vouch? { db.vouches.get((of.guest_id, of.member_id)) }
+
+// ## Concerns
+
+// This is the only way for an export to look inside a concern. See the claim in main.stet.
+pub fn read_concern(db: State, user: User, stored: Private<Concern>) -> Concern {
+  claim if succeeds { db.standing(user.id) is :member }
+
+  _ = as_member(db, user)
+  stored.read(private_rows.read_as(state.concerns_owner))
+    else panic("the members own every concern")
+}
+
+// The open concerns about a guest with their ids, oldest first.
+pub fn concerns_about(db: State, user: User, guest_id: Str) -> List<(Text, Concern)> {
+  // A guest is refused even if there are none, since a refusal would otherwise tell them of one.
+  _ = as_member(db, user)
+  stored = db.concerns.all().under(guest_id).to_list()
+  stored.map((((_, id), concern)) => (id, read_concern(db, user, concern)))
+}
+
+pub fn check_own_concern(db: State, user: User, guest_id: Str, id: Str) {
+  _ = as_member(db, user)
+  stored = db.concerns.get((guest_id, id))
+    else fail calls.not_found("That concern has already been withdrawn.")
+  if read_concern(db, user, stored).author_id != user.id {
+    fail calls.forbidden("Only the member who raised a concern can withdraw it.")
+  }
+}

@@ -1,9 +1,10 @@
 import server/access_test { Customer }
 import server/scenarios { anonymous }
 import server/two_worlds
-import ./helpers { coordinator, founder, guest, invitation, project_of }
+import ./helpers { coordinator, founder, guest, invitation, project_of, studio }
 import ./main { play }
 import ./roll { Invitation }
+import ./concerns
 
 with scenarios
 
@@ -25,6 +26,7 @@ fn set_up(name: Str) -> Customer {
   leaver = founder("left-{name}")
   cora.send(Server.roll.set_left(leaver.id, true))
   member.vouch(visitor, [project_of("Atlas {name}", [member.id, visitor.id])])
+  _ = member.send(Server.concerns.raise(visitor.id, "A worry of {name}'s"))
   Customer {
     people: [member.client],
     staff: [cora],
@@ -45,5 +47,19 @@ test "only a coordinator can tell what someone's email address is" {
       () => cora.post_call(Server.roll.invite(ann)),
       () => cora.post_call(Server.roll.invite(Invitation { ..ann, email: "amy@example.com" })),
     )
+  })
+}
+
+test "no guest can tell that a concern has been raised" {
+  set_time_limit(5m)
+  two_worlds.run(play, worlds => {
+    (our, hana) = (studio(), guest("Hana"))
+    our.give_three_vouches()
+    _ = worlds.secretly(
+      owner: our.ann.client,
+      outsiders: [our.gil.client, hana.client, anonymous()],
+      () => our.ann.client.post_call(Server.concerns.raise(our.gil.id, "Missed two handovers.")),
+    )
+    _ = project_of("Dune", [our.gil.id, founder("Di").id])
   })
 }

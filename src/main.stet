@@ -10,10 +10,15 @@ import server/compression
 import server/config
 import server/earlier_pages
 import server/http
+import server/private_rows
 import server/saved_state
+import ./access
 import ./roll
 import ./routes
 import ./state { database }
+
+// Nothing looks inside a saved concern but the rules, and one function that only reads for members.
+claim never uses private_rows.read_as except [access.read_concern, state.State.rules]
 
 fn main() {
   system.private_file_modes()  // so that this machine's other users can't read what it saves

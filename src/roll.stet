@@ -97,7 +97,9 @@ export mutation delete_invitation(staff: Staff, edit db: State, edit tx: Tx, id:
 }
 
 fn is_mentioned(db: State, id: Str) -> Bool {
-  not db.projects_of(id).is_empty() or db.vouches.count_under(id) > 0
+  not db.projects_of(id).is_empty()
+    or db.vouches.count_under(id) > 0
+    or db.concerns.count_under(id) > 0
 }
 
 export mutation set_coordinator(

@@ -39,3 +39,8 @@ pub data Project {
 pub type Citations = List<Text> where 1 <= it.size and Set.of(it).size == it.size
 
 pub data Vouch { project_ids: Citations, note: Paragraph, given_at: Moment }
+
+pub type ConcernText = Text
+  where not it.is_blank() and it.char_count() <= 2_000, "Explain it in up to 2,000 characters."
+
+pub data Concern { author_id: Text, text: ConcernText, raised_at: Moment }

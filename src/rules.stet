@@ -1,4 +1,5 @@
 // The rules that state.stet names. Each compares the State before a change with the State after it.
+import server/private_rows { Reader }
 import ./matching { Link }
 import ./state { State }
 
@@ -58,3 +59,19 @@ pub fn are_enough(db: State, guest_id: Str, a: Link, b: Link, c: Link) -> Bool {
 }
 
 fn all_differ(a: Str, b: Str, c: Str) -> Bool { a != b and a != c and b != c }
+
+// ## Concerns
+
+pub fn concerns_are_personal(before: State, after: State, caller: Caller, reader: Reader) -> Bool {
+  after.concerns.all_changes(before.concerns, (_, was, now) => {
+    if was is some(stored) and stored.read(reader)?.author_id != caller.id { return false }
+    if now is some(stored) and stored.read(reader)?.author_id != caller.id { return false }
+    before.standing(caller.id) is :member
+  })
+}
+
+pub fn concerns_are_about_guests(before: State, after: State) -> Bool {
+  after.concerns.all_changes(before.concerns, ((guest_id, _), _, now) => {
+    now is none or after.standing(guest_id) is :guest
+  })
+}

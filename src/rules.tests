@@ -1,8 +1,9 @@
 // These tests break each rule on purpose. The mutations never do, so nothing else would notice if
 // one were weakened.
+import server/private_rows { Private }
 import server/saved_state
 import ./roles
-import ./rows { InvitedAs, Person, Profile, Project, Vouch }
+import ./rows { Concern, InvitedAs, Person, Profile, Project, Vouch }
 
 // Cora is the coordinator, and Gil is a guest. Ann, Bo and Cy are members who worked with Gil on
 // Atlas, Birch and Coral, and each has cited all three. Ann did Dune alone.
@@ -26,6 +27,17 @@ fn put_project(edit db: State, id: Str, team: List<Text>) {
 
 fn put_vouch(edit db: State, guest_id: Str, member_id: Str, project_ids: List<Text>) {
   db.vouches.put((guest_id, member_id), Vouch { project_ids, note: "", given_at: Moment.epoch() })
+}
+
+fn put_concern(edit db: State, guest_id: Str, author_id: Str) {
+  concern = Concern { author_id, text: "Late.", raised_at: Moment.epoch() }
+  db.concerns.put((guest_id, "1"), Private(state.concerns_owner, concern))
+}
+
+fn with_anns_concern() -> State {
+  var db = sample()
+  put_concern(edit db, "gil", "ann")
+  db
 }
 
 fn is_allowed(caller_id: Str, before: State = sample(), change: fn(edit State)) -> Bool {
@@ -71,4 +83,16 @@ test "a member vouches for a guest, by citing projects that they shared" {
   expect not is_allowed("cora", db => put_vouch(edit db, "gil", "cora", ["atlas"]))
   expect not is_allowed("gil", db => put_vouch(edit db, "gil", "gil", ["atlas"]))
   expect not is_allowed("ann", db => put_vouch(edit db, "bo", "ann", ["atlas"]))
+}
+
+test "only its author raises or withdraws a concern" {
+  (caller, held) = (each("cora", "ann", "bo", "gil"), with_anns_concern())
+  expect is_allowed(caller, db => put_concern(edit db, "gil", "ann")) == (caller == "ann")
+  expect is_allowed(caller, held, db => db.concerns.remove(("gil", "1"))) == (caller == "ann")
+  expect is_allowed(caller, held, db => put_concern(edit db, "gil", caller)) == (caller == "ann")
+}
+
+test "a concern is from a member, and about a guest" {
+  expect not is_allowed("gil", db => put_concern(edit db, "gil", "gil"))
+  expect not is_allowed("ann", db => put_concern(edit db, "bo", "ann"))
 }

@@ -1,18 +1,25 @@
 // What the server saves, and the rules that every change has to follow.
 import server/members
+import server/private_rows { Private }
 import server/saved_state
 import server/store
 import ./roles
-import ./rows { Person, Project, Vouch }
+import ./rows { Concern, Person, Project, Vouch }
 import ./rules
 
 pub type State {
   pub people: store.Table<Text, Person> = store.Table(),  // by account id
   pub projects: store.Table<Text, Project, store.InMemory, ProjectIndexes> = store.Table(),
   pub vouches: store.Table<(Text, Text), Vouch> = store.Table(),  // by guest and member
+
+  // The open concerns, by guest and id. A key isn't private, so the author is only in the row.
+  pub concerns: store.Table<(Text, Text), Private<Concern>> = store.Table(),
 }
 
 pub State is store.Tables
+
+// A private row needs an owner, and concerns belong to the members as a whole.
+pub const concerns_owner = "members"
 
 pub data ProjectIndexes { title: store.Index<Text>, worker: store.Index<Text> }
 
@@ -43,7 +50,7 @@ pub State is saved_state.Stored {
   // has the prover show that no mutation ever breaks that rule.
   fn rules(before: State, after: State, edit tx: saved_state.Tx) {
     // A new table won't compile until it's listed here, as a reminder to give it a rule.
-    State { people: _, projects: _, vouches: _ } = after
+    State { people: _, projects: _, vouches: _, concerns: _ } = after
     caller = rules.Caller { id: tx.user_id, is_coordinator: tx.role >= roles.coordinator }
 
     kept_roll = tx.keeps_rule(
@@ -75,6 +82,18 @@ pub State is saved_state.Stored {
       rules.vouches_cite_shared_work(before, after),
     )
     proved require kept_citations
+
+    kept_own_concerns = tx.keeps_rule(
+      "only its author raises or withdraws a concern",
+      rules.concerns_are_personal(before, after, caller, private_rows.read_as(concerns_owner)),
+    )
+    proved require kept_own_concerns
+
+    kept_concerns_on_guests = tx.keeps_rule(
+      "a concern is only ever about a guest",
+      rules.concerns_are_about_guests(before, after),
+    )
+    proved require kept_concerns_on_guests
   }
 }
 

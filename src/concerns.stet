@@ -1,0 +1,41 @@
+// Concerns about a guest, which only members see.
+import calls
+import server/backend { Tx, User }
+import server/private_rows { Private }
+import ./access
+import ./names { Named }
+import ./rows { Concern }
+import ./state { State }
+
+pub data OpenConcern { key id: Text, author: Named, text: Text, raised_at: Moment, is_mine: Bool }
+
+export query about(user: User, db: State, guest_id: Text) -> List<OpenConcern> {
+  access.concerns_about(db, user, guest_id).map(((id, concern)) => OpenConcern {
+    id,
+    author: names.person(db, concern.author_id),
+    text: concern.text,
+    raised_at: concern.raised_at,
+    is_mine: concern.author_id == user.id,
+  })
+}
+
+export mutation raise(
+  user: User,
+  edit db: State,
+  edit tx: Tx,
+  guest_id: Text,
+  text: rows.ConcernText,
+) -> Text {
+  candidacy = access.candidacy(db, user, guest_id)
+  concern = Concern { author_id: candidacy.member_id, text, raised_at: tx.now }
+  id = tx.new_id()
+  db.concerns.insert((guest_id, id), Private(state.concerns_owner, concern))
+  id
+}
+
+// This deletes the concern, so that it isn't there for the guest to read once they're a member. A
+// concern never changes, so its id is enough to say what its author saw.
+export mutation withdraw(user: User, edit db: State, guest_id: Text, id: Text) {
+  access.check_own_concern(db, user, guest_id, id)
+  db.concerns.remove((guest_id, id))
+}
