@@ -1,10 +1,11 @@
 // The people and the steps that scenes share.
-import calls { Edit, ExportCall }
+import calls { Edit, ExportCall, Seen }
 import test_tabs { BrowserTab }
 import server/scenarios {
   Checkpoint, TestClient, anonymous, as_user, becomes_true, checkpoint, last_as_reply,
 }
 import ./account
+import ./admissions
 import ./projects { Details }
 import ./reset
 import ./roll { Invitation, InvitedAs }
@@ -106,4 +107,10 @@ pub fn vouching(candidate: Actor, project_ids: List<Text>) -> ExportCall<Backing
 pub fn Actor.vouch(self, candidate: Actor, project_ids: List<Text>, note: Str = "") {
   saved = @send(Server.vouches.mine(candidate.id)).backing
   _ = @send(Server.vouches.give(candidate.id, Edit.of(saved, Backing { project_ids, note })))
+}
+
+// The call that admits a guest, from a screen that the coordinator opens now.
+pub fn admitting(candidate: Actor) -> ExportCall<()> {
+  counted = coordinator().send(Server.admissions.readiness(candidate.id)).counted
+  Server.admissions.admit(candidate.id, Seen.of(counted))
 }

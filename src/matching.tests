@@ -1,5 +1,5 @@
 // Reads links such as "ann:atlas bo:birch".
-fn links_in(text: Str) -> List<Link> {
+pub fn links_in(text: Str) -> List<Link> {
   text.words().list().map(word => {
     (member_id, project_id) = word.cut(':')
     Link { member_id, project_id: project_id else panic("a link has a colon") }

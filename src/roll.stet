@@ -47,6 +47,12 @@ export mutation invite(_: Staff, invitation: Invitation) -> After<Invitation, Te
 
 Invitation is backend.Change {
   fn save(self, staff: Staff, edit db: State, edit tx: Tx) -> Text {
+    if @invited_as is :founder and not db.is_founding() {
+      fail calls.invalid(
+        "Since the first admission, everyone needs three vouches. Invite them as a guest."
+      )
+    }
+
     invitee = password_reset.invite(edit tx, @email, members.as_staff(staff), database)
 
     // A second invitation could otherwise turn a guest into a founding member.

@@ -1,5 +1,6 @@
 // The rows that the server saves. A form shows the message that follows each `where`.
 import unicode
+import ./matching { Link }
 
 pub type Name = Text
   where not it.is_blank() and it.char_count() <= 80, "Enter a name of up to 80 characters."
@@ -44,3 +45,8 @@ pub type ConcernText = Text
   where not it.is_blank() and it.char_count() <= 2_000, "Explain it in up to 2,000 characters."
 
 pub data Concern { author_id: Text, text: ConcernText, raised_at: Moment }
+
+// This keeps the project's title, so that it still makes sense if the project is deleted.
+pub data CountedVouch { link: Link, project_title: Text }
+
+pub data Admission { vouches: List<CountedVouch>, admitted_by: Text, admitted_at: Moment }

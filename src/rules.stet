@@ -75,3 +75,34 @@ pub fn concerns_are_about_guests(before: State, after: State) -> Bool {
     now is none or after.standing(guest_id) is :guest
   })
 }
+
+// ## Becoming a member
+
+pub fn admission_takes_three(before: State, after: State, caller: Caller) -> Bool {
+  after.admissions.all_changes(before.admissions, (guest_id, _, now) => {
+    admission = now else return true
+    [a, b, c] = admission.vouches else return false
+    caller.is_coordinator
+      and before.standing(guest_id) is :guest
+      and are_enough(before, guest_id, a.link, b.link, c.link)
+  })
+}
+
+pub fn concerns_stop_admission(before: State, after: State) -> Bool {
+  after.admissions.all_changes(before.admissions, (guest_id, _, _) => {
+    after.concerns.count_under(guest_id) == 0
+  })
+}
+
+pub fn admissions_are_final(before: State, after: State) -> Bool {
+  after.admissions.all_old_rows(before.admissions, _ => false)
+}
+
+// The only person who adds themselves is a coordinator that the server's settings name.
+pub fn founders_come_first(before: State, after: State, caller: Caller) -> Bool {
+  after.people.all_changes(before.people, (id, was, now) => {
+    person = now else return true
+    if was is some(earlier) { return earlier.invited_as == person.invited_as }
+    person.invited_as is :guest or before.admissions.size() == 0 or id == caller.id
+  })
+}

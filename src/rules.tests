@@ -3,7 +3,7 @@
 import server/private_rows { Private }
 import server/saved_state
 import ./roles
-import ./rows { Concern, InvitedAs, Person, Profile, Project, Vouch }
+import ./rows { Admission, Concern, CountedVouch, InvitedAs, Person, Profile, Project, Vouch }
 
 // Cora is the coordinator, and Gil is a guest. Ann, Bo and Cy are members who worked with Gil on
 // Atlas, Birch and Coral, and each has cited all three. Ann did Dune alone.
@@ -37,6 +37,18 @@ fn put_concern(edit db: State, guest_id: Str, author_id: Str) {
 fn with_anns_concern() -> State {
   var db = sample()
   put_concern(edit db, "gil", "ann")
+  db
+}
+
+// `pairs` is as in "ann:atlas bo:birch cy:coral".
+fn admit_gil(edit db: State, pairs: Str = "ann:atlas bo:birch cy:coral") {
+  vouches = matching.links_in(pairs).map(link => CountedVouch { link, project_title: "" })
+  db.admissions.put("gil", Admission { vouches, admitted_by: "cora", admitted_at: Moment.epoch() })
+}
+
+fn with_gil_admitted() -> State {
+  var db = sample()
+  admit_gil(edit db)
   db
 }
 
@@ -95,4 +107,43 @@ test "only its author raises or withdraws a concern" {
 test "a concern is from a member, and about a guest" {
   expect not is_allowed("gil", db => put_concern(edit db, "gil", "gil"))
   expect not is_allowed("ann", db => put_concern(edit db, "bo", "ann"))
+}
+
+test "only a coordinator admits a guest" {
+  caller = each("cora", "ann", "gil")
+  expect is_allowed(caller, db => admit_gil(edit db)) == (caller == "cora")
+}
+
+test "an admission takes three real vouches, with no member or project in it twice" {
+  pairs = each(
+    "ann:atlas bo:birch",
+    "ann:atlas bo:birch ann:coral",
+    "ann:atlas bo:birch cy:birch",
+    "ann:dune bo:birch cy:coral",
+    "cora:atlas bo:birch cy:coral",
+  )
+  expect not is_allowed("cora", db => admit_gil(edit db, pairs))
+}
+
+test "an admission can't be of someone who has left, or rest on their vouch" {
+  var before = sample()
+  mark_as_left(edit before, each("gil", "bo"))
+  expect not is_allowed("cora", before, db => admit_gil(edit db))
+}
+
+test "nobody is admitted while a concern about them is open" {
+  expect not is_allowed("cora", with_anns_concern(), db => admit_gil(edit db))
+}
+
+test "the record of an admission is never changed, and nor are its vouches" {
+  before = with_gil_admitted()
+  expect not is_allowed("cora", before, db => db.admissions.remove("gil"))
+  expect not is_allowed("cora", before, db => admit_gil(edit db, "bo:atlas ann:birch cy:coral"))
+  expect not is_allowed("ann", before, db => db.vouches.remove(("gil", "ann")))
+}
+
+test "a guest never becomes a founder, and none is invited after the first admission" {
+  expect is_allowed("cora", db => db.people.put("di", person(:founder)))
+  expect not is_allowed("cora", db => db.people.put("gil", person(:founder)))
+  expect not is_allowed("cora", with_gil_admitted(), db => db.people.put("di", person(:founder)))
 }

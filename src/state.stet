@@ -4,13 +4,14 @@ import server/private_rows { Private }
 import server/saved_state
 import server/store
 import ./roles
-import ./rows { Concern, Person, Project, Vouch }
+import ./rows { Admission, Concern, Person, Project, Vouch }
 import ./rules
 
 pub type State {
   pub people: store.Table<Text, Person> = store.Table(),  // by account id
   pub projects: store.Table<Text, Project, store.InMemory, ProjectIndexes> = store.Table(),
   pub vouches: store.Table<(Text, Text), Vouch> = store.Table(),  // by guest and member
+  pub admissions: store.Table<Text, Admission> = store.Table(),   // by guest
 
   // The open concerns, by guest and id. A key isn't private, so the author is only in the row.
   pub concerns: store.Table<(Text, Text), Private<Concern>> = store.Table(),
@@ -50,7 +51,7 @@ pub State is saved_state.Stored {
   // has the prover show that no mutation ever breaks that rule.
   fn rules(before: State, after: State, edit tx: saved_state.Tx) {
     // A new table won't compile until it's listed here, as a reminder to give it a rule.
-    State { people: _, projects: _, vouches: _, concerns: _ } = after
+    State { people: _, projects: _, vouches: _, admissions: _, concerns: _ } = after
     caller = rules.Caller { id: tx.user_id, is_coordinator: tx.role >= roles.coordinator }
 
     kept_roll = tx.keeps_rule(
@@ -94,6 +95,34 @@ pub State is saved_state.Stored {
       rules.concerns_are_about_guests(before, after),
     )
     proved require kept_concerns_on_guests
+
+    kept_three_vouches = tx.keeps_rule(
+      "only a coordinator admits a guest, and only on three separate vouches",
+      rules.admission_takes_three(before, after, caller),
+    )
+    proved require kept_three_vouches
+
+    kept_holds = tx.keeps_rule(
+      "nobody is admitted while a concern about them is open",
+      rules.concerns_stop_admission(before, after),
+    )
+    proved require kept_holds
+
+    kept_admissions = tx.keeps_rule(
+      "the record of an admission is never changed",
+      rules.admissions_are_final(before, after),
+    )
+    proved require kept_admissions
+
+    kept_one_way_in = tx.keeps_rule(
+      "a guest never becomes a founder, and none is invited after the first admission",
+      rules.founders_come_first(before, after, caller),
+    )
+    proved require kept_one_way_in
+
+    are_members = tx.members.new_roles()
+      .all(it => it.role == roles.ordinary or after.standing(it.id) is :member)
+    tx.guard_rule("only a member can be made a coordinator", are_members)
   }
 }
 
@@ -101,10 +130,19 @@ pub type Standing = guest | member | left
 
 // An id that belongs to nobody has no more rights than someone who has left.
 pub fn State.standing(self, id: Str) -> Standing {
+  // The rules and the code both call this, so only these claims would notice a mistake in it.
+  spec is_here = @people.get(id)?.has_left == false
+  spec has_joined = @people.get(id)?.invited_as == :founder or @admissions.has(id)
+  claim (result is :member) == (is_here and has_joined)
+  claim (result is :guest) == (is_here and not has_joined)
+
   person = @people.get(id) else return :left
   if person.has_left { return :left }
-  if person.invited_as is :founder { :member } else { :guest }
+  if person.invited_as is :founder or @admissions.has(id) { :member } else { :guest }
 }
+
+// Until its first admission, the collective can still list the members that it began with.
+pub fn State.is_founding(self) -> Bool { @admissions.size() == 0 }
 
 pub fn State.name_of(self, id: Str) -> Text { @people.get(id)?.profile.name else "Someone" }
 
