@@ -18,6 +18,9 @@ h1 { font-size: clamp(1.8rem, 4vw, 2.4rem); font-weight: 500; line-height: 1.15 
 h2 { font-size: 1.4rem; font-weight: 500 }
 main { overflow-wrap: anywhere }
 
+/* Text that someone typed keeps its line breaks. */
+.written { max-width: 44rem; white-space: pre-line }
+
 .signed-out { visibility: hidden }
 .sign-in-again { width: 26rem; border: 0; background: none; box-shadow: none }
 .sign-in-again[open] { display: grid; gap: 1rem }

@@ -1,7 +1,7 @@
 import server/access_test { Customer }
 import server/scenarios { anonymous }
 import server/two_worlds
-import ./helpers { coordinator, founder, guest, invitation, project_of, studio }
+import ./helpers { admitting, coordinator, founder, guest, invitation, project_of, studio }
 import ./main { play }
 import ./roll { Invitation }
 import ./concerns
@@ -60,6 +60,7 @@ test "no guest can tell that a concern has been raised" {
       outsiders: [our.gil.client, hana.client, anonymous()],
       () => our.ann.client.post_call(Server.concerns.raise(our.gil.id, "Missed two handovers.")),
     )
+    for outsider in [our.gil, hana] { _ = outsider.client.post_call(admitting(our.gil)) }
     _ = project_of("Dune", [our.gil.id, founder("Di").id])
   })
 }

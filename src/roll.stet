@@ -36,6 +36,8 @@ pub fn add_first_coordinator() {
   )
 }
 
+export query is_founding(_: Staff, db: State) -> Bool { db.is_founding() }
+
 pub data Invitation { name: rows.Name, email: Text, craft: rows.Line, invited_as: InvitedAs }
 
 // Checking the mail settings needs a port, which a transaction can't use. So this returns `After`,

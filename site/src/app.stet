@@ -3,6 +3,8 @@ import calls { CallError }
 import ./account_screen
 import ./home_screen
 import ./layout { Doorway, Layout }
+import ./people_screen
+import ./person_screen
 import ./reset_screens
 import ./sign_in { Welcome }
 

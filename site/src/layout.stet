@@ -1,6 +1,7 @@
 // The frames that go around the screens, and the fields that their forms share.
 import avatar { Avatar }
 import icons { Icon }
+import router
 import widgets/dialog
 import widgets/toasts
 import ../../src/account
@@ -28,6 +29,7 @@ pub view Shell(children: view()) in Layout {
   <div class="shell">
     <header>
       <a class="brand" href="/"><Marks count={3}/>"Three Vouches"</a>
+      if @me.is_member { <Navigation/> }
       <div class="row end">
         <a class="own-account" href="/account" aria-label="Your account">
           <Avatar name={@me.profile.name}/>
@@ -47,6 +49,16 @@ pub view Shell(children: view()) in Layout {
   </div>
   <dialog.ConfirmDialog/>
   <toasts.ToastList/>
+}
+
+view Navigation() {
+  live section = router.segments().first() else ""
+
+  <nav>
+    <a href="/people" aria-current={if @section == "people" { "page" }}>
+      <Icon name={icons.users}/>"People"
+    </a>
+  </nav>
 }
 
 // Goes around the screens that a visitor can open.

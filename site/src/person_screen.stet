@@ -1,0 +1,38 @@
+// One person, as members see them.
+import avatar { Avatar }
+import ../../src/account
+import ../../src/people { Entry }
+import ./layout { Shell }
+import ./parts { byline, standing_of }
+import ./roll_menu { RollMenu }
+
+view PersonScreen(id: Text) at "/people/{id}" in Shell {
+  live me = await Server.account.me()
+  live person = await Server.people.one(id)
+
+  <title>{@person.profile.name}</title>
+  <header>
+    <Introduction person={@person}/>
+    if @person.is_me {
+      <a class="button" href="/account">"Edit profile"</a>
+    } else if @me.is_coordinator {
+      <RollMenu person={@person}/>
+    }
+  </header>
+  if not @person.profile.about.is_blank() { <p class="written">{@person.profile.about}</p> }
+}
+
+view Introduction(person: Entry) {
+  profile = person.profile
+
+  <div class="introduction">
+    <Avatar name={profile.name} class="portrait" aria-hidden="true"/>
+    <hgroup>
+      <h1>{profile.name}</h1>
+      <p>
+        {byline([standing_of(person), profile.craft, profile.place, person.email else ""])}
+        if not person.has_accepted { " · Invitation not accepted yet" }
+      </p>
+    </hgroup>
+  </div>
+}

@@ -1,0 +1,50 @@
+import test_tabs { css }
+import server/scenarios { checkpoint }
+import ./helpers { coordinator, founder, guest, mail_to }
+import ./main { play }
+
+with scenarios, test_tabs
+
+test "the directory lists everyone by name, and doesn't count those who have left" {
+  play(() => {
+    (_, ann, _) = (guest("Gil"), founder("Ann"), founder("Bo"))
+    office = coordinator().open_tab("/people")
+    office.click("Bo")
+    office.click("Manage")
+    office.click("Mark as having left")
+    office.click("They've left")
+
+    tab = ann.open_tab("/people")
+    expect tab.texts(css("tbody .person span:last-child")) == ["Ann", "Bo", "Coordinator", "Gil"]
+    expect tab.texts(css("tbody td:last-child")) == ["Member", "Has left", "Coordinator", "Guest"]
+    expect tab.is_visible("2 members and 1 guest") and not tab.is_visible("Invite someone")
+    tab.click("Gil")
+    expect tab.is_visible("Guest") and not tab.is_visible("Manage")
+  })
+}
+
+test "a coordinator invites a guest, and then thinks better of it" {
+  play(() => {
+    (tab, since) = (coordinator().open_tab("/people"), checkpoint())
+    tab.click("Invite someone")
+    tab.type("Their name", "Gil")
+    tab.type("Their email", "gil@example.com")
+    tab.type("Their craft", "Lettering")
+    tab.click("A guest")
+    tab.click("Send invitation")
+    expect mail_to("Gil", since).contains("/reset#") and tab.is_visible("Guest (invited)")
+
+    tab.click("Gil")
+    expect tab.is_visible("Guest · Lettering · gil@example.com · Invitation not accepted yet")
+    tab.click("Manage")
+    tab.click("Delete the invitation")
+    tab.click("Delete")
+    expect tab.is_visible("1 member and 0 guests")
+  })
+}
+
+test "a guest who opens the directory is told why they can't see it" {
+  play(() => {
+    expect guest("Gil").open_tab("/people").is_visible("That's only for members.")
+  })
+}
