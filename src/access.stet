@@ -1,6 +1,7 @@
 // Who may see and do what. Queries and mutations get their rows from these functions, and don't
 // test the caller themselves. An export that's only for coordinators says so by taking `Staff`.
 import calls
+import extra/text_order
 import server/backend { Staff, User }
 import server/private_rows { Private }
 import ./roles
@@ -27,7 +28,11 @@ pub fn own_person(db: State, user: User) -> Person {
   db.people.get(user.id) else fail calls.not_found()
 }
 
-pub fn people(db: State, _: Member) -> List<(Text, Person)> { db.people.all().to_list() }
+pub fn people(db: State, _: Member) -> List<(Text, Person)> {
+  var everyone = db.people.all().to_list()
+  text_order.sort_by(edit everyone, ((_, it)) => it.profile.name)
+  everyone
+}
 
 pub fn person(db: State, _: Member, id: Str) -> Person {
   db.people.get(id) else fail calls.not_found("We can't find that person.")

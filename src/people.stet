@@ -1,5 +1,4 @@
 // The directory that members see.
-import extra/text_order
 import server/backend { User }
 import ./access { Member }
 import ./account { Profile }
@@ -23,9 +22,7 @@ pub data Entry {
 export query list(user: User) -> List<Entry> {
   db = database.state()
   member = access.as_member(db, user)
-  var entries = access.people(db, member).map(((id, person)) => entry(db, member, id, person))
-  text_order.sort_by(edit entries, it => it.profile.name)
-  entries
+  access.people(db, member).map(((id, person)) => entry(db, member, id, person))
 }
 
 export query one(user: User, id: Text) -> Entry {

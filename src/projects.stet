@@ -34,6 +34,12 @@ export query one(user: User, db: State, id: Text) -> Listing {
   Listing(db, id, access.project(db, access.as_member(db, user), id))
 }
 
+// Those who have left are offered too, since they may have worked on an old project.
+export query team_choices(staff: Staff, db: State) -> List<Named> {
+  everyone = access.people(db, access.as_coordinator(db, staff))
+  everyone.map(((id, _)) => names.person(db, id))
+}
+
 export mutation record(_: Staff, edit db: State, edit tx: Tx, details: Details) -> Text {
   id = tx.new_id()
   save(edit db, id, details)

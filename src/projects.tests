@@ -1,3 +1,4 @@
+import test_tabs { BrowserTab, css }
 import server/scenarios
 import ./helpers { coordinator, founder, guest, invitation, project_of }
 import ./main { play }
@@ -54,5 +55,54 @@ test "a team never names someone who isn't listed" {
 
     cora.send(Server.roll.delete_invitation(hana))
     expect project_of("Birch", [hana]) fails e and e.message.contains("no longer listed")
+  })
+}
+
+// ## Through the page
+
+fn add_to_team(tab: BrowserTab, name: Str) {
+  tab.type("Who worked on it", name)
+  tab.click(css("[role=option]", text: name))
+}
+
+test "a coordinator records a project, corrects its team and deletes it" with test_tabs {
+  play(() => {
+    _ = (founder("Ann"), founder("Bo"), guest("Gil"))
+    tab = coordinator().open_tab("/projects")
+    tab.click("Record a project")
+    tab.type("Title", "Atlas")
+    tab.type("Client", "Tern Line")
+    tab.type("Year", "26")
+    for name in ["Gil", "Ann"] { add_to_team(tab, name) }
+    tab.click("Save project")
+    expect tab.is_visible("Enter a year, such as 2026.")
+    tab.type("Year", "2026")
+    tab.click("Save project")
+    expect tab.texts(css(".person span:last-child")) == ["Ann", "Gil"]
+
+    tab.click("Edit")
+    tab.press_in("Who worked on it", "backspace")
+    add_to_team(tab, "Bo")
+    tab.click("Save project")
+    tab.click("Projects")
+    expect tab.texts(css("tbody td")) == ["Atlas", "Tern Line", "2026", "Gil, Bo"]
+
+    tab.click("Atlas")
+    tab.click("Delete")
+    tab.click("Delete project")
+    expect tab.is_visible("No projects have been recorded yet.")
+  })
+}
+
+test "a member can read a project, and isn't offered its forms" with test_tabs {
+  play(() => {
+    id = project_of("Atlas", [])
+    tab = founder("Ann").open_tab("/projects")
+    expect not tab.is_visible("Record a project")
+    tab.click("Atlas")
+    expect tab.is_visible("Nobody is on the team yet.")
+    expect not tab.is_visible("Edit") and not tab.is_visible("Delete")
+    tab.visit("/projects/{id}/edit")
+    expect not tab.is_visible("Save project")
   })
 }

@@ -5,6 +5,8 @@ import ./home_screen
 import ./layout { Doorway, Layout }
 import ./people_screen
 import ./person_screen
+import ./project_forms
+import ./projects_screen
 import ./reset_screens
 import ./sign_in { Welcome }
 

@@ -55,6 +55,9 @@ view Navigation() {
   live section = router.segments().first() else ""
 
   <nav>
+    <a href="/projects" aria-current={if @section == "projects" { "page" }}>
+      <Icon name={icons.layers}/>"Projects"
+    </a>
     <a href="/people" aria-current={if @section == "people" { "page" }}>
       <Icon name={icons.users}/>"People"
     </a>
