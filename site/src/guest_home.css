@@ -1,0 +1,4 @@
+.progress { display: grid; justify-items: center; gap: 2rem; padding: clamp(2rem, 6vw, 4rem) 1.5rem; text-align: center }
+.progress hgroup { display: grid; gap: 0.5rem }
+.emblem { font-size: clamp(4rem, 14vw, 8rem) }
+.steps { display: grid; gap: 0.75rem; padding-inline-start: 1.25rem }
