@@ -58,6 +58,10 @@ pub fn own_projects(db: State, user: User) -> List<Project> {
 
 // ## Guests and their vouches
 
+pub fn guest_ids(db: State, _: Member) -> List<Text> {
+  db.people.all().keys().filter(id => db.standing(id) is :guest)
+}
+
 // A member's right to weigh in on someone who is still a guest.
 pub check Candidacy { pub readonly member_id: Text, pub readonly guest_id: Text }
 

@@ -1,10 +1,13 @@
 import server/access_test { Customer }
 import server/scenarios { anonymous }
 import server/two_worlds
-import ./helpers { admitting, coordinator, founder, guest, invitation, project_of, studio }
+import ./helpers {
+  Actor, admitting, coordinator, founder, guest, invitation, project_of, signed_in, studio,
+}
 import ./main { play }
 import ./roll { Invitation }
 import ./concerns
+import ./people
 
 with scenarios
 
@@ -12,7 +15,7 @@ with scenarios
 // itself, and so it covers any that's added later.
 test "each export refuses those that it isn't for" {
   set_time_limit(5m)
-  access_test.run(play, set_up, [:shared("/*")])
+  access_test.run(play_with_founders, set_up, [:shared("/*")])
 }
 
 // Each role is refused everything but what's listed after `except`.
@@ -21,17 +24,47 @@ const not_for_guests = """
   /_calls/progress/mine
   """
 
+const founders: [Str] = ["Ann", "Bo", "Cy"]
+
+fn play_with_founders(scene: fn()) {
+  play(() => {
+    for name in founders { _ = founder(name) }
+    scene()
+  })
+}
+
+// Takes someone the whole way from an invitation to being a member.
+fn admitted(name: Str) -> Actor {
+  (cora, newcomer) = (coordinator(), guest(name))
+  for entry in cora.send(Server.people.list()).filter(it => founders.has(it.profile.name)) {
+    voucher = Actor { id: entry.id, client: signed_in(entry.profile.name) }
+    voucher.vouch(newcomer, [
+      project_of("{name} and {entry.profile.name}", [voucher.id, newcomer.id]),
+    ])
+  }
+
+  cora.send(admitting(newcomer))
+  newcomer
+}
+
 fn set_up(name: Str) -> Customer {
-  (cora, member, visitor) = (coordinator(), founder(name), guest("guest-{name}"))
-  leaver = founder("left-{name}")
+  (cora, member) = (coordinator(), admitted(name))
+  (candidate, leaver) = (guest("guest-{name}"), admitted("left-{name}"))
   cora.send(Server.roll.set_left(leaver.id, true))
-  member.vouch(visitor, [project_of("Atlas {name}", [member.id, visitor.id])])
-  _ = member.send(Server.concerns.raise(visitor.id, "A worry of {name}'s"))
+  member.vouch(candidate, [project_of("Atlas {name}", [member.id, candidate.id])])
+  _ = member.send(Server.concerns.raise(candidate.id, "A worry of {name}'s"))
   Customer {
     people: [member.client],
     staff: [cora],
-    staff_only: ["/_calls/roll/*"],
-    refused: [(visitor.client, not_for_guests), (leaver.client, not_for_guests)],
+    staff_only: [
+      "/_calls/roll/*",
+      "/_calls/admissions/admit",
+      "/_calls/projects/record",
+      "/_calls/projects/correct",
+      "/_calls/projects/delete",
+      "/_calls/projects/team_choices",
+    ],
+    refused: [(candidate.client, not_for_guests), (leaver.client, not_for_guests)],
   }
 }
 
@@ -47,6 +80,7 @@ test "only a coordinator can tell what someone's email address is" {
       () => cora.post_call(Server.roll.invite(ann)),
       () => cora.post_call(Server.roll.invite(Invitation { ..ann, email: "amy@example.com" })),
     )
+    _ = bo.client.post_call(admitting(guest("Gil")))
   })
 }
 

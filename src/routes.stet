@@ -5,6 +5,7 @@ import ./account
 import ./account_mail
 import ./admissions
 import ./concerns
+import ./guests
 import ./people
 import ./progress
 import ./projects
@@ -25,6 +26,7 @@ pub fn add(edit router: backend.Router) {
   account.add_routes(edit router)
   admissions.add_routes(edit router)
   concerns.add_routes(edit router)
+  guests.add_routes(edit router)
   people.add_routes(edit router)
   progress.add_routes(edit router)
   projects.add_routes(edit router)

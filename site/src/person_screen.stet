@@ -1,7 +1,10 @@
 // One person, as members see them.
 import avatar { Avatar }
 import ../../src/account
+import ../../src/guests
+import ../../src/names { Named }
 import ../../src/people { Entry }
+import ./guest_case { GuestCase }
 import ./layout { Shell }
 import ./parts { byline, standing_of }
 import ./roll_menu { RollMenu }
@@ -9,6 +12,7 @@ import ./roll_menu { RollMenu }
 view PersonScreen(id: Text) at "/people/{id}" in Shell {
   live me = await Server.account.me()
   live person = await Server.people.one(id)
+  live case = await Server.guests.case_for(id)
 
   <title>{@person.profile.name}</title>
   <header>
@@ -20,6 +24,10 @@ view PersonScreen(id: Text) at "/people/{id}" in Shell {
     }
   </header>
   if not @person.profile.about.is_blank() { <p class="written">{@person.profile.about}</p> }
+  if @case is some(case) {
+    guest = Named { id, name: @person.profile.name }
+    <GuestCase guest={guest} case={case} may_admit={@me.is_coordinator}/>
+  }
 }
 
 view Introduction(person: Entry) {

@@ -1,0 +1,7 @@
+.concern {
+  display: grid;
+  gap: 0.5rem;
+  padding: 0.875rem;
+  border-radius: var(--radius);
+  background: var(--warning-soft);
+}

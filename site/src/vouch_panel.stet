@@ -1,0 +1,74 @@
+// Where a member gives, changes or withdraws their own vouch.
+import calls
+import editing { Draft }
+import locale
+import ../../src/names { Named }
+import ../../src/vouches { OwnVouch }
+import ./layout { TextBox }
+
+pub view VouchPanel(guest: Named, own: OwnVouch) {
+  live decision = calls.deciding_on(own.backing)
+  var is_editing = false
+
+  <div class="card stack" tabindex="-1">
+    <h2>"Your vouch"</h2>
+    if own.is_given and (not @is_editing or own.shared_projects.is_empty()) {
+      <p>{summary(own)}</p>
+      <div class="row">
+        if not own.shared_projects.is_empty() {
+          <button on.click={@is_editing = true}>"Change vouch"</button>
+        }
+        <button class="ghost" on.click={await Server.vouches.withdraw(guest.id, @decision.seen)}>
+          "Withdraw vouch"
+        </button>
+      </div>
+    } else if own.shared_projects.is_empty() {
+      <p class="muted">"You can vouch for {guest.name} once you've shared a project."</p>
+    } else {
+      <VouchForm guest={guest} own={own} on.close={@is_editing = false}/>
+    }
+  </div>
+}
+
+fn summary(own: OwnVouch) -> Text {
+  cited = own.shared_projects.filter(it => own.backing.project_ids.has(it.id))
+  if cited.is_empty() {
+    return "Your vouch doesn't count, since it no longer cites a shared project."
+  }
+
+  "You've vouched, citing {locale.list(cited.map(it => it.name))}."
+}
+
+view VouchForm(guest: Named, own: OwnVouch, on.close) {
+  var draft = Draft.of(own.backing)
+
+  <form
+    edits={edit @draft}
+    key={guest.id}
+    on.submit={
+      await Server.vouches.give(guest.id, form)
+      on.close()
+    }
+  >
+    <fieldset>
+      <legend>"Projects that you can speak to"</legend>
+      for project in own.shared_projects {
+        <label>
+          <input type="checkbox" checked={edit @draft.project_ids} value={project.id}/>
+          {project.name}
+        </label>
+      }
+      <small class="muted">"Tick all that apply. You count once, on whichever helps most."</small>
+    </fieldset>
+    <TextBox label="What stood out" value={edit @draft.note} placeholder="Optional"/>
+    <small class="muted">"Members see this now, and {guest.name} will once admitted."</small>
+    <footer>
+      if own.is_given {
+        <button type="button" on.click={on.close()}>"Cancel"</button>
+      }
+      <button class="primary">
+        if own.is_given { "Save vouch" } else { "Vouch" }
+      </button>
+    </footer>
+  </form>
+}

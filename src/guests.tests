@@ -1,0 +1,116 @@
+// Scenes on a guest's screen, with a tab for each member.
+import test_tabs { BrowserTab, css }
+import server/scenarios { becomes_true, wait }
+import ./account
+import ./helpers { admitting, coordinator, project_of, set_team, studio }
+import ./main { play }
+
+with scenarios, test_tabs
+
+fn seats(tab: BrowserTab) -> List<Text> { tab.texts(css(".seats .taken")) }
+
+fn write_concern(tab: BrowserTab, text: Str) {
+  tab.click("Raise a concern")
+  tab.type("What's worrying you?", text)
+}
+
+test "a member vouches, cites another project to make room, and withdraws" {
+  play(() => {
+    our = studio()
+    _ = (project_of("Dune", [our.gil.id]), project_of("Ember", [our.ann.id]))
+    our.bo.vouch(our.gil, [our.atlas])
+    tab = our.ann.open_tab("/people/{our.gil.id}")
+    expect tab.texts(css("fieldset label")) == ["Atlas", "Birch", "Coral"]
+    tab.click("Vouch")
+    expect tab.has_text(css("form"), "Choose at least one project")
+
+    tab.click(css("label", text: "Atlas"))
+    tab.click("Vouch")
+    expect seats(tab) == ["Ann on Atlas"] and tab.is_visible("1 of 3 vouches.")
+    tab.click("Change vouch")
+    tab.click(css("label", text: "Coral"))
+    tab.click("Save vouch")
+    expect seats(tab) == ["Ann on Coral", "Bo on Atlas"]
+    expect tab.is_visible("You've vouched, citing Atlas and Coral.")
+
+    tab.click("Withdraw vouch")
+    expect seats(tab) == ["Bo on Atlas"] and not tab.is_visible("Admit Gil")
+  })
+}
+
+test "a member whose citation has lapsed is told so, and can cite another project" {
+  play(() => {
+    our = studio()
+    our.ann.vouch(our.gil, [our.atlas])
+    set_team(our.atlas, [our.gil.id])
+    tab = our.ann.open_tab("/people/{our.gil.id}")
+    expect seats(tab).is_empty() and tab.has_text(css("main"), "Your vouch doesn't count")
+    tab.click("Change vouch")
+    tab.click(css("label", text: "Birch"))
+    tab.click("Save vouch")
+    expect seats(tab) == ["Ann on Birch"]
+  })
+}
+
+test "a concern puts admission on hold until its author withdraws it" {
+  play(() => {
+    our = studio()
+    our.give_three_vouches()
+    path = "/people/{our.gil.id}"
+    (tab, office) = (our.ann.open_tab(path), coordinator().open_tab(path))
+    write_concern(tab, "Missed two handovers.")
+    tab.click("Save concern")
+    expect becomes_true(5s, () => office.is_disabled("Admit Gil"))
+    expect office.is_visible("Missed two handovers.") and not office.is_visible("Withdraw concern")
+    expect office.is_visible("3 of 3 vouches. Admission is on hold while a concern is open.")
+
+    tab.click("Withdraw concern")
+    tab.click("Withdraw")
+    wait(5s)
+    gils_tab = our.gil.open_tab("/")
+    office.click("Admit Gil")
+    office.click("Admit")
+    expect office.is_visible("Gil is now a member.")
+    expect becomes_true(5s, () => gils_tab.is_visible("People"))
+  })
+}
+
+test "a concern that's saved while the coordinator is confirming stops the admission" {
+  play(() => {
+    our = studio()
+    our.give_three_vouches()
+    office = coordinator().open_tab("/people/{our.gil.id}")
+    office.click("Admit Gil")
+    _ = our.ann.send(Server.concerns.raise(our.gil.id, "Wait."))
+    wait(each(0s, 5s))
+    office.click("Admit")
+    expect office.is_visible("Gil wasn't admitted, because a member has an open concern.")
+    expect not our.gil.send(Server.account.me()).is_member
+  })
+}
+
+test "a member whose concern arrives after the admission is told that it's too late" {
+  play(() => {
+    our = studio()
+    our.give_three_vouches()
+    (tab, cora, call) =
+      (our.ann.open_tab("/people/{our.gil.id}"), coordinator(), admitting(our.gil))
+    write_concern(tab, "Wait.")
+    tab.set_network(:late_request(2s))
+    tab.click("Save concern")
+    cora.send(call)
+    expect becomes_true(10s, () => tab.has_text(css("body"), "Gil is already a member."))
+  })
+}
+
+test "a concern is raised once, whatever the network does" {
+  play(() => {
+    our = studio()
+    tab = our.ann.open_tab("/people/{our.gil.id}")
+    write_concern(tab, "Late.")
+    tab.set_network(each(:lost_request(1), :lost_reply(1), :repeat(5s)))
+    tab.click("Save concern")
+    wait(45s)
+    expect tab.texts(css(".concern .written")) == ["Late."]
+  })
+}
