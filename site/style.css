@@ -20,6 +20,7 @@ main { overflow-wrap: anywhere }
 
 /* Text that someone typed keeps its line breaks. */
 .written { max-width: 44rem; white-space: pre-line }
+.quote { font: 1.1rem / 1.45 var(--font-heading) }
 
 .signed-out { visibility: hidden }
 .sign-in-again { width: 26rem; border: 0; background: none; box-shadow: none }

@@ -62,6 +62,11 @@ pub fn guest_ids(db: State, _: Member) -> List<Text> {
   db.people.all().keys().filter(id => db.standing(id) is :guest)
 }
 
+// A guest's vouches, with the id of each one's member.
+pub fn vouches_for(db: State, _: Member, guest_id: Str) -> List<(Text, Vouch)> {
+  db.vouches.all().under(guest_id).map(row => (row.key().1, row.value()))
+}
+
 // A member's right to weigh in on someone who is still a guest.
 pub check Candidacy { pub readonly member_id: Text, pub readonly guest_id: Text }
 

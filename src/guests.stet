@@ -3,17 +3,32 @@ import server/backend { User }
 import ./access
 import ./admissions { Readiness }
 import ./concerns { OpenConcern }
+import ./evidence { GivenVouch, Opening }
+import ./names { Named }
 import ./state { State }
 import ./vouches { OwnVouch }
 
-pub data Case { readiness: Readiness, own_vouch: OwnVouch, concerns: List<OpenConcern> }
+pub data Case {
+  readiness: Readiness,
+  own_vouch: OwnVouch,
+  concerns: List<OpenConcern>,
+  projects: List<Named>,
+  vouches: List<GivenVouch>,
+  openings: List<Opening>,
+  most_possible: Int,
+}
 
 // This is none for someone who isn't a guest.
 export query case_for(user: User, db: State, id: Text) -> Case? {
-  if not access.guest_ids(db, access.as_member(db, user)).has(id) { return none }
+  member = access.as_member(db, user)
+  if not access.guest_ids(db, member).has(id) { return none }
   Case {
     readiness: admissions.readiness(user, db, id),
     own_vouch: vouches.mine(user, db, id),
     concerns: concerns.about(user, db, id),
+    projects: db.projects_of(id).map(project_id => names.project(db, project_id)),
+    vouches: evidence.vouches_for(db, member, id),
+    openings: evidence.openings(db, member, id),
+    most_possible: evidence.most_possible(db, member, id),
   }
 }

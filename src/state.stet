@@ -162,3 +162,9 @@ pub fn State.projects_of(self, person_id: Str) -> List<Text> {
 pub fn State.shared_projects(self, member_id: Str, guest_id: Str) -> List<Text> {
   @projects_of(guest_id).filter(id => @worked_together(member_id, guest_id, id))
 }
+
+// The ids of everyone on this person's projects, including their own.
+pub fn State.teammates(self, person_id: Str) -> List<Text> {
+  their_projects = @projects.all_with_key(it => it.worker, person_id).values()
+  @people.all().keys().filter(id => their_projects.any(project => project.team.has(id)))
+}

@@ -1,18 +1,65 @@
 // The part of a guest's screen where members weigh in, and a coordinator admits them.
+import locale
 import ../../src/guests { Case }
 import ../../src/names { Named }
 import ./concerns_panel { ConcernsPanel }
+import ./lineup { Lineup }
+import ./parts { PersonLink }
 import ./seats { Seats }
 import ./verdict { Verdict }
+import ./vouch_list { VouchList }
 import ./vouch_panel { VouchPanel }
 
 pub view GuestCase(guest: Named, case: Case, may_admit: Bool) {
-  <Seats counted={case.readiness.counted}/>
+  live counted = case.readiness.counted
+
+  <Seats counted={@counted}/>
   <Verdict guest={guest} readiness={case.readiness} may_admit={may_admit}/>
-  <div class="columns">
-    <div class="stack">
+  <div class="case">
+    <div class="stack actions">
       <VouchPanel guest={guest} own={case.own_vouch}/>
       <ConcernsPanel guest={guest} open={case.concerns}/>
     </div>
+    <div class="stack evidence">
+      if not case.vouches.is_empty() {
+        <div class="stack">
+          <hgroup>
+            <h2>"How the vouches line up"</h2>
+            <p>
+              "Each line is a citation. The bold ones count, and no two of them can share an end."
+            </p>
+          </hgroup>
+          <Lineup vouches={case.vouches} projects={case.projects} counted={@counted}/>
+        </div>
+      }
+      if @counted.size < 3 { <Openings guest={guest} case={case}/> }
+      if not case.vouches.is_empty() {
+        <div><h2>"What members say"</h2><VouchList vouches={case.vouches}/></div>
+      }
+    </div>
+  </div>
+}
+
+view Openings(guest: Named, case: Case) {
+  <div class="openings">
+    <h2>"Who could add the next one"</h2>
+    if case.most_possible < 3 {
+      <p class="muted">
+        "Even if everyone vouched, the work so far would give {case.most_possible} of 3. {guest.name} needs another project, with someone new."
+      </p>
+    } else if case.openings.is_empty() {
+      <p class="muted">
+        "No single vouch would help yet. Someone who has vouched has to cite more of their projects first."
+      </p>
+    }
+    <ul class="list">
+      for opening in case.openings key opening.member.id {
+        titles = opening.projects.map(it => it.name)
+        <li>
+          <PersonLink id={opening.member.id} name={opening.member.name}/>
+          <span class="muted end">"by citing {locale.list(titles, :disjunction)}"</span>
+        </li>
+      }
+    </ul>
   </div>
 }
