@@ -8,14 +8,18 @@ import ./roles
 import ./rows { Concern, Person, Project, Vouch }
 import ./state { State }
 
-// A caller who is a member. Only `as_member` can make one, so an export can't skip the test.
+// A caller who is a member. Only `find_member` can make one, so an export can't skip the test.
 pub check Member { pub readonly id: Text, pub readonly is_coordinator: Bool }
 
-pub fn as_member(db: State, user: User) -> Member {
-  claim succeeds == (db.standing(user.id) is :member)
+pub fn find_member(db: State, user: User) -> Member? {
+  claim (result is not none) == (db.standing(user.id) is :member)
 
-  if db.standing(user.id) is not :member { fail calls.forbidden("That's only for members.") }
+  if db.standing(user.id) is not :member { return none }
   Member { id: user.id, is_coordinator: is_coordinator(user) }
+}
+
+pub fn as_member(db: State, user: User) -> Member {
+  find_member(db, user) else fail calls.forbidden("That's only for members.")
 }
 
 pub fn as_coordinator(db: State, staff: Staff) -> Member { as_member(db, User.of_staff(staff)) }

@@ -21,7 +21,7 @@ test "each export refuses those that it isn't for" {
 // Each role is refused everything but what's listed after `except`.
 const not_for_guests = """
   /_calls/* except /_calls/account/* /_calls/reset/* /_calls/session /_calls/sign_out
-  /_calls/progress/mine
+  /_calls/progress/mine /_calls/board/cards
   """
 
 const founders: [Str] = ["Ann", "Bo", "Cy"]
@@ -80,7 +80,11 @@ test "only a coordinator can tell what someone's email address is" {
       () => cora.post_call(Server.roll.invite(ann)),
       () => cora.post_call(Server.roll.invite(Invitation { ..ann, email: "amy@example.com" })),
     )
-    _ = bo.client.post_call(admitting(guest("Gil")))
+
+    // The test can't make up the arguments for these two calls.
+    gil = guest("Gil")
+    bo.vouch(gil, [project_of("Atlas", [bo.id, gil.id])])
+    _ = bo.client.post_call(admitting(gil))
   })
 }
 

@@ -8,7 +8,7 @@ import ./rows { Admission, CountedVouch }
 import ./state { State }
 import ./tally
 
-pub type Stage = ready | on_hold | gathering
+pub type Stage = ready | gathering | on_hold
 
 // A member, and the project on which their vouch counts.
 pub data Pairing { member: Named, project: Named }

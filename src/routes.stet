@@ -4,6 +4,7 @@ import server/http
 import ./account
 import ./account_mail
 import ./admissions
+import ./board
 import ./concerns
 import ./guests
 import ./people
@@ -25,6 +26,7 @@ pub fn config() -> http.Config {
 pub fn add(edit router: backend.Router) {
   account.add_routes(edit router)
   admissions.add_routes(edit router)
+  board.add_routes(edit router)
   concerns.add_routes(edit router)
   guests.add_routes(edit router)
   people.add_routes(edit router)

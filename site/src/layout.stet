@@ -55,6 +55,9 @@ view Navigation() {
   live section = router.segments().first() else ""
 
   <nav>
+    <a href="/" aria-current={if @section == "" { "page" }}>
+      <Icon name={icons.door_open}/>"Guests"
+    </a>
     <a href="/projects" aria-current={if @section == "projects" { "page" }}>
       <Icon name={icons.layers}/>"Projects"
     </a>

@@ -1,0 +1,50 @@
+// Every guest at a glance, for a member's first screen.
+import server/backend { User }
+import ./access { Member }
+import ./account { Profile }
+import ./admissions { Readiness }
+import ./evidence
+import ./state { State }
+import ./tally
+
+// Where the member who is looking stands with a guest.
+pub type OwnPart = would_count | has_vouched | could_vouch | no_shared_work
+
+pub data Card {
+  key id: Text,
+  profile: Profile,
+  invited_at: Moment,
+  readiness: Readiness,
+  own_part: OwnPart,
+  has_own_concern: Bool,
+}
+
+// Those with the most vouches come first, and then those who have waited longest. A guest's first
+// screen asks for this too, and gets none.
+export query cards(user: User, db: State) -> List<Card>? {
+  member = try access.find_member(db, user)
+  unsorted = access.guest_ids(db, member).map(id => {
+    person = access.person(db, member, id)
+    Card {
+      id,
+      profile: person.profile,
+      invited_at: person.invited_at,
+      readiness: admissions.readiness(user, db, id),
+      own_part: own_part(db, member, id),
+      has_own_concern: access.concerns_about(db, user, id)
+        .any(((_, it)) => it.author_id == user.id),
+    }
+  })
+
+  unsorted.sorted_by(card => (-Int(card.readiness.counted.size), card.invited_at))
+}
+
+fn own_part(db: State, member: Member, guest_id: Str) -> OwnPart {
+  links = tally.links(db, guest_id)
+  if not evidence.helpful_projects(db, guest_id, member.id, links).is_empty() {
+    return :would_count
+  }
+
+  if links.any(link => link.member_id == member.id) { return :has_vouched }
+  if db.shared_projects(member.id, guest_id).is_empty() { :no_shared_work } else { :could_vouch }
+}
