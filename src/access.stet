@@ -5,7 +5,7 @@ import extra/text_order
 import server/backend { Staff, User }
 import server/private_rows { Private }
 import ./roles
-import ./rows { Concern, Person, Project, Vouch }
+import ./rows { Admission, Concern, Person, Project, Vouch }
 import ./state { State }
 
 // A caller who is a member. Only `find_member` can make one, so an export can't skip the test.
@@ -70,6 +70,8 @@ pub fn guest_ids(db: State, _: Member) -> List<Text> {
 pub fn vouches_for(db: State, _: Member, guest_id: Str) -> List<(Text, Vouch)> {
   db.vouches.all().under(guest_id).map(row => (row.key().1, row.value()))
 }
+
+pub fn admission(db: State, _: Member, id: Str) -> Admission? { db.admissions.get(id) }
 
 // A member's right to weigh in on someone who is still a guest.
 pub check Candidacy { pub readonly member_id: Text, pub readonly guest_id: Text }

@@ -7,6 +7,7 @@ import ./admissions
 import ./board
 import ./concerns
 import ./guests
+import ./history
 import ./people
 import ./progress
 import ./projects
@@ -29,6 +30,7 @@ pub fn add(edit router: backend.Router) {
   board.add_routes(edit router)
   concerns.add_routes(edit router)
   guests.add_routes(edit router)
+  history.add_routes(edit router)
   people.add_routes(edit router)
   progress.add_routes(edit router)
   projects.add_routes(edit router)

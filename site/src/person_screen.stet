@@ -2,21 +2,25 @@
 import avatar { Avatar }
 import ../../src/account
 import ../../src/guests
+import ../../src/history
 import ../../src/names { Named }
 import ../../src/people { Entry }
 import ./guest_case { GuestCase }
 import ./layout { Shell }
 import ./parts { byline, standing_of }
+import ./person_history { HowTheyJoined, TheirProjects }
 import ./roll_menu { RollMenu }
 
 view PersonScreen(id: Text) at "/people/{id}" in Shell {
   live me = await Server.account.me()
   live person = await Server.people.one(id)
   live case = await Server.guests.case_for(id)
+  live past = await Server.history.of(id)
 
   <title>{@person.profile.name}</title>
   <header>
     <Introduction person={@person}/>
+    if @past.is_founder { <span class="badge">"Founding member"</span> }
     if @person.is_me {
       <a class="button" href="/account">"Edit profile"</a>
     } else if @me.is_coordinator {
@@ -28,6 +32,8 @@ view PersonScreen(id: Text) at "/people/{id}" in Shell {
     guest = Named { id, name: @person.profile.name }
     <GuestCase guest={guest} case={case} may_admit={@me.is_coordinator}/>
   }
+  if @past.joining is some(joining) { <HowTheyJoined joining={joining}/> }
+  <TheirProjects listings={@past.projects}/>
 }
 
 view Introduction(person: Entry) {

@@ -1,0 +1,34 @@
+// The parts of a person's screen that say how they joined, and what they've worked on.
+import locale
+import ../../src/history { Joining }
+import ../../src/projects { Listing }
+import ./parts { byline }
+import ./seats { Seats }
+import ./vouch_list { VouchList }
+
+pub view HowTheyJoined(joining: Joining) {
+  <section>
+    <hgroup>
+      <h2>"Vouched in"</h2>
+      <p>"Admitted by {joining.admitted_by} on {locale.moment_date(joining.admitted_at)}"</p>
+    </hgroup>
+    <Seats counted={joining.counted}/>
+    <VouchList vouches={joining.vouches}/>
+  </section>
+}
+
+pub view TheirProjects(listings: [Listing]) {
+  <section class="their-projects">
+    <h2>"Projects"</h2>
+    if listings.is_empty() { <p class="muted">"None have been recorded yet."</p> }
+    <ul class="list">
+      for listing in listings {
+        details = listing.details
+        <li>
+          <div><a href="/projects/{listing.id}">{details.title}</a></div>
+          <span class="muted">{byline([details.client, "{details.year}"])}</span>
+        </li>
+      }
+    </ul>
+  </section>
+}

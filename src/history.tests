@@ -1,0 +1,36 @@
+import calls { Seen }
+import test_tabs { css }
+import server/scenarios
+import ./helpers { admitting, coordinator, founder, project_of, studio }
+import ./main { play }
+import ./roll
+
+with scenarios, test_tabs
+
+test "a new member's screen keeps how they joined, even if a project or a voucher goes" {
+  play(() => {
+    (our, cora) = (studio(), coordinator())
+    _ = project_of("Dune", [our.ann.id])
+    our.give_three_vouches()
+    our.ann.vouch(our.gil, [our.atlas], "Calm under pressure.")
+    cora.send(admitting(our.gil))
+    atlas = cora.send(Server.projects.one(our.atlas))
+    cora.send(Server.projects.delete(atlas.id, Seen.of(atlas.details)))
+    cora.send(Server.roll.set_left(our.bo.id, true))
+
+    tab = our.gil.open_tab("/people/{our.gil.id}")
+    expect tab.texts(css(".seats li")) == ["Ann on Atlas", "Bo on Birch", "Cy on Coral"]
+    expect tab.is_visible("Admitted by Coordinator on Mar 1, 2027")
+    expect tab.is_visible("“Calm under pressure.”") and not tab.is_visible("Raise a concern")
+    expect tab.texts(css(".their-projects a")) == ["Coral", "Birch"]
+    expect not tab.is_visible("Founding member")
+  })
+}
+
+test "anyone who came in without vouches is shown as a founding member" {
+  play(() => {
+    ann = founder("Ann")
+    tab = founder("Bo").open_tab("/people/{ann.id}")
+    expect tab.is_visible("Founding member") and not tab.is_visible("Vouched in")
+  })
+}
