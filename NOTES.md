@@ -40,7 +40,7 @@ People and projects:
 - A citation counts only while its author is still a member, and both people are on that project's team. If a team is corrected, a project is deleted or the author leaves, the count can drop. An admission that has been made stands.
 - A vouch and a concern are independent. A member may have both, and raising a concern never changes the guest's count.
 - A member may raise several concerns. A concern can't be edited, and a withdrawn one is deleted.
-- Once a guest is admitted, their vouches can't be changed, and they can read them like any member.
+- A guest is emailed when they're admitted. Their vouches can't be changed after that, and they can read them like any member.
 - A guest who has left can't be vouched for or admitted. If they come back, their vouches and concerns are as they were.
 - An invitation can be deleted only until it's accepted, and only while no project, vouch or concern names that person.
 - A coordinator can demote any other coordinator or mark them as having left, but can't do either to themselves.

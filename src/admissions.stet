@@ -7,6 +7,7 @@ import ./names { Named }
 import ./rows { Admission, CountedVouch }
 import ./state { State }
 import ./tally
+import ./welcome_mail
 
 pub type Stage = ready | gathering | on_hold
 
@@ -45,6 +46,7 @@ export mutation admit(
   seen.check_unchanged(links.map(link => Pairing(db, link)))
   vouches = links.map(link => CountedVouch { link, project_title: db.title_of(link.project_id) })
   db.admissions.insert(guest_id, Admission { vouches, admitted_by: staff.id, admitted_at: tx.now })
+  welcome_mail.add(edit tx, guest_id)
 }
 
 // Returns the three vouches on which a guest can be admitted, or says why they can't be.

@@ -15,6 +15,7 @@ import ./reset
 import ./roll
 import ./state { database }
 import ./vouches
+import ./welcome_mail
 
 // To keep one user from filling the server, add `calls_per_tenant` (`stet doc OVERLOAD`).
 pub fn config() -> http.Config {
@@ -39,6 +40,7 @@ pub fn add(edit router: backend.Router) {
   vouches.add_routes(edit router)
   backend.add_sign_out(edit router, database)
   router.background(() => account_mail.send_links(database))
+  router.background(() => welcome_mail.send_all())
 }
 
 // Says who sent each request.
