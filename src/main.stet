@@ -15,6 +15,7 @@ import server/saved_state
 import ./access
 import ./roll
 import ./routes
+import ./secrecy  // so that it's proved
 import ./state { database }
 
 // Nothing looks inside a saved concern but the rules, and one function that only reads for members.

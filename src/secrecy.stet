@@ -1,0 +1,50 @@
+// Proofs that a guest learns nothing about concerns. Nothing calls these functions, but
+// `stet prove` shows that each returns true, whatever it's given.
+import calls { CallError }
+import error
+import server/backend { Tx, User }
+import ./admissions
+import ./board
+import ./concerns
+import ./guests
+import ./progress
+import ./state { State }
+import ./rows
+
+// The exports that show or change concerns give a guest the same answer, whatever is saved.
+pub fn guests_are_turned_away(
+  edit db: State,
+  edit tx: Tx,
+  user: User,
+  guest_id: Text,
+  concern_id: Text,
+  text: rows.ConcernText,
+) -> Bool fails nothing {
+  claim result
+
+  if db.standing(user.id) is :member { return true }
+  (board.cards(user, db) catch _ { return false }) is none
+    and is_refused(() => { _ = concerns.about(user, db, guest_id) })
+    and is_refused(() => { _ = guests.case_for(user, db, guest_id) })
+    and is_refused(() => { _ = admissions.readiness(user, db, guest_id) })
+    and is_refused(() => { _ = concerns.raise(user, edit db, edit tx, guest_id, text) })
+    and is_refused(() => concerns.withdraw(user, edit db, guest_id, concern_id))
+}
+
+fn is_refused(call: fn() fails CallError | error.Error) -> Bool {
+  call() catch failure {
+    return failure is CallError(refusal) and refusal.message == "That's only for members."
+  }
+
+  false
+}
+
+// A guest's own screen is the same if the concerns are swapped for any others, or for none.
+pub fn progress_ignores_concerns(edit db: State, user: User, other: State) -> Bool fails nothing {
+  claim result
+
+  before = progress.mine(user, db) catch _ { return false }
+  db.concerns = copy other.concerns
+  after = progress.mine(user, db) catch _ { return false }
+  before == after
+}
