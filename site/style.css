@@ -15,8 +15,13 @@
 .place-2 { --place-color: light-dark(#2f6f8f, #5aa3c7) }
 
 h1 { font-size: clamp(1.8rem, 4vw, 2.4rem); font-weight: 500; line-height: 1.15 }
-h2 { font-size: 1.4rem; font-weight: 500 }
+h2 { font: 500 1.45rem / 1.25 var(--font-heading) }
 main { overflow-wrap: anywhere }
+.list > li { align-items: center }
+
+@media (width >= 48rem) {
+  tbody td { height: 3.5rem }
+}
 
 /* Text that someone typed keeps its line breaks. */
 .written { max-width: 44rem; white-space: pre-line }

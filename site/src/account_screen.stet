@@ -15,7 +15,7 @@ view AccountScreen() at "/account" in Shell {
     </hgroup>
   </header>
   <div class="columns">
-    <section class="wide"><h2>"Profile"</h2><ProfileForm profile={@me.profile}/></section>
+    <section><h2>"Profile"</h2><ProfileForm profile={@me.profile}/></section>
     <section><h2>"Password"</h2><PasswordForm/></section>
   </div>
 }

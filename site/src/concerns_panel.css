@@ -5,3 +5,5 @@
   border-radius: var(--radius);
   background: var(--warning-soft);
 }
+
+.concern > * { margin: 0 }

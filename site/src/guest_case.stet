@@ -57,7 +57,7 @@ view Openings(guest: Named, case: Case) {
         titles = opening.projects.map(it => it.name)
         <li>
           <PersonLink id={opening.member.id} name={opening.member.name}/>
-          <span class="muted end">"by citing {locale.list(titles, :disjunction)}"</span>
+          <span class="muted">"by citing {locale.list(titles, :disjunction)}"</span>
         </li>
       }
     </ul>

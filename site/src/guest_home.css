@@ -2,3 +2,4 @@
 .progress hgroup { display: grid; gap: 0.5rem }
 .emblem { font-size: clamp(4rem, 14vw, 8rem) }
 .steps { display: grid; gap: 0.75rem; padding-inline-start: 1.25rem }
+.list small { white-space: normal }

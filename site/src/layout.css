@@ -15,7 +15,7 @@
   color: var(--foreground);
 }
 
-.doorway > aside > p { max-width: 28rem }
+.doorway > aside > p { max-width: 30rem; margin: 0 }
 .emblem { font-size: clamp(2.5rem, 8vw, 6.5rem) }
 .motto { font: clamp(1.5rem, 3.4vw, 3rem) / 1.12 var(--font-heading); letter-spacing: -0.02em }
 

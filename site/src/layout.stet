@@ -74,7 +74,7 @@ pub view Doorway(children: view()) {
   <div class="doorway">
     <aside class="dark">
       <Marks count={3} class="emblem"/>
-      <p class="motto">"Three people. Three projects. Then you're one of us."</p>
+      <p class="motto">"Three people."<br/>"Three projects."<br/>"Then you're one of us."</p>
       <p class="muted">
         "Guests join the collective once three different members vouch for them, each from a different project."
       </p>

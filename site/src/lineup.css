@@ -12,17 +12,19 @@ a {
   display: flex;
   align-items: center;
   gap: 0.5rem;
-  padding: 0.4rem 0.75rem;
+  min-height: 2.25rem;
+  padding: 0.2rem 0.75rem;
   border: 1px solid var(--border);
   border-radius: var(--radius);
   background: var(--card);
   color: var(--muted-foreground);
+  line-height: 1.2;
   text-decoration: none;
 }
 
 a:hover { background: var(--secondary) }
 a.counted { border-color: var(--place-color); color: var(--foreground); font-weight: 550 }
-a > span { overflow: hidden; text-overflow: ellipsis; white-space: nowrap }
+a > span { display: -webkit-box; overflow: hidden; -webkit-box-orient: vertical; -webkit-line-clamp: 2 }
 
 .threads { width: 100% }
 path { fill: none; stroke: var(--input); stroke-width: 1px; vector-effect: non-scaling-stroke }

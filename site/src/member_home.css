@@ -16,6 +16,7 @@
 .who { display: flex; align-items: center; gap: 0.75rem }
 .portrait { flex: none; width: 2.75rem; height: 2.75rem; font-size: 1rem }
 .emblem { font-size: 2.5rem }
+.empty > .emblem { margin-bottom: 1rem; font-size: 4rem }
 .footing { padding-top: 0.75rem; border-top: 1px solid var(--border); font-size: 0.8125rem }
 
 h3 { font: 500 1.25rem / 1.2 var(--font-heading) }

@@ -1,0 +1,1 @@
+.row-link { font: 500 1.15rem var(--font-heading) }
