@@ -34,6 +34,7 @@ test "a member vouches, cites another project to make room, and withdraws" {
     expect tab.is_visible("You've vouched, citing Atlas and Coral.")
 
     tab.click("Withdraw vouch")
+    tab.click("Withdraw")
     expect seats(tab) == ["Bo on Atlas"] and not tab.is_visible("Admit Gil")
   })
 }

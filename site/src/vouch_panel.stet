@@ -2,6 +2,7 @@
 import calls
 import editing { Draft }
 import locale
+import widgets/dialog
 import ../../src/names { Named }
 import ../../src/vouches { OwnVouch }
 import ./layout { TextBox }
@@ -9,6 +10,13 @@ import ./layout { TextBox }
 pub view VouchPanel(guest: Named, own: OwnVouch) {
   live decision = calls.deciding_on(own.backing)
   var is_editing = false
+
+  fn withdraw() {
+    detail = "What you wrote will be deleted, and {guest.name}'s count may drop."
+    if await dialog.confirm("Withdraw your vouch?", detail, accept: "Withdraw") {
+      await Server.vouches.withdraw(guest.id, @decision.seen)
+    }
+  }
 
   <div class="card stack" tabindex="-1">
     <h2>"Your vouch"</h2>
@@ -18,9 +26,7 @@ pub view VouchPanel(guest: Named, own: OwnVouch) {
         if not own.shared_projects.is_empty() {
           <button on.click={@is_editing = true}>"Change vouch"</button>
         }
-        <button class="ghost" on.click={await Server.vouches.withdraw(guest.id, @decision.seen)}>
-          "Withdraw vouch"
-        </button>
+        <button class="ghost" on.click={await withdraw()}>"Withdraw vouch"</button>
       </div>
     } else if own.shared_projects.is_empty() {
       <p class="muted">"You can vouch for {guest.name} once you've shared a project."</p>
