@@ -1,6 +1,6 @@
 import test_tabs { css }
 import server/scenarios { checkpoint }
-import ./helpers { coordinator, founder, guest, mail_to }
+import ./helpers { admitting, coordinator, founder, guest, mail_to, studio }
 import ./main { play }
 
 with scenarios, test_tabs
@@ -40,6 +40,21 @@ test "a coordinator invites a guest, and then thinks better of it" {
     tab.click("Delete the invitation")
     tab.click("Delete")
     expect tab.is_visible("1 member and 0 guests")
+  })
+}
+
+test "after the first admission, the form only invites guests" {
+  play(() => {
+    our = studio()
+    our.give_three_vouches()
+    coordinator().send(admitting(our.gil))
+    tab = coordinator().open_tab("/people")
+    tab.click("Invite someone")
+    expect not tab.is_visible("A founding member")
+    tab.type("Their name", "Hana")
+    tab.type("Their email", "hana@example.com")
+    tab.click("Send invitation")
+    expect tab.is_visible("5 members and 1 guest")
   })
 }
 

@@ -1,4 +1,4 @@
-import server/scenarios { anonymous, checkpoint }
+import server/scenarios { anonymous, checkpoint, day, wait }
 import ./account
 import ./helpers { coordinator, founder, guest, invitation, mailed_code, signed_in }
 import ./main { play }
@@ -34,6 +34,21 @@ test "inviting someone again ends their old link" {
     expect cora.send(Server.roll.invite_again(id)) fails e
       and e.message == "They've already accepted their invitation."
     expect cora.send(Server.roll.delete_invitation(id)) fails e and e.code == "in_use"
+  })
+}
+
+test "an invitation runs out after a week, and a new one still works" {
+  play(() => {
+    start = checkpoint()
+    id = coordinator().send(Server.roll.invite(invitation("Gil", :guest)))
+    old_code = mailed_code("Gil", start)
+    wait(day * 8)
+    expect anonymous().send(Server.reset.set_password(old_code, "a-password")) fails e
+      and e.message.contains("expired")
+
+    since = checkpoint()
+    coordinator().send(Server.roll.invite_again(id))
+    anonymous().send(Server.reset.set_password(mailed_code("Gil", since), "a-password"))
   })
 }
 

@@ -147,3 +147,10 @@ test "a guest never becomes a founder, and none is invited after the first admis
   expect not is_allowed("cora", db => db.people.put("gil", person(:founder)))
   expect not is_allowed("cora", with_gil_admitted(), db => db.people.put("di", person(:founder)))
 }
+
+test "the server's settings can add a coordinator, even after the first admission" {
+  var before = with_gil_admitted()
+  before.people.remove("cora")
+  expect is_allowed("cora", before, db => db.people.put("cora", person(:founder)))
+  expect not is_allowed("di", before, db => db.people.put("di", person(:founder)))
+}
