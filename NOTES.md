@@ -38,6 +38,7 @@ People and projects:
 ## Other rules
 - A member has one vouch for each guest. It may cite several projects, and the app picks the one that helps most.
 - A citation counts only while its author is still a member, and both people are on that project's team. If a team is corrected, a project is deleted or the author leaves, the count can drop. An admission that has been made stands.
+- No two projects have the same title, whatever its capitals and spacing, so that one can't be recorded twice by mistake.
 - A vouch and a concern are independent. A member may have both, and raising a concern never changes the guest's count.
 - A member may raise several concerns. A concern can't be edited, and a withdrawn one is deleted.
 - A guest is emailed when they're admitted. Their vouches can't be changed after that, and they can read them like any member.
