@@ -53,6 +53,20 @@ test "a member whose citation has lapsed is told so, and can cite another projec
   })
 }
 
+test "the coordinator is told what stands in a guest's way, and can't press Admit" {
+  play(() => {
+    our = studio()
+    our.ann.vouch(our.gil, [our.atlas])
+    office = coordinator().open_tab("/people/{our.gil.id}")
+    expect office.is_visible("1 of 3 vouches. They can be admitted once they have all three.")
+    expect office.is_disabled("Admit Gil") and not office.is_visible("Vouch")
+
+    for member in [our.bo, our.cy] { _ = member.send(Server.concerns.raise(our.gil.id, "Late.")) }
+    office.reload()
+    expect office.is_visible("1 of 3 vouches. Admission is on hold while 2 concerns are open.")
+  })
+}
+
 test "a concern puts admission on hold until its author withdraws it" {
   play(() => {
     our = studio()

@@ -2,6 +2,7 @@ import test_tabs { css }
 import server/scenarios { checkpoint }
 import ./helpers { admitting, coordinator, founder, guest, mail_to, studio }
 import ./main { play }
+import ./roll
 
 with scenarios, test_tabs
 
@@ -40,6 +41,24 @@ test "a coordinator invites a guest, and then thinks better of it" {
     tab.click("Delete the invitation")
     tab.click("Delete")
     expect tab.is_visible("1 member and 0 guests")
+  })
+}
+
+test "a coordinator shares their role, takes it back, and brings back someone who has left" {
+  play(() => {
+    (cora, ann) = (coordinator(), founder("Ann"))
+    cora.send(Server.roll.set_left(ann.id, true))
+    tab = cora.open_tab("/people/{ann.id}")
+    steps = [
+      ("Bring back", "Member"),
+      ("Make a coordinator", "Coordinator"),
+      ("Remove as coordinator", "Member"),
+    ]
+    for (choice, standing) in steps {
+      tab.click("Manage")
+      tab.click(choice)
+      expect tab.is_visible("{standing} · ann@example.com")
+    }
   })
 }
 
