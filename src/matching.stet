@@ -27,6 +27,8 @@ pub fn best_set(links: [Link]) -> List<Link> {
     if is_one_of_three(link, links) { result.size == 3 }
   }
 
+  claim result.size == most_separate(link => links.has(link))
+
   // Any member can be swapped into a set that lacks them, in place of whoever has their project. So
   // it's enough to try the sets that have the first member in them.
   anchor = links.first() else return []
@@ -87,4 +89,35 @@ pub spec fn is_one_of_three(a: Link, links: [Link]) -> Bool {
 
 spec fn most_with(link: Link, links: [Link]) -> Int {
   if is_one_of_three(link, links) { 3 } else if is_one_of_two(link, links) { 2 } else { 1 }
+}
+
+// The size of the largest set of allowed links that has no member or project twice, up to three.
+pub spec fn most_separate(is_allowed: fn(Link) -> Bool) -> Int {
+  opaque
+
+  has_one = any a: Link { is_allowed(a) }
+  has_two = any a: Link {
+    any b: Link { is_allowed(a) and is_allowed(b) and differ(a, b) }
+  }
+
+  has_three = any a: Link {
+    any b: Link {
+      any c: Link {
+        is_allowed(a)
+          and is_allowed(b)
+          and is_allowed(c)
+          and differ(a, b)
+          and differ(a, c)
+          and differ(b, c)
+      }
+    }
+  }
+
+  if has_three { 3 } else if has_two { 2 } else if has_one { 1 } else { 0 }
+}
+
+// Only which links are allowed matters, and not how that's worked out.
+pub proof fn same_links_same_most(one: fn(Link) -> Bool, other: fn(Link) -> Bool) {
+  require every link: Link { one(link) == other(link) }
+  claim most_separate(one) == most_separate(other)
 }

@@ -9,6 +9,8 @@ pub data OwnProject { key title: Text, client: Text, year: Int, teammates: List<
 pub data Progress { count: Int, projects: List<OwnProject> }
 
 export query mine(user: User, db: State) -> Progress {
+  claim succeeds and result.count == tally.true_count(db, user.id)
+
   projects = access.own_projects(db, user).map(project => OwnProject {
     title: project.title,
     client: project.client,

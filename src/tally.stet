@@ -44,10 +44,20 @@ pub fn counted(db: State, guest_id: Str) -> List<Link> {
   claim every link in result { rules.stands(db, guest_id, link) }
   claim result.size <= 3 and matching.repeats_nothing(result)
   claim (result.size == 3) == has_three(db, guest_id)
+  claim result.size == true_count(db, guest_id)
 
-  set = matching.best_set(links(db, guest_id))
+  sound = links(db, guest_id)
+  proof matching.same_links_same_most(link => sound.has(link), link => rules.stands(db, guest_id, link))
+  set = matching.best_set(sound)
   prove if set.size == 3 { rules.are_enough(db, guest_id, set[0], set[1], set[2]) }
   set
+}
+
+// ## What the claims mean
+
+// The most vouches that stand for this guest with no member or project twice, up to three.
+pub spec fn true_count(db: State, guest_id: Str) -> Int {
+  matching.most_separate(link => rules.stands(db, guest_id, link))
 }
 
 pub spec fn has_three(db: State, guest_id: Str) -> Bool {
