@@ -5,6 +5,7 @@ import ./access
 import ./matching { Link, needed }
 import ./names { Named }
 import ./rows { Admission, CountedVouch }
+import ./rules
 import ./state { State }
 import ./tally
 import ./welcome_mail
@@ -21,6 +22,10 @@ pub fn Pairing.new(db: State, link: Link) -> Pairing {
 pub data Readiness { stage: Stage, counted: List<Pairing>, open_concerns: Int }
 
 export query readiness(user: User, db: State, guest_id: Text) -> Readiness {
+  claim succeeds == (db.standing(user.id) is :member)
+  claim if succeeds { is_true_of(db, guest_id, result) }
+  claim if succeeds { result.counted.map(link_of) == tally.counted(db, guest_id) }
+
   open_concerns = access.concerns_about(db, user, guest_id).size
   counted = tally.counted(db, guest_id).map(link => Pairing(db, link))
   Readiness { stage: stage_of(open_concerns, counted.size), counted, open_concerns }
@@ -67,4 +72,25 @@ fn grounds(db: State, guest_id: Str) -> List<Link> {
   }
 
   links
+}
+
+// ## What the claims mean
+
+// Whether everything that a member reads here about this guest is so.
+pub spec fn is_true_of(db: State, guest_id: Str, shown: Readiness) -> Bool {
+  open_concerns = db.concerns.count_under(guest_id)
+  shown.open_concerns == open_concerns
+    and (shown.stage is :on_hold) == (open_concerns > 0)
+    and (shown.stage is :ready) == (open_concerns == 0 and tally.has_three(db, guest_id))
+    and shown.counted.size == tally.true_count(db, guest_id)
+    and matching.repeats_nothing(shown.counted.map(link_of))
+    and every pairing in shown.counted {
+      rules.stands(db, guest_id, link_of(pairing))
+        and db.people.get(pairing.member.id)?.profile.name == pairing.member.name
+        and db.projects.get(pairing.project.id)?.title == pairing.project.name
+    }
+}
+
+spec fn link_of(pairing: Pairing) -> Link {
+  Link { member_id: pairing.member.id, project_id: pairing.project.id }
 }

@@ -22,6 +22,18 @@ pub data Card {
 // Those with the most vouches come first, and then those who have waited longest. A guest's first
 // screen asks for this too, and gets none.
 export query cards(user: User, db: State) -> List<Card>? {
+  // A member gets a card for every guest and for nobody else, and each card is about its own guest.
+  claim if succeeds { (result is not none) == (db.standing(user.id) is :member) }
+  claim if succeeds and result is some(shown) {
+    every id: Text {
+      shown.any(card => card.id == id) == (db.standing(id) is :guest)
+    }
+  }
+
+  claim if succeeds and result is some(shown) {
+    every card in shown { admissions.is_true_of(db, card.id, card.readiness) }
+  }
+
   member = try access.find_member(db, user)
   unsorted = access.guest_ids(db, member).map(id => {
     person = access.person(db, member, id)

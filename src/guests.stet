@@ -20,6 +20,10 @@ pub data Case {
 
 // This is none for someone who isn't a guest.
 export query case_for(user: User, db: State, id: Text) -> Case? {
+  claim succeeds == (db.standing(user.id) is :member)
+  claim if succeeds { (result is not none) == (db.standing(id) is :guest) }
+  claim if succeeds and result is some(case) { admissions.is_true_of(db, id, case.readiness) }
+
   member = access.as_member(db, user)
   if not access.guest_ids(db, member).has(id) { return none }
   Case {
