@@ -77,6 +77,8 @@ pub fn admission(db: State, _: Member, id: Str) -> Admission? { db.admissions.ge
 pub check Candidacy { pub readonly member_id: Text, pub readonly guest_id: Text }
 
 pub fn candidacy(db: State, user: User, guest_id: Str) -> Candidacy {
+  claim succeeds == (db.standing(user.id) is :member and db.standing(guest_id) is :guest)
+
   name = person(db, as_member(db, user), guest_id).profile.name
   match db.standing(guest_id) {
     :guest => Candidacy { member_id: user.id, guest_id }

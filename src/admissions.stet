@@ -19,6 +19,8 @@ pub fn Pairing.new(db: State, link: Link) -> Pairing {
   Pairing { member: names.person(db, link.member_id), project: names.project(db, link.project_id) }
 }
 
+fn pairings(db: State, links: [Link]) -> List<Pairing> { links.map(link => Pairing(db, link)) }
+
 pub data Readiness { stage: Stage, counted: List<Pairing>, open_concerns: Int }
 
 export query readiness(user: User, db: State, guest_id: Text) -> Readiness {
@@ -27,7 +29,7 @@ export query readiness(user: User, db: State, guest_id: Text) -> Readiness {
   claim if succeeds { result.counted.map(link_of) == tally.counted(db, guest_id) }
 
   open_concerns = access.concerns_about(db, user, guest_id).size
-  counted = tally.counted(db, guest_id).map(link => Pairing(db, link))
+  counted = pairings(db, tally.counted(db, guest_id))
   Readiness { stage: stage_of(open_concerns, counted.size), counted, open_concerns }
 }
 
@@ -46,9 +48,26 @@ export mutation admit(
   guest_id: Text,
   seen: Seen<List<Pairing>>,
 ) {
+  claim succeeds
+    == (old db.standing(User.of_staff(staff).id) is :member
+      and old db.standing(guest_id) is :guest
+      and old db.concerns.count_under(guest_id) == 0
+      and tally.has_three(old db, guest_id)
+      and seen.value == pairings(old db, tally.counted(old db, guest_id)))
+
+  // This guest and nobody else becomes a member, on the three that the coordinator saw.
+  claim if succeeds { db.standing(guest_id) is :member }
+  claim if succeeds {
+    db.admissions.get(guest_id) is some(record)
+      and record.admitted_by == staff.id
+      and record.vouches.map(it => it.link) == seen.value.map(link_of)
+  }
+
+  claim every id: Text { id == guest_id or db.standing(id) == (old db).standing(id) }
+
   _ = access.candidacy(db, User.of_staff(staff), guest_id)
   links = grounds(db, guest_id)
-  seen.check_unchanged(links.map(link => Pairing(db, link)))
+  seen.check_unchanged(pairings(db, links))
   vouches = links.map(link => CountedVouch { link, project_title: db.title_of(link.project_id) })
   db.admissions.insert(guest_id, Admission { vouches, admitted_by: staff.id, admitted_at: tx.now })
   welcome_mail.add(edit tx, guest_id)

@@ -13,6 +13,7 @@ import server/http
 import server/private_rows
 import server/saved_state
 import ./access
+import ./outcomes  // so that it's proved
 import ./roll
 import ./routes
 import ./secrecy  // so that it's proved
