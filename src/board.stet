@@ -4,6 +4,7 @@ import ./access { Member }
 import ./account { Profile }
 import ./admissions { Readiness }
 import ./evidence
+import ./matching { Link }
 import ./state { State }
 import ./tally
 
@@ -23,7 +24,7 @@ pub data Card {
 // screen asks for this too, and gets none.
 export query cards(user: User, db: State) -> List<Card>? {
   // A member gets a card for every guest and for nobody else, and each card is about its own guest.
-  claim if succeeds { (result is not none) == (db.standing(user.id) is :member) }
+  claim succeeds and (result is not none) == (db.standing(user.id) is :member)
   claim if succeeds and result is some(shown) {
     every id: Text {
       shown.any(card => card.id == id) == (db.standing(id) is :guest)
@@ -32,6 +33,12 @@ export query cards(user: User, db: State) -> List<Card>? {
 
   claim if succeeds and result is some(shown) {
     every card in shown { admissions.is_true_of(db, card.id, card.readiness) }
+  }
+
+  claim if succeeds and result is some(shown) {
+    every card in shown {
+      (card.own_part is :would_count) == could_add_one(db, card.id, user.id)
+    }
   }
 
   member = try access.find_member(db, user)
@@ -52,6 +59,8 @@ export query cards(user: User, db: State) -> List<Card>? {
 }
 
 fn own_part(db: State, member: Member, guest_id: Str) -> OwnPart {
+  claim (result is :would_count) == could_add_one(db, guest_id, member.id)
+
   links = tally.links(db, guest_id)
   if not evidence.helpful_projects(db, guest_id, member.id, links).is_empty() {
     return :would_count
@@ -59,4 +68,10 @@ fn own_part(db: State, member: Member, guest_id: Str) -> OwnPart {
 
   if links.any(link => link.member_id == member.id) { return :has_vouched }
   if db.shared_projects(member.id, guest_id).is_empty() { :no_shared_work } else { :could_vouch }
+}
+
+spec fn could_add_one(db: State, guest_id: Str, member_id: Str) -> Bool {
+  any project_id: Text {
+    evidence.would_raise(db, guest_id, Link { member_id, project_id })
+  }
 }

@@ -2,6 +2,7 @@
 import ./access { Member }
 import ./matching { Link, needed }
 import ./names { Named }
+import ./rules
 import ./state { State }
 import ./tally
 
@@ -41,35 +42,128 @@ table weight(is_sound: Bool, is_counted: Bool) -> Weight {
 }
 
 pub fn openings(db: State, _: Member, guest_id: Str) -> List<Opening> {
+  claim are_the_openings(db, guest_id, result)
+
   links = tally.links(db, guest_id)
-  db.teammates(guest_id).filter_map(member_id => {
-    projects = helpful_projects(db, guest_id, member_id, links).map(id => names.project(db, id))
-    if projects.is_empty() {
-      none
-    } else {
-      some(Opening { member: names.person(db, member_id), projects })
-    }
-  })
+  everyone = db.teammates(guest_id).map(member_id => opening_for(db, guest_id, member_id, links))
+  everyone.filter(opening => not opening.projects.is_empty())
+}
+
+fn opening_for(db: State, guest_id: Str, member_id: Str, links: List<Link>) -> Opening {
+  proved require tally.are_all_that_stand(db, guest_id, links)
+  claim result.member.id == member_id
+  claim every project_id: Text {
+    lists(result, project_id) == would_raise(db, guest_id, Link { member_id, project_id })
+  }
+
+  projects = helpful_projects(db, guest_id, member_id, links).map(id => names.project(db, id))
+  Opening { member: names.person(db, member_id), projects }
 }
 
 // The projects on which one more citation by this member would add to the guest's `links`.
 pub fn helpful_projects(db: State, guest_id: Str, member_id: Str, links: List<Link>) -> List<Text> {
+  proved require tally.are_all_that_stand(db, guest_id, links)
+  claim every project_id: Text {
+    result.has(project_id) == would_raise(db, guest_id, Link { member_id, project_id })
+  }
+
+  proof matching.same_links_same_most(
+    link => links.has(link),
+    link => rules.stands(db, guest_id, link),
+  )
   count = matching.best_set(links).size
   if count == needed or db.standing(member_id) is not :member { return [] }
   db.shared_projects(member_id, guest_id).filter(project_id => {
-    // The search tries each link of the first member's, and this one usually has no others.
-    var with_theirs: List<Link> = [Link { member_id, project_id }]
-    with_theirs.extend(links)
-    matching.best_set(with_theirs).size > count
+    count_with(db, guest_id, links, Link { member_id, project_id }) > count
   })
+}
+
+fn count_with(db: State, guest_id: Str, links: [Link], added: Link) -> Int {
+  proved require tally.are_all_that_stand(db, guest_id, links)
+  claim result == count_if_cited(db, guest_id, added)
+
+  // The search tries each link of the first member's, and this one usually has no others.
+  var with_theirs: List<Link> = [added]
+  with_theirs.extend(links)
+  proof matching.same_links_same_most(
+    link => with_theirs.has(link),
+    link => link == added or rules.stands(db, guest_id, link),
+  )
+  matching.best_set(with_theirs).size
 }
 
 // The count that the guest would have if every member cited every project that they shared.
 pub fn most_possible(db: State, _: Member, guest_id: Str) -> Int {
-  members = db.teammates(guest_id).filter(id => db.standing(id) is :member)
-  possible = members.flat_map(member_id => {
-    db.shared_projects(member_id, guest_id).map(project_id => Link { member_id, project_id })
-  })
+  claim result == count_if_all_cited(db, guest_id)
 
+  possible = citable(db, guest_id)
+  proof matching.same_links_same_most(
+    link => possible.has(link),
+    link => could_be_cited(db, guest_id, link),
+  )
   matching.best_set(possible).size
+}
+
+fn citable(db: State, guest_id: Str) -> List<Link> {
+  claim every link: Link { result.has(link) == could_be_cited(db, guest_id, link) }
+
+  members = db.teammates(guest_id).filter(id => db.standing(id) is :member)
+  var found = List<Link>()
+  for done, member_id in members {
+    invariant every link: Link {
+      found.has(link)
+        == (members[..done].has(link.member_id) and could_be_cited(db, guest_id, link))
+    }
+
+    found.append(citable_by(db, guest_id, member_id))
+  }
+
+  found
+}
+
+fn citable_by(db: State, guest_id: Str, member_id: Str) -> List<Link> {
+  proved require db.standing(member_id) is :member
+  claim every link: Link {
+    result.has(link) == (link.member_id == member_id and could_be_cited(db, guest_id, link))
+  }
+
+  db.shared_projects(member_id, guest_id).map(project_id => Link { member_id, project_id })
+}
+
+// ## What the claims mean
+
+spec fn could_be_cited(db: State, guest_id: Str, link: Link) -> Bool {
+  db.standing(link.member_id) is :member
+    and db.is_on_team(link.member_id, link.project_id)
+    and db.is_on_team(guest_id, link.project_id)
+}
+
+pub spec fn would_raise(db: State, guest_id: Str, added: Link) -> Bool {
+  could_be_cited(db, guest_id, added)
+    and count_if_cited(db, guest_id, added) > tally.true_count(db, guest_id)
+}
+
+spec fn count_if_cited(db: State, guest_id: Str, added: Link) -> Int {
+  matching.most_separate(link => link == added or rules.stands(db, guest_id, link))
+}
+
+pub spec fn count_if_all_cited(db: State, guest_id: Str) -> Int {
+  matching.most_separate(link => could_be_cited(db, guest_id, link))
+}
+
+// Whether these name every citation that would raise the count, no other, and no member who has
+// none.
+pub spec fn are_the_openings(db: State, guest_id: Str, shown: [Opening]) -> Bool {
+  (every link: Link { offers(shown, link) == would_raise(db, guest_id, link) })
+    and every opening in shown { not opening.projects.is_empty() }
+}
+
+spec fn offers(shown: [Opening], link: Link) -> Bool {
+  any opening in shown {
+    opening.member.id == link.member_id and lists(opening, link.project_id)
+  }
+}
+
+spec fn lists(opening: Opening, project_id: Str) -> Bool {
+  any project in opening.projects { project.id == project_id }
 }

@@ -26,6 +26,8 @@ pub data ProjectIndexes { title: store.Index<Text>, worker: store.Index<Text> }
 
 pub ProjectIndexes is store.Indexes<Text, Project> {
   fn add_keys(edit self, _id: Text, project: Project) {
+    claim every id: Text { @worker.has(id) == ((old @worker).has(id) or project.team.has(id)) }
+
     @title.add_unique(rows.title_key(project.title))
     for person_id in project.team { @worker.add(person_id) }
   }
@@ -156,15 +158,30 @@ pub fn State.worked_together(self, one_id: Str, other_id: Str, project_id: Str) 
 
 // The ids of the projects that someone worked on, in the order that they were recorded.
 pub fn State.projects_of(self, person_id: Str) -> List<Text> {
+  claim every id: Text { result.has(id) == @is_on_team(person_id, id) }
+
   @projects.all_with_key(it => it.worker, person_id).keys()
 }
 
 pub fn State.shared_projects(self, member_id: Str, guest_id: Str) -> List<Text> {
+  claim every id: Text { result.has(id) == (@is_on_team(member_id, id) and @is_on_team(guest_id, id)) }
+
   @projects_of(guest_id).filter(id => @worked_together(member_id, guest_id, id))
 }
 
 // The ids of everyone on this person's projects, including their own.
 pub fn State.teammates(self, person_id: Str) -> List<Text> {
+  claim every id: Text {
+    every project_id: Text {
+      if @people.has(id) and @is_on_team(id, project_id) and @is_on_team(person_id, project_id) { result.has(id) }
+    }
+  }
+
   their_projects = @projects.all_with_key(it => it.worker, person_id).values()
   @people.all().keys().filter(id => their_projects.any(project => project.team.has(id)))
+}
+
+// This reads the project itself, so that claims can judge what the index finds.
+pub spec fn State.is_on_team(self, person_id: Str, project_id: Str) -> Bool {
+  @projects.get(project_id) is some(project) and project.team.has(person_id)
 }
