@@ -8,6 +8,7 @@ import ./main { play }
 import ./roll { Invitation }
 import ./concerns
 import ./people
+import ./progress
 
 with scenarios
 
@@ -100,5 +101,31 @@ test "no guest can tell that a concern has been raised" {
     )
     for outsider in [our.gil, hana] { _ = outsider.client.post_call(admitting(our.gil)) }
     _ = project_of("Dune", [our.gil.id, founder("Di").id])
+  })
+}
+
+// A new member can read far more than a guest, including ids, which are made in order. So this adds
+// a person and a project while the concern is open, and again once it's withdrawn.
+test "a guest who is admitted can't tell that a concern about them was raised and withdrawn" {
+  set_time_limit(5m)
+  two_worlds.run(play, worlds => {
+    (our, hana) = (studio(), guest("Hana"))
+    our.give_three_vouches()
+    _ = worlds.secretly(
+      owner: our.ann.client,
+      outsiders: [our.gil.client],
+      () => our.ann.client.post_call(Server.concerns.raise(our.gil.id, "Missed two handovers.")),
+    )
+    dune = project_of("Dune", [our.gil.id, hana.id, founder("Di").id])
+    for concern in our.ann.send(Server.concerns.about(our.gil.id)) {
+      our.ann.send(Server.concerns.withdraw(our.gil.id, concern.id))
+    }
+
+    // An id shows the time, and Ann took longer in one world. Gil's step lines the clocks up again.
+    expect our.gil.send(Server.progress.mine()).count == 3
+    _ = project_of("Ember", [our.gil.id, guest("Ivo").id])
+    coordinator().send(admitting(our.gil))
+    our.gil.vouch(hana, [dune])
+    _ = our.gil.client.post_call(admitting(hana))
   })
 }
