@@ -10,6 +10,12 @@ import ./state { State }
 pub data OpenConcern { key id: Text, author: Named, text: Text, raised_at: Moment, is_mine: Bool }
 
 export query about(user: User, db: State, guest_id: Text) -> List<OpenConcern> {
+  // A member is sent as many as are open, and none that's about someone else.
+  claim if succeeds { result.size == db.concerns.count_under(guest_id) }
+  claim if succeeds {
+    every shown in result { db.concerns.has((guest_id, shown.id)) }
+  }
+
   access.concerns_about(db, user, guest_id).map(((id, concern)) => OpenConcern {
     id,
     author: names.person(db, concern.author_id),

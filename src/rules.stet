@@ -2,6 +2,7 @@
 import server/private_rows { Reader }
 import ./matching { Link }
 import ./state { State }
+import ./tally
 
 // Whoever is making the change.
 pub data Caller { id: Text, is_coordinator: Bool }
@@ -105,4 +106,31 @@ pub fn founders_come_first(before: State, after: State, caller: Caller) -> Bool 
     if was is some(earlier) { return earlier.invited_as == person.invited_as }
     person.invited_as is :guest or before.admissions.size() == 0 or id == caller.id
   })
+}
+
+// ## What the rules are for
+// These say what must never happen, whichever tables a change edits.
+
+// A guest, even one who had left, never turns into a member without earning it.
+pub spec fn nobody_slips_in(before: State, after: State, caller: Caller) -> Bool {
+  every id: Text {
+    if is_yet_to_join(before, id) and after.standing(id) is :member {
+      caller.is_coordinator
+        and tally.has_three(before, id)
+        and before.concerns.count_in(:under(id)) == 0
+    }
+  }
+}
+
+// Members read every concern, so none may be saved about someone who has joined.
+pub spec fn concerns_predate_joining(db: State) -> Bool {
+  every key: (Text, Text) {
+    if db.concerns.row(key) is not none { is_yet_to_join(db, key.0) }
+  }
+}
+
+pub proof fn a_new_server_has_no_such_concern() { claim concerns_predate_joining(State {}) }
+
+spec fn is_yet_to_join(db: State, id: Str) -> Bool {
+  db.people.row(id)?.invited_as == :guest and db.admissions.row(id) is none
 }

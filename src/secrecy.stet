@@ -8,6 +8,7 @@ import ./board
 import ./concerns
 import ./guests
 import ./progress
+import ./rules
 import ./state { State }
 import ./rows
 
@@ -47,4 +48,11 @@ pub fn progress_ignores_concerns(edit db: State, user: User, other: State) -> Bo
   db.concerns = copy other.concerns
   after = progress.mine(user, db) catch _ { return false }
   before == after
+}
+
+// Nobody is sent a concern about themselves, even once they're a member. `State.rules` proves that
+// every change keeps the condition on the first line.
+pub proof fn nobody_reads_their_own(db: State, user: User) {
+  require rules.concerns_predate_joining(db)
+  claim if concerns.about(user, db, user.id) returns shown { shown.is_empty() }
 }

@@ -125,6 +125,12 @@ pub State is saved_state.Stored {
     are_members = tx.members.new_roles()
       .all(it => it.role == roles.ordinary or after.standing(it.id) is :member)
     tx.guard_rule("only a member can be made a coordinator", are_members)
+
+    // These two are only proved, and never run. The `if` leaves out the tests that break rules.
+    if not tx.skips_proof {
+      proved require rules.nobody_slips_in(before, after, caller)
+      proved require if rules.concerns_predate_joining(before) { rules.concerns_predate_joining(after) }
+    }
   }
 }
 
