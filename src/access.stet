@@ -46,6 +46,8 @@ pub fn person(db: State, _: Member, id: Str) -> Person {
 
 // The latest year comes first, and within a year, the last to be recorded.
 fn all_projects(db: State) -> List<(Text, Project)> {
+  claim every row in result { db.projects.row(row.0) == row.1 }
+
   db.projects.all().reversed().to_list().sorted_by(((_, it)) => -it.year)
 }
 
@@ -57,6 +59,10 @@ pub fn project(db: State, _: Member, id: Str) -> Project {
 }
 
 pub fn own_projects(db: State, user: User) -> List<Project> {
+  claim every own in result {
+    own.team.has(user.id) and any id: Text { db.projects.row(id) == own }
+  }
+
   all_projects(db).map(row => row.1).filter(it => it.team.has(user.id))
 }
 

@@ -1,14 +1,17 @@
+import calls { Edit }
 import server/access_test { Customer }
 import server/scenarios { anonymous }
 import server/two_worlds
 import ./helpers {
   Actor, admitting, coordinator, founder, guest, invitation, project_of, signed_in, studio,
+  vouching,
 }
 import ./main { play }
 import ./roll { Invitation }
 import ./concerns
 import ./people
 import ./progress
+import ./vouches { Backing }
 
 with scenarios
 
@@ -127,5 +130,20 @@ test "a guest who is admitted can't tell that a concern about them was raised an
     coordinator().send(admitting(our.gil))
     our.gil.vouch(hana, [dune])
     _ = our.gil.client.post_call(admitting(hana))
+  })
+}
+
+test "a guest can't tell who vouched for them, on which project, or what was said" {
+  set_time_limit(5m)
+  two_worlds.run(play, worlds => {
+    our = studio()
+    with_note = Edit.of(Backing {}, Backing { project_ids: [our.birch, our.coral], note: "Calm." })
+    _ = worlds.secretly_either(
+      owner: our.cy.client,
+      outsiders: [our.gil.client, anonymous()],
+      () => our.ann.client.post_call(vouching(our.gil, [our.atlas])),
+      () => our.bo.client.post_call(Server.vouches.give(our.gil.id, with_note)),
+    )
+    _ = our.gil.client.post_call(admitting(our.gil))
   })
 }

@@ -23,7 +23,10 @@ export query case_for(user: User, db: State, id: Text) -> Case? {
   claim succeeds == (db.standing(user.id) is :member)
   claim if succeeds { (result is not none) == (db.standing(id) is :guest) }
   claim if succeeds and result is some(case) { admissions.is_true_of(db, id, case.readiness) }
-  claim if succeeds and result is some(case) { case.most_possible == evidence.count_if_all_cited(db, id) }
+  claim if succeeds and result is some(case) {
+    case.most_possible == evidence.count_if_all_cited(db, id)
+  }
+
   claim if succeeds and result is some(case) { evidence.are_the_openings(db, id, case.openings) }
 
   member = access.as_member(db, user)

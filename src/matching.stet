@@ -94,6 +94,7 @@ spec fn most_with(link: Link, links: [Link]) -> Int {
 // The size of the largest set of allowed links that has no member or project twice, up to three.
 pub spec fn most_separate(is_allowed: fn(Link) -> Bool) -> Int {
   opaque
+
   claim 0 <= result <= 3
 
   has_one = any a: Link { is_allowed(a) }

@@ -10,11 +10,15 @@ import ./state { State }
 
 // A coordinator who presses Admit on a fresh screen succeeds just if it said that the guest was
 // ready, and that guest is then told that they're a member.
-pub fn ready_guests_are_admitted(edit db: State, edit tx: Tx, staff: Staff, guest: User) -> Bool fails nothing {
+pub fn ready_guests_are_admitted(edit db: State, edit tx: Tx, staff: Staff, guest: User) -> Bool
+    fails nothing {
   claim result
 
   coordinator = User.of_staff(staff)
-  if db.standing(coordinator.id) is not :member or db.standing(guest.id) is not :guest { return true }
+  if db.standing(coordinator.id) is not :member or db.standing(guest.id) is not :guest {
+    return true
+  }
+
   shown = admissions.readiness(coordinator, db, guest.id) catch _ { return false }
   admissions.admit(staff, edit db, edit tx, guest.id, Seen.of(shown.counted)) catch _ {
     return shown.stage is not :ready

@@ -2,6 +2,7 @@
 // been saved.
 import server/backend { User }
 import ./access
+import ./rows { Project }
 import ./state { State }
 import ./tally
 
@@ -10,13 +11,38 @@ pub data Progress { count: Int, projects: List<OwnProject> }
 
 export query mine(user: User, db: State) -> Progress {
   claim succeeds and result.count == tally.true_count(db, user.id)
+  claim succeeds and every shown in result.projects { is_own(db, user.id, shown) }
 
-  projects = access.own_projects(db, user).map(project => OwnProject {
+  projects = access.own_projects(db, user).map(project => OwnProject(db, user.id, project))
+  Progress { count: tally.counted(db, user.id).size, projects }
+}
+
+fn OwnProject.new(db: State, own_id: Str, project: Project) -> OwnProject {
+  claim describes(db, project, result)
+
+  OwnProject {
     title: project.title,
     client: project.client,
     year: project.year,
-    teammates: project.team.filter(id => id != user.id).map(id => db.name_of(id)),
-  })
+    teammates: project.team.filter(id => id != own_id).map(id => db.name_of(id)),
+  }
+}
 
-  Progress { count: tally.counted(db, user.id).size, projects }
+// ## What the claims mean
+
+spec fn is_own(db: State, person_id: Str, shown: OwnProject) -> Bool {
+  any id: Text {
+    db.projects.row(id) is some(project)
+      and project.team.has(person_id)
+      and describes(db, project, shown)
+  }
+}
+
+// Whether this has the project's title, and names only people who were on it.
+spec fn describes(db: State, project: Project, shown: OwnProject) -> Bool {
+  opaque
+
+  project.title == shown.title and every name in shown.teammates {
+    any id in project.team { name == db.name_of(id) }
+  }
 }

@@ -1,5 +1,5 @@
-// Proofs that a guest learns nothing about concerns. Nothing calls these functions, but
-// `stet prove` shows that each returns true, whatever it's given.
+// Proofs that a guest learns nothing about concerns, or about who vouched. Nothing calls these
+// functions, but `stet prove` shows that each returns true, whatever it's given.
 import calls { CallError }
 import error
 import server/backend { Tx, User }
@@ -7,10 +7,12 @@ import ./admissions
 import ./board
 import ./concerns
 import ./guests
+import ./history
 import ./progress
 import ./rules
 import ./state { State }
 import ./rows
+import ./vouches
 
 // The exports that show or change concerns give a guest the same answer, whatever is saved.
 pub fn guests_are_turned_away(
@@ -30,6 +32,15 @@ pub fn guests_are_turned_away(
     and is_refused(() => { _ = admissions.readiness(user, db, guest_id) })
     and is_refused(() => { _ = concerns.raise(user, edit db, edit tx, guest_id, text) })
     and is_refused(() => concerns.withdraw(user, edit db, guest_id, concern_id))
+}
+
+// The other exports that show vouches turn a guest away too.
+pub fn guests_read_no_vouch(db: State, user: User, id: Text) -> Bool fails nothing {
+  claim result
+
+  if db.standing(user.id) is :member { return true }
+  is_refused(() => { _ = history.of(user, db, id) })
+    and is_refused(() => { _ = vouches.mine(user, db, id) })
 }
 
 fn is_refused(call: fn() fails CallError | error.Error) -> Bool {
@@ -55,4 +66,15 @@ pub fn progress_ignores_concerns(edit db: State, user: User, other: State) -> Bo
 pub proof fn nobody_reads_their_own(db: State, user: User) {
   require rules.concerns_predate_joining(db)
   claim if concerns.about(user, db, user.id) returns shown { shown.is_empty() }
+}
+
+// A guest's screen is the same for any two sets of vouches that come to the same count.
+pub fn progress_hides_who_vouched(edit db: State, user: User, other: State) -> Bool fails nothing {
+  claim result
+
+  before = progress.mine(user, db) catch _ { return false }
+  db.vouches = copy other.vouches
+  after = progress.mine(user, db) catch _ { return false }
+  prove before.projects == after.projects
+  before.count != after.count or before == after
 }

@@ -26,7 +26,9 @@ pub data ProjectIndexes { title: store.Index<Text>, worker: store.Index<Text> }
 
 pub ProjectIndexes is store.Indexes<Text, Project> {
   fn add_keys(edit self, _id: Text, project: Project) {
-    claim every id: Text { @worker.has(id) == ((old @worker).has(id) or project.team.has(id)) }
+    claim every id: Text {
+      @worker.has(id) == ((old @worker).has(id) or project.team.has(id))
+    }
 
     @title.add_unique(rows.title_key(project.title))
     for person_id in project.team { @worker.add(person_id) }
@@ -129,7 +131,9 @@ pub State is saved_state.Stored {
     // These two are only proved, and never run. The `if` leaves out the tests that break rules.
     if not tx.skips_proof {
       proved require rules.nobody_slips_in(before, after, caller)
-      proved require if rules.concerns_predate_joining(before) { rules.concerns_predate_joining(after) }
+      proved require if rules.concerns_predate_joining(before) {
+        rules.concerns_predate_joining(after)
+      }
     }
   }
 }
@@ -170,7 +174,9 @@ pub fn State.projects_of(self, person_id: Str) -> List<Text> {
 }
 
 pub fn State.shared_projects(self, member_id: Str, guest_id: Str) -> List<Text> {
-  claim every id: Text { result.has(id) == (@is_on_team(member_id, id) and @is_on_team(guest_id, id)) }
+  claim every id: Text {
+    result.has(id) == (@is_on_team(member_id, id) and @is_on_team(guest_id, id))
+  }
 
   @projects_of(guest_id).filter(id => @worked_together(member_id, guest_id, id))
 }
@@ -179,7 +185,9 @@ pub fn State.shared_projects(self, member_id: Str, guest_id: Str) -> List<Text> 
 pub fn State.teammates(self, person_id: Str) -> List<Text> {
   claim every id: Text {
     every project_id: Text {
-      if @people.has(id) and @is_on_team(id, project_id) and @is_on_team(person_id, project_id) { result.has(id) }
+      if @people.has(id) and @is_on_team(id, project_id) and @is_on_team(person_id, project_id) {
+        result.has(id)
+      }
     }
   }
 

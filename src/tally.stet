@@ -47,7 +47,10 @@ pub fn counted(db: State, guest_id: Str) -> List<Link> {
   claim result.size == true_count(db, guest_id)
 
   sound = links(db, guest_id)
-  proof matching.same_links_same_most(link => sound.has(link), link => rules.stands(db, guest_id, link))
+  proof matching.same_links_same_most(
+    link => sound.has(link),
+    link => rules.stands(db, guest_id, link),
+  )
   set = matching.best_set(sound)
   prove if set.size == 3 { rules.are_enough(db, guest_id, set[0], set[1], set[2]) }
   set
