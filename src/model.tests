@@ -1,0 +1,276 @@
+// Compares the running server with a slow, plain model of NOTES.md. The model shares nothing with
+// the code or its claims, so it would also notice a mistake that those two had in common.
+import calls { Seen }
+import random
+import server/scenarios { TestClient, kill, start }
+import ./account
+import ./admissions { Stage }
+import ./board { OwnPart }
+import ./concerns
+import ./evidence { Weight }
+import ./guests { Case }
+import ./helpers { Actor, admitting, coordinator, founder, guest, project_of, set_team, signed_in }
+import ./main { play }
+import ./progress
+import ./roll
+import ./vouches
+
+with scenarios
+
+// ## The model
+// It knows people and projects by name.
+
+const founders: List<Text> = ["Ann", "Bo", "Cy", "Di"]
+const invited: List<Text> = ["Gil", "Hana"]
+const everyone: List<Text> = founders + invited
+const titles: List<Text> = ["Atlas", "Birch", "Coral", "Dune"]
+
+data Pair { member: Text, title: Text }
+data Worry { id: Text, author: Text, about: Text }
+
+data Model {
+  joined: List<Text> = founders,
+  away: List<Text> = [],
+  worked: List<Pair> = [],
+  cited: List<(Text, Pair)> = [],  // with the guest that each is for
+  worries: List<Worry> = [],
+}
+
+fn Model.is_member(self, name: Str) -> Bool { @joined.has(name) and not @away.has(name) }
+fn Model.is_guest(self, name: Str) -> Bool { not @joined.has(name) and not @away.has(name) }
+
+fn Model.citable(self, name: Str) -> List<Pair> {
+  @worked.filter(it => @is_member(it.member) and @worked.has(Pair { ..it, member: name }))
+}
+
+fn Model.cited_for(self, name: Str) -> List<Pair> {
+  @cited.filter(it => it.0 == name).map(it => it.1)
+}
+
+fn Model.sound(self, name: Str) -> List<Pair> {
+  @cited_for(name).filter(it => @citable(name).has(it))
+}
+
+fn Model.stage(self, name: Str) -> Stage {
+  if @worries.any(it => it.about == name) { return :on_hold }
+  if count_of(@sound(name)) == 3 { :ready } else { :gathering }
+}
+
+fn Model.helpful(self, name: Str) -> List<Pair> {
+  sound = @sound(name)
+  @citable(name).filter(it => count_of(sound + [it]) > count_of(sound))
+}
+
+fn Model.own_part(self, member: Str, name: Str) -> OwnPart {
+  if @helpful(name).any(it => it.member == member) { return :would_count }
+  if @sound(name).any(it => it.member == member) { return :has_vouched }
+  if @citable(name).any(it => it.member == member) { :could_vouch } else { :no_shared_work }
+}
+
+// This tries every set: each pair is either left out or taken.
+fn count_of(pairs: [Pair]) -> Int {
+  taken = pairs.first() else return 0
+  others = pairs.filter(it => it.member != taken.member and it.title != taken.title)
+  min(3, max(count_of(pairs[1..]), 1 + count_of(others)))
+}
+
+// ## Steps
+// Each is taken on the server and in the model, which have to agree on whether it's allowed.
+
+data Trial {
+  model: Model,
+  cora: TestClient,
+  actors: Map<Text, Actor>,
+  project_ids: Map<Text, Text>,
+}
+
+fn Trial.actor(self, name: Str) -> Actor { @actors.get(name) else panic("everyone was invited") }
+
+fn Trial.project_id(self, title: Str) -> Text {
+  @project_ids.get(title) else panic("every project was recorded")
+}
+
+fn Trial.staff_project(edit self, title: Str, team: List<Text>) {
+  set_team(@project_id(title), team.map(name => @actor(name).id))
+  @model.worked.retain(it => it.title != title)
+  @model.worked.append(team.map(member => Pair { member, title }))
+}
+
+fn Trial.leave_or_return(edit self, name: Str) {
+  is_leaving = not @model.away.has(name)
+  @cora.send(Server.roll.set_left(@actor(name).id, is_leaving))
+  if is_leaving {
+    @model.away.push(name)
+  } else {
+    @model.away.retain(it => it != name)
+    @actors[name] = Actor { id: @actor(name).id, client: signed_in(name) }
+  }
+}
+
+// With nothing to cite, this withdraws the vouch.
+fn Trial.vouch(edit self, member: Str, name: Str, chosen: List<Text>) {
+  pairs = chosen.map(title => Pair { member, title })
+  is_allowed = @model.is_member(member)
+    and @model.is_guest(name)
+    and pairs.all(it => @model.citable(name).has(it))
+  (author, candidate) = (@actor(member), @actor(name))
+  is_saved = works(() => {
+    if chosen.is_empty() {
+      saved = author.send(Server.vouches.mine(candidate.id)).backing
+      author.send(Server.vouches.withdraw(candidate.id, Seen.of(saved)))
+    } else {
+      author.vouch(candidate, chosen.map(title => @project_id(title)))
+    }
+  })
+
+  expect is_saved == is_allowed
+  if not is_saved { return }
+  @model.cited.retain(it => it.0 != name or it.1.member != member)
+  for pair in pairs { @model.cited.push((name, pair)) }
+}
+
+fn Trial.raise(edit self, author: Str, about: Str) {
+  is_allowed = @model.is_member(author) and @model.is_guest(about)
+  var id = ""
+  is_saved = works(() => {
+    id = @actor(author).send(Server.concerns.raise(@actor(about).id, "Late."))
+  })
+
+  expect is_saved == is_allowed
+  if is_saved { @model.worries.push(Worry { id, author, about }) }
+}
+
+fn Trial.withdraw(edit self, caller: Str, worry: Worry) {
+  call = Server.concerns.withdraw(@actor(worry.about).id, worry.id)
+  is_saved = works(() => @actor(caller).send(call))
+  expect is_saved == (caller == worry.author and @model.is_member(caller))
+  if is_saved { @model.worries.retain(it => it != worry) }
+}
+
+fn Trial.admit(edit self, name: Str) {
+  is_saved = works(() => @cora.send(admitting(@actor(name))))
+  expect is_saved == (@model.is_guest(name) and @model.stage(name) is :ready)
+  if is_saved { @model.joined.push(name) }
+}
+
+// A broken rule or a panic isn't a refusal, so it fails the test.
+fn works(call: fn() fails calls.CallError) -> Bool {
+  call() catch refusal {
+    expect refusal.kind is :invalid | :forbidden | :signed_out
+    return false
+  }
+
+  true
+}
+
+fn pick<T: Copy>(edit rng: random.Rng, choices: [T]) -> T { choices[rng.below(choices.size)] }
+
+fn pick_team(edit rng: random.Rng) -> List<Text> {
+  var team = List<Text>()
+  for name in everyone {
+    if rng.below(4) > 0 { team.push(name) }
+  }
+
+  team
+}
+
+// Vouches are the likeliest step, so that guests often get as far as being admitted.
+fn Trial.take_any_step(edit self, edit rng: random.Rng) {
+  (caller, name) = (pick(edit rng, everyone), pick(edit rng, invited))
+  (title, other_title) = (pick(edit rng, titles), pick(edit rng, titles))
+  match rng.below(24) {
+    0 => @staff_project(title, pick_team(edit rng))
+    1 | 2 => @leave_or_return(Text(@model.away.first() else caller))
+    3 | 4 => @raise(caller, name)
+    5 | 6 | 7 => if not @model.worries.is_empty() {
+      worry = pick(edit rng, @model.worries)
+      @withdraw(if rng.below(3) == 0 { caller } else { worry.author }, worry)
+    }
+    8 | 9 | 10 => @admit(name)
+    11 => {
+      kill()
+      start([])
+    }
+    12 => @vouch(caller, name, [])
+    else => @vouch(caller, name, titles.filter(it => it == title or it == other_title))
+  }
+}
+
+// ## What everyone is sent
+
+fn Trial.compare(self, reader_name: Str) {
+  for name in invited {
+    if @model.away.has(name) { continue }
+    expect @actor(name).send(Server.account.me()).is_member == @model.is_member(name)
+    case = @cora.send(Server.guests.case_for(@actor(name).id))
+    expect (case is not none) == @model.is_guest(name)
+    if case is some(shown) {
+      expect @actor(name).send(Server.progress.mine()).count == count_of(@model.sound(name))
+      @model.compare_case(name, shown)
+    }
+  }
+
+  if not @model.is_member(reader_name) { return }
+  cards = @actor(reader_name).send(Server.board.cards()) else panic("a member gets the board")
+  waiting = invited.filter(name => @model.is_guest(name))
+  expect cards.map(card => Text(card.profile.name))
+    == waiting.sorted_by(name => -count_of(@model.sound(name)))
+  for card in cards {
+    name = card.profile.name
+    expect card.readiness.stage == @model.stage(name)
+    expect card.own_part == @model.own_part(reader_name, name)
+    expect card.has_own_concern
+      == @model.worries.any(it => it.about == name and it.author == reader_name)
+  }
+}
+
+fn Model.compare_case(self, name: Str, case: Case) {
+  sound = @sound(name)
+  counted =
+    case.readiness.counted.map(it => Pair { member: it.member.name, title: it.project.name })
+  expect counted.size == count_of(sound) and counted.size == count_of(counted)
+  expect counted.all(it => sound.has(it))
+  expect case.readiness.stage == @stage(name)
+  expect case.concerns.map(it => Worry { id: it.id, author: it.author.name, about: name })
+    == @worries.filter(it => it.about == name)
+
+  offered = case.openings.flat_map(opening => {
+    opening.projects.map(it => Pair { member: opening.member.name, title: it.name })
+  })
+
+  expect in_order(offered) == in_order(@helpful(name))
+  expect case.most_possible == count_of(@citable(name))
+
+  var listed = List<Pair>()
+  for vouch in case.vouches {
+    for citation in vouch.citations {
+      pair = Pair { member: vouch.member.name, title: citation.project.name }
+      expect (citation.weight is :counted) == counted.has(pair)
+      expect (citation.weight is :lapsed) == (not sound.has(pair))
+      listed.push(pair)
+    }
+  }
+
+  expect in_order(listed) == in_order(@cited_for(name))
+}
+
+fn in_order(pairs: [Pair]) -> List<Text> { pairs.map(it => "{it.member} on {it.title}").sorted() }
+
+test "the server agrees with a plain model, whatever people do" (seed: u32) {
+  set_time_limit(5m)
+  play(() => {
+    var rng = random.new(seed)
+    var trial = Trial { model: Model {}, cora: coordinator(), actors: Map(), project_ids: Map() }
+    for name in founders { trial.actors[name] = founder(name) }
+    for name in invited { trial.actors[name] = guest(name) }
+    for title in titles {
+      trial.project_ids[title] = project_of(title, [])
+      trial.staff_project(title, pick_team(edit rng))
+    }
+
+    for _ in 0..60 {
+      trial.take_any_step(edit rng)
+      trial.compare(pick(edit rng, everyone))
+    }
+  })
+}
