@@ -1,7 +1,11 @@
+import tasks
 import server/scenarios { anonymous, checkpoint, day, wait }
 import ./account
-import ./helpers { coordinator, founder, guest, invitation, mailed_code, signed_in }
+import ./helpers {
+  Actor, coordinator, founder, guest, invitation, mailed_code, project_of, set_team, signed_in,
+}
 import ./main { play }
+import ./people
 import ./reset
 
 with scenarios
@@ -80,5 +84,75 @@ test "someone who has left is signed out until they're brought back" {
     expect anonymous().send(Server.account.sign_in("ann@example.com", "a-password")) fails _
     cora.send(Server.roll.set_left(ann.id, false))
     expect signed_in("Ann").send(Server.account.me()).is_member
+  })
+}
+
+test "a link that was mailed before someone left doesn't let them back in" {
+  play(() => {
+    (cora, since) = (coordinator(), checkpoint())
+    id = cora.send(Server.roll.invite(invitation("Ann", :founder)))
+    code = mailed_code("Ann", since)
+    cora.send(Server.roll.set_left(id, true))
+    expect anonymous().send(Server.reset.set_password(code, "a-password")) fails _
+    expect anonymous().send(Server.account.sign_in("ann@example.com", "a-password")) fails _
+    expect cora.send(Server.roll.invite_again(id)) fails e
+      and e.message == "They've left, so bring them back first."
+  })
+}
+
+test "an invitation can't be deleted once there's a vouch for that guest, even one that has lapsed" {
+  play(() => {
+    (cora, ann) = (coordinator(), founder("Ann"))
+    gil = Actor {
+      id: cora.send(Server.roll.invite(invitation("Gil", :guest))),
+      client: anonymous(),
+    }
+
+    atlas = project_of("Atlas", [ann.id, gil.id])
+    ann.vouch(gil, [atlas])
+    set_team(atlas, [ann.id])
+    expect cora.send(Server.roll.delete_invitation(gil.id)) fails e
+      and e.message.contains("already in the collective's records")
+  })
+}
+
+test "when two coordinators remove each other at once, exactly one is left" {
+  play(() => {
+    (cora, ann) = (coordinator(), founder("Ann"))
+    cora_id = cora.send(Server.people.list()).filter(it => it.is_me)[0].id
+    cora.send(Server.roll.set_coordinator(ann.id, true))
+    (rivals, ids) = ([cora, ann.client], [cora_id, ann.id])
+    is_demotion = each(false, true)
+    simulate(only: [], () => {
+      replies = tasks.map_index(2, i => {
+        other_id = ids[1 - i]
+        rivals[i].post_call(
+          if is_demotion {
+            Server.roll.set_coordinator(other_id, false)
+          } else {
+            Server.roll.set_left(other_id, true)
+          }
+        )
+      })
+
+      expect replies.count(reply => reply.status() == 200) == 1
+      for i, rival in rivals {
+        is_coordinator = rival.post_call(Server.roll.is_founding()).status() == 200
+        expect is_coordinator == (replies[i].status() == 200)
+      }
+    })
+  })
+}
+
+test "the server's settings add a coordinator at a new address, but never promote a guest" {
+  play(() => {
+    gil = guest("Gil")
+    scenarios.start(["ADMIN_EMAIL=gil@example.com"])
+    still = gil.send(Server.account.me())
+    expect not still.is_member and not still.is_coordinator
+
+    scenarios.start(["ADMIN_EMAIL=di@example.com"])
+    added = signed_in("Di").send(Server.account.me())
+    expect added.is_member and added.is_coordinator
   })
 }

@@ -1,5 +1,6 @@
 // These tests break each rule on purpose. The mutations never do, so nothing else would notice if
 // one were weakened.
+import server/members
 import server/private_rows { Private }
 import server/saved_state
 import ./roles
@@ -153,4 +154,14 @@ test "the server's settings can add a coordinator, even after the first admissio
   before.people.remove("cora")
   expect is_allowed("cora", before, db => db.people.put("cora", person(:founder)))
   expect not is_allowed("di", before, db => db.people.put("di", person(:founder)))
+}
+
+test "only a member can be made a coordinator" {
+  (invited_as, has_left) = (each(InvitedAs.all), each(false, true))
+  var db = sample(), tx = saved_state.fake_tx("cora", Moment.epoch(), roles.coordinator)
+  di = members.add_account(edit tx, "di", members.no_password(), state.database)
+  db.people.put(di.id, Person { ..person(invited_as), has_left })
+  members.set_role(edit tx, di.id, roles.coordinator, members.allowed_by_app(), state.database)
+  saved_state.run_rules(db, db, edit tx)
+  expect (tx.broken_rule is none) == (invited_as is :founder and not has_left)
 }
