@@ -3,7 +3,7 @@
 ## Open questions
 - **Should a guest be told that a concern exists?** The brief only hides names and text. In a small group, the moment that a concern appears can give away who raised it, so a guest is told nothing at all.
 - **What becomes of a concern whose author has left?** Only its author may withdraw it, so it stays open, and the guest can't be admitted. A coordinator can bring the author back to withdraw it. There's no override.
-- **How do the first members get in?** A coordinator invites them as founding members, with no vouches. That would be a way round the rule, so it ends for good when the first guest is admitted. Until then the coordinator is trusted with it.
+- **How do the first members get in?** A coordinator invites them as founding members, with no vouches. That would be a way round the rule, so it ends for good when the first guest is admitted. Until then the coordinator is trusted with it. Whoever runs the server can still add a coordinator at any time, by a new ADMIN_EMAIL, but can't promote a guest that way.
 - **May a coordinator vouch?** Yes. A coordinator is a member, and counts as one of the three like any other.
 
 ## Rules that always hold
@@ -23,7 +23,7 @@ Vouches:
 Concerns:
 - Only a member can raise a concern, in their own name, and only about a guest.
 - Only the member who raised a concern can withdraw it. A coordinator can't.
-- A guest never sees the name or the text behind a concern about them, even after they're admitted.
+- A guest never sees the name or the text behind a concern about them, even after they're admitted. Nor are they then told that there was one.
 
 Admission:
 - Only a coordinator admits a guest, and only with three vouches from three different members on three different projects.
