@@ -99,7 +99,7 @@ pub fn own_vouch(db: State, of: Candidacy) -> Vouch? { db.vouches.get((of.guest_
 
 // This is the only way for an export to look inside a concern. See the claim in main.stet.
 pub fn read_concern(db: State, user: User, stored: Private<Concern>) -> Concern {
-  claim if succeeds { db.standing(user.id) is :member }
+  claim succeeds == (db.standing(user.id) is :member)
 
   _ = as_member(db, user)
   stored.read(private_rows.read_as(state.concerns_owner))
@@ -108,6 +108,9 @@ pub fn read_concern(db: State, user: User, stored: Private<Concern>) -> Concern 
 
 // The open concerns about a guest with their ids, oldest first.
 pub fn concerns_about(db: State, user: User, guest_id: Str) -> List<(Text, Concern)> {
+  claim succeeds == (db.standing(user.id) is :member)
+  claim if succeeds { result.size == db.concerns.count_under(guest_id) }
+
   // A guest is refused even if there are none, since a refusal would otherwise tell them of one.
   _ = as_member(db, user)
   stored = db.concerns.all().under(guest_id).to_list()

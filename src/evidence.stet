@@ -46,6 +46,7 @@ pub fn openings(db: State, _: Member, guest_id: Str) -> List<Opening> {
 
   links = tally.links(db, guest_id)
   everyone = db.teammates(guest_id).map(member_id => opening_for(db, guest_id, member_id, links))
+  prove every link: Link { offers(everyone, link) == would_raise(db, guest_id, link) }
   everyone.filter(opening => not opening.projects.is_empty())
 }
 

@@ -7,7 +7,6 @@ import ./account
 import ./admissions { Stage }
 import ./board { OwnPart }
 import ./concerns
-import ./evidence { Weight }
 import ./guests { Case }
 import ./helpers { Actor, admitting, coordinator, founder, guest, project_of, set_team, signed_in }
 import ./main { play }
