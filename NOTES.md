@@ -1,10 +1,7 @@
 # Notes
 
 ## Open questions
-- **Should a guest be told that a concern exists?** The brief only hides names and text. In a small group, the moment that a concern appears can give away who raised it, so a guest is told nothing at all.
-- **What becomes of a concern whose author has left?** Only its author may withdraw it, so it stays open, and the guest can't be admitted. A coordinator can bring the author back to withdraw it. There's no override.
-- **How do the first members get in?** A coordinator invites them as founding members, with no vouches. That would be a way round the rule, so it ends for good when the first guest is admitted. Until then the coordinator is trusted with it. Whoever runs the server can still add a coordinator at any time, by a new ADMIN_EMAIL, but can't promote a guest that way.
-- **May a coordinator vouch?** Yes. A coordinator is a member, and counts as one of the three like any other.
+There are none.
 
 ## Rules that always hold
 Who may see and do what:
@@ -16,6 +13,7 @@ Who may see and do what:
 
 Vouches:
 - Only a member can vouch, only for a guest, and only by citing projects that they both worked on.
+- A coordinator may vouch, and counts as one of the three like any other member.
 - Nobody can give, change or withdraw a vouch in someone else's name.
 - No member and no project counts twice toward the three.
 - If three separate vouches can be picked from what's been cited, the app finds them.
@@ -23,7 +21,8 @@ Vouches:
 Concerns:
 - Only a member can raise a concern, in their own name, and only about a guest.
 - Only the member who raised a concern can withdraw it. A coordinator can't.
-- A guest never sees the name or the text behind a concern about them, even after they're admitted. Nor are they then told that there was one.
+- A concern stays open when its author leaves. There's no override, but a coordinator can bring the author back to withdraw it.
+- A guest is told nothing of a concern about them: not the name, the text, or that there is one. That holds after they're admitted too.
 
 Admission:
 - Only a coordinator admits a guest, and only with three vouches from three different members on three different projects.
@@ -34,6 +33,8 @@ People and projects:
 - Only a coordinator records projects and who worked on them.
 - Only a coordinator adds people, or marks them as having left. Only you can edit your profile.
 - A guest can't be made a coordinator.
+- A coordinator can invite founding members, who need no vouches. That ends for good at the first admission.
+- Whoever runs the server can still add a coordinator at any time, by a new ADMIN_EMAIL, but can't promote a guest that way.
 
 ## Other rules
 - A member has one vouch for each guest. It may cite several projects, and the app picks the one that helps most.

@@ -2,7 +2,10 @@ import tasks
 import server/scenarios
 import ./account
 import ./concerns
-import ./helpers { Actor, admitting, coordinator, guest, invitation, project_of, studio }
+import ./helpers {
+  Actor, admitting, coordinator, founder, guest, invitation, project_of, signed_in, studio,
+  working_coordinator,
+}
 import ./main { play }
 import ./roll
 
@@ -23,6 +26,17 @@ test "the coordinator admits a guest who has three, and they can then vouch for 
     expect cora.send(call) fails e and e.message == "Gil is already a member."
     our.gil.vouch(hana, [project_of("Dune", [our.gil.id, hana.id])])
     expect cora.send(Server.admissions.readiness(hana.id)).counted.size == 1
+  })
+}
+
+test "a coordinator's own vouch counts as one of the three" {
+  play(() => {
+    (our, cora) = (studio(), working_coordinator())
+    our.ann.vouch(our.gil, [our.atlas])
+    our.bo.vouch(our.gil, [our.birch])
+    cora.vouch(our.gil, [project_of("Dune", [cora.id, our.gil.id])])
+    cora.send(admitting(our.gil))
+    expect is_member(our.gil)
   })
 }
 
@@ -49,6 +63,22 @@ test "admission waits for every concern to be withdrawn, and the new member can'
 
     cora.send(call)
     expect our.gil.send(Server.concerns.about(our.gil.id)).is_empty()
+  })
+}
+
+test "a concern holds up admission after its author leaves, until they return to withdraw it" {
+  play(() => {
+    (our, cora, di) = (studio(), coordinator(), founder("Di"))
+    our.give_three_vouches()
+    concern_id = di.send(Server.concerns.raise(our.gil.id, "Late."))
+    cora.send(Server.roll.set_left(di.id, true))
+    expect cora.send(admitting(our.gil)) fails e
+      and e.message == "Gil wasn't admitted, because a member has an open concern."
+
+    cora.send(Server.roll.set_left(di.id, false))
+    signed_in("Di").send(Server.concerns.withdraw(our.gil.id, concern_id))
+    cora.send(admitting(our.gil))
+    expect is_member(our.gil)
   })
 }
 

@@ -6,6 +6,7 @@ import server/scenarios {
 }
 import ./account
 import ./admissions
+import ./people
 import ./projects { Details }
 import ./reset
 import ./roll { Invitation, InvitedAs }
@@ -19,6 +20,13 @@ pub fn Actor.open_tab(self, path: Str) -> BrowserTab { @client.open_tab(path) }
 
 // The settings in `play` add her.
 pub fn coordinator() -> TestClient { signed_in("Cora") }
+
+// Cora again, for a scene in which she's on a team. Her profile's name is "Coordinator".
+pub fn working_coordinator() -> Actor {
+  client = coordinator()
+  own = client.send(Server.people.list()).first_where(it => it.is_me) else panic("she's a member")
+  Actor { id: own.id, client }
+}
 
 pub fn founder(name: Str) -> Actor { accepted(name, :founder) }
 pub fn guest(name: Str) -> Actor { accepted(name, :guest) }
