@@ -2,19 +2,23 @@
 // the code or its claims, so it would also notice a mistake that those two had in common.
 import calls { Seen }
 import random
+import test_tabs { css }
 import server/scenarios { TestClient, kill, start }
 import ./account
 import ./admissions { Stage }
 import ./board { OwnPart }
 import ./concerns
 import ./guests { Case }
-import ./helpers { Actor, admitting, coordinator, founder, guest, project_of, set_team, signed_in }
+import ./helpers {
+  Actor, admitting, coordinator, founder, guest, project_of, set_team, signed_in,
+  working_coordinator,
+}
 import ./main { play }
 import ./progress
 import ./roll
 import ./vouches
 
-with scenarios
+with scenarios, test_tabs
 
 // ## The model
 // It knows people and projects by name.
@@ -28,7 +32,7 @@ data Pair { member: Text, title: Text }
 data Worry { id: Text, author: Text, about: Text }
 
 data Model {
-  joined: List<Text> = founders,
+  joined: List<Text> = founders + ["Coordinator"],
   away: List<Text> = [],
   worked: List<Pair> = [],
   cited: List<(Text, Pair)> = [],  // with the guest that each is for
@@ -66,6 +70,43 @@ fn Model.own_part(self, member: Str, name: Str) -> OwnPart {
   if @citable(name).any(it => it.member == member) { :could_vouch } else { :no_shared_work }
 }
 
+// What a guest could reach after one more project with each of these teams.
+fn Model.reach_after(self, name: Str, teams: [List<Text>]) -> Int {
+  var later = copy self
+  for i, team in teams {
+    later.worked.append((team + [name]).map(member => Pair { member, title: "New {i}" }))
+  }
+
+  count_of(later.citable(name))
+}
+
+// The paragraphs under "Who could add the next one". The advice is found by trying new projects.
+fn Model.hints(self, name: Str) -> List<Text> {
+  reach = @reach_after(name, [])
+  if reach == 3 {
+    if count_of(@sound(name)) == 3 or not @helpful(name).is_empty() { return [] }
+    return [
+      "No single vouch would help yet. Someone who has vouched has to cite more of their projects first.",
+    ]
+  }
+
+  ["Even if everyone vouched, the work so far would give {reach} of 3. {@advice(name)}"]
+}
+
+fn Model.advice(self, name: Str) -> Text {
+  members = @joined.filter(it => @is_member(it)).sorted()
+  if members.size < 3 {
+    return "Nobody can be admitted until the collective has three members."
+  }
+
+  var teams = List<List<Text>>()
+  while @reach_after(name, teams) < 3 { teams.push(members) }
+  projects = if teams.size == 1 { "1 more project" } else { "{teams.size} more projects" }
+  no_help = members.filter(it => @reach_after(name, [[it]]) == @reach_after(name, []))
+  exceptions = if no_help.is_empty() { "" } else { " but {no_help.join(" or ")}" }
+  "{name} needs {projects}. The next can be with any member{exceptions}."
+}
+
 // This tries every set: each pair is either left out or taken.
 fn count_of(pairs: [Pair]) -> Int {
   taken = pairs.first() else return 0
@@ -81,6 +122,16 @@ data Trial {
   cora: TestClient,
   actors: Map<Text, Actor>,
   project_ids: Map<Text, Text>,
+}
+
+// Everyone has accepted their invitation, and nobody is on a project yet.
+fn Trial.new() -> Trial {
+  var trial = Trial { model: Model {}, cora: coordinator(), actors: Map(), project_ids: Map() }
+  trial.actors["Coordinator"] = working_coordinator()
+  for name in founders { trial.actors[name] = founder(name) }
+  for name in invited { trial.actors[name] = guest(name) }
+  for title in titles { trial.project_ids[title] = project_of(title, []) }
+  trial
 }
 
 fn Trial.actor(self, name: Str) -> Actor { @actors.get(name) else panic("everyone was invited") }
@@ -259,17 +310,47 @@ test "the server agrees with a plain model, whatever people do" (seed: u32) {
   set_time_limit(5m)
   play(() => {
     var rng = random.new(seed)
-    var trial = Trial { model: Model {}, cora: coordinator(), actors: Map(), project_ids: Map() }
-    for name in founders { trial.actors[name] = founder(name) }
-    for name in invited { trial.actors[name] = guest(name) }
-    for title in titles {
-      trial.project_ids[title] = project_of(title, [])
-      trial.staff_project(title, pick_team(edit rng))
-    }
-
+    var trial = Trial()
+    for title in titles { trial.staff_project(title, pick_team(edit rng)) }
     for _ in 0..60 {
       trial.take_any_step(edit rng)
       trial.compare(pick(edit rng, everyone))
+    }
+  })
+}
+
+// Teams are small here and members often leave, so that a guest's work usually falls short.
+fn Trial.reshuffle(edit self, edit rng: random.Rng) {
+  for title in titles {
+    var team: List<Text> = if rng.below(4) > 0 { ["Gil"] } else { [] }
+    for name in @actors.keys() {
+      if name != "Gil" and rng.below(4) == 0 { team.push(name) }
+    }
+
+    @staff_project(title, team)
+  }
+
+  for name in founders {
+    if @model.away.has(name) != (rng.below(4) == 0) { @leave_or_return(name) }
+  }
+
+  for pair in @model.citable("Gil") {
+    if rng.below(2) == 0 { @vouch(pair.member, "Gil", [pair.title]) }
+  }
+
+  if rng.below(20) == 0 { @raise("Coordinator", "Gil") }
+}
+
+test "a guest's screen says what they still need, whoever worked on what" (seed: u32) {
+  set_time_limit(5m)
+  play(() => {
+    var rng = random.new(seed)
+    var trial = Trial()
+    tab = trial.cora.open_tab("/people/{trial.actor("Gil").id}")
+    for _ in 0..30 {
+      trial.reshuffle(edit rng)
+      tab.reload()
+      expect tab.texts(css(".openings > p")) == trial.model.hints("Gil")
     }
   })
 }
