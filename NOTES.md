@@ -18,6 +18,11 @@ Vouches:
 - No member and no project counts twice toward the three.
 - If three separate vouches can be picked from what's been cited, the app finds them.
 
+What a guest still needs:
+- The number of projects that a guest is said to need could be enough, and no smaller number could.
+- A member is named as no help for the next project just when a new project with them alone wouldn't raise what the guest could reach.
+- This advice depends on who worked on what, and never on vouches or concerns. Only members read it.
+
 Concerns:
 - Only a member can raise a concern, in their own name, and only about a guest.
 - Only the member who raised a concern can withdraw it. A coordinator can't.
@@ -39,6 +44,8 @@ People and projects:
 ## Other rules
 - A member has one vouch for each guest. It may cite several projects, and the app picks the one that helps most.
 - A citation counts only while its author is still a member, and both people are on that project's team. If a team is corrected, a project is deleted or the author leaves, the count can drop. An admission that has been made stands.
+- When a guest's work so far couldn't give three vouches, their screen tells members how many it could give, how many more projects they need, and who the next can be with. Members who would be no help are named in the directory's order, which ignores capitals and accents.
+- Only today's members count in that advice. That includes coordinators, and founders who haven't yet accepted their invitation. With fewer than three, it says instead that nobody can be admitted until there are three.
 - No two projects have the same title, whatever its capitals and spacing, so that one can't be recorded twice by mistake.
 - A vouch and a concern are independent. A member may have both, and raising a concern never changes the guest's count.
 - A member may raise several concerns. A concern can't be edited, and a withdrawn one is deleted.

@@ -1,4 +1,4 @@
-// What members are told that a guest still needs.
+// What members are told that a guest still needs. model.tests also tries it on generated teams.
 import calls { Edit }
 import test_tabs { BrowserTab, css }
 import server/scenarios { becomes_true }

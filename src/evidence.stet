@@ -93,19 +93,8 @@ fn count_with(db: State, guest_id: Str, links: [Link], added: Link) -> Int {
   matching.best_set(with_theirs).size
 }
 
-// The count that the guest would have if every member cited every project that they shared.
-pub fn most_possible(db: State, _: Member, guest_id: Str) -> Int {
-  claim result == count_if_all_cited(db, guest_id)
-
-  possible = citable(db, guest_id)
-  proof matching.same_links_same_most(
-    link => possible.has(link),
-    link => could_be_cited(db, guest_id, link),
-  )
-  matching.best_set(possible).size
-}
-
-fn citable(db: State, guest_id: Str) -> List<Link> {
+// Every citation that a member could make for this guest.
+pub fn citable(db: State, guest_id: Str) -> List<Link> {
   claim every link: Link { result.has(link) == could_be_cited(db, guest_id, link) }
 
   members = db.teammates(guest_id).filter(id => db.standing(id) is :member)
@@ -133,7 +122,7 @@ fn citable_by(db: State, guest_id: Str, member_id: Str) -> List<Link> {
 
 // ## What the claims mean
 
-spec fn could_be_cited(db: State, guest_id: Str, link: Link) -> Bool {
+pub spec fn could_be_cited(db: State, guest_id: Str, link: Link) -> Bool {
   db.standing(link.member_id) is :member
     and db.is_on_team(link.member_id, link.project_id)
     and db.is_on_team(guest_id, link.project_id)

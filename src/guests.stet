@@ -2,6 +2,7 @@
 import server/backend { User }
 import ./access
 import ./admissions { Readiness }
+import ./advice { Outlook }
 import ./concerns { OpenConcern }
 import ./evidence { GivenVouch, Opening }
 import ./names { Named }
@@ -15,7 +16,7 @@ pub data Case {
   projects: List<Named>,
   vouches: List<GivenVouch>,
   openings: List<Opening>,
-  most_possible: Int,
+  outlook: Outlook,
 }
 
 // This is none for someone who isn't a guest.
@@ -24,7 +25,7 @@ export query case_for(user: User, db: State, id: Text) -> Case? {
   claim if succeeds { (result is not none) == (db.standing(id) is :guest) }
   claim if succeeds and result is some(case) { admissions.is_true_of(db, id, case.readiness) }
   claim if succeeds and result is some(case) {
-    case.most_possible == evidence.count_if_all_cited(db, id)
+    case.outlook.most_possible == evidence.count_if_all_cited(db, id)
   }
 
   claim if succeeds and result is some(case) { evidence.are_the_openings(db, id, case.openings) }
@@ -38,6 +39,6 @@ export query case_for(user: User, db: State, id: Text) -> Case? {
     projects: db.projects_of(id).map(project_id => names.project(db, project_id)),
     vouches: evidence.vouches_for(db, member, id),
     openings: evidence.openings(db, member, id),
-    most_possible: evidence.most_possible(db, member, id),
+    outlook: advice.outlook(db, member, id),
   }
 }

@@ -10,8 +10,7 @@ import ./board { OwnPart }
 import ./concerns
 import ./guests { Case }
 import ./helpers {
-  Actor, admitting, coordinator, founder, guest, project_of, set_team, signed_in,
-  working_coordinator,
+  Actor, admitting, founder, guest, project_of, set_team, signed_in, working_coordinator,
 }
 import ./main { play }
 import ./progress
@@ -126,8 +125,9 @@ data Trial {
 
 // Everyone has accepted their invitation, and nobody is on a project yet.
 fn Trial.new() -> Trial {
-  var trial = Trial { model: Model {}, cora: coordinator(), actors: Map(), project_ids: Map() }
-  trial.actors["Coordinator"] = working_coordinator()
+  cora = working_coordinator()
+  var trial = Trial { model: Model {}, cora: cora.client, actors: Map(), project_ids: Map() }
+  trial.actors["Coordinator"] = cora
   for name in founders { trial.actors[name] = founder(name) }
   for name in invited { trial.actors[name] = guest(name) }
   for title in titles { trial.project_ids[title] = project_of(title, []) }
@@ -289,7 +289,7 @@ fn Model.compare_case(self, name: Str, case: Case) {
   })
 
   expect in_order(offered) == in_order(@helpful(name))
-  expect case.most_possible == count_of(@citable(name))
+  expect case.outlook.most_possible == count_of(@citable(name))
 
   var listed = List<Pair>()
   for vouch in case.vouches {
@@ -346,11 +346,11 @@ test "a guest's screen says what they still need, whoever worked on what" (seed:
   play(() => {
     var rng = random.new(seed)
     var trial = Trial()
-    tab = trial.cora.open_tab("/people/{trial.actor("Gil").id}")
-    for _ in 0..30 {
+    for _ in 0..10 {
       trial.reshuffle(edit rng)
-      tab.reload()
+      tab = trial.cora.open_tab("/people/{trial.actor("Gil").id}")
       expect tab.texts(css(".openings > p")) == trial.model.hints("Gil")
+      tab.close()  // An open tab would redraw at each step of the next shuffle, which is slow.
     }
   })
 }

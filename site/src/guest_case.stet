@@ -1,5 +1,6 @@
 // The part of a guest's screen where members weigh in, and a coordinator admits them.
 import locale
+import ../../src/advice { Advice }
 import ../../src/guests { Case }
 import ../../src/names { Named }
 import ./concerns_panel { ConcernsPanel }
@@ -43,9 +44,9 @@ pub view GuestCase(guest: Named, case: Case, may_admit: Bool) {
 view Openings(guest: Named, case: Case) {
   <div class="openings">
     <h2>"Who could add the next one"</h2>
-    if case.most_possible < 3 {
+    if wording(guest, case.outlook.advice) is some(advice) {
       <p class="muted">
-        "Even if everyone vouched, the work so far would give {case.most_possible} of 3. {guest.name} needs another project, with someone new."
+        "Even if everyone vouched, the work so far would give {case.outlook.most_possible} of 3. {advice}"
       </p>
     } else if case.openings.is_empty() {
       <p class="muted">
@@ -62,4 +63,17 @@ view Openings(guest: Named, case: Case) {
       }
     </ul>
   </div>
+}
+
+fn wording(guest: Named, advice: Advice) -> Text? {
+  match advice {
+    :enough_work => none
+    :too_few_members => "Nobody can be admitted until the collective has three members."
+    :more_projects(count, no_help) => {
+      projects = count.with_noun("more project", "more projects")
+      excepted = locale.list(no_help.map(it => it.name), :disjunction)
+      partner = if no_help.is_empty() { "any member" } else { "any member but {excepted}" }
+      "{guest.name} needs {projects}. The next can be with {partner}."
+    }
+  }
 }
