@@ -31,7 +31,8 @@ fn advise(db: State, possible: [Link], best: [Link]) -> Advice {
   if member_count(db) < needed { return :too_few_members }
 
   // A new project counts once at most, and does count if it's with a member that `best` leaves out.
-  no_help = irreplaceable(possible, best).map(id => names.person(db, id))
+  irreplaceable = best.filter(link => not is_replaceable(link.member_id, possible, best.size))
+  no_help = irreplaceable.map(link => names.person(db, link.member_id))
   :more_projects(needed - best.size, no_help.sorted_by(it => text_order.sort_key(it.name)))
 }
 
@@ -39,10 +40,9 @@ fn member_count(db: State) -> Int {
   db.people.all().keys().count(id => db.standing(id) is :member)
 }
 
-// The members without whom no set is as large as `best`. To count on a new project, one of them
-// would have to give up a place that nobody else can fill.
-fn irreplaceable(possible: [Link], best: [Link]) -> List<Text> {
-  best.map(link => link.member_id).filter(member_id => {
-    matching.best_set(possible.filter(it => it.member_id != member_id)).size < best.size
-  })
+// Whether a set of one or two could be just as large without this member. If not, then to count on
+// a new project they'd have to give up a place that nobody else can fill.
+fn is_replaceable(member_id: Str, possible: [Link], size: Int) -> Bool {
+  others = possible.filter(link => link.member_id != member_id)
+  others.any(first => size == 1 or others.any(second => matching.are_separate(first, second)))
 }
