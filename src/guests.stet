@@ -28,6 +28,7 @@ export query case_for(user: User, db: State, id: Text) -> Case? {
     case.outlook.most_possible == evidence.count_if_all_cited(db, id)
   }
 
+  claim if succeeds and result is some(case) { advice.is_sound(db, id, case.outlook.advice) }
   claim if succeeds and result is some(case) { evidence.are_the_openings(db, id, case.openings) }
 
   member = access.as_member(db, user)

@@ -123,3 +123,20 @@ pub proof fn same_links_same_most(one: fn(Link) -> Bool, other: fn(Link) -> Bool
   require every link: Link { one(link) == other(link) }
   claim most_separate(one) == most_separate(other)
 }
+
+// A project that's new, and has three members on it, has one whom the best set so far leaves out.
+pub proof fn new_project_adds_one(
+  before: fn(Link) -> Bool,
+  after: fn(Link) -> Bool,
+  a: Link,
+  b: Link,
+  c: Link,
+) {
+  require every link: Link {
+    if before(link) { after(link) and link.project_id != a.project_id }
+  }
+
+  require after(a) and after(b) and after(c) and a.project_id == b.project_id == c.project_id
+  require a.member_id != b.member_id and a.member_id != c.member_id and b.member_id != c.member_id
+  claim most_separate(after) >= min(3, most_separate(before) + 1)
+}
