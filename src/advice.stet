@@ -31,17 +31,10 @@ pub fn outlook(db: State, _: Member, guest_id: Str) -> Outlook {
 
   // A new project counts once at most, and does count if it's with a member that `best` leaves out.
   proof the_shortfall_is_enough(db, guest_id, members)
-  proof no_less_is_enough(db, guest_id)
-  no_help = irreplaceable(db, possible, best)
-  prove every added: Link {
-    if not db.projects.has(added.project_id) and db.standing(added.member_id) is :member {
-      (reach_with(db, guest_id, link => link == added) > most_possible)
-        == (most_without(added.member_id, possible) == most_possible)
-    }
-  } by {
-    one_project_with(db, guest_id, possible, added)
-  }
+  proof nothing_less_would_do(db, guest_id)
 
+  no_help = irreplaceable(db, possible, best)
+  proof helps_if_replaceable(db, guest_id, possible)
   prove are_no_help(db, guest_id, no_help)
   Outlook { most_possible, advice: :more_projects(needed - most_possible, no_help) }
 }
@@ -53,9 +46,7 @@ fn member_ids(db: State) -> List<Text> {
     not has_three_members(db)
   }
 
-  ids = db.people.all().keys().filter(id => db.standing(id) is :member)
-  prove every id: Text { ids.has(id) == (db.standing(id) is :member) }
-  ids
+  db.people.all().keys().filter(id => db.standing(id) is :member)
 }
 
 // The members without whom no set is as large as `best`, in the order of their names. To count on a
@@ -192,16 +183,20 @@ spec fn most_without(member_id: Str, possible: [Link]) -> Int {
 }
 
 // A new project with one member helps just when the work so far reaches as far without them.
-proof fn one_project_with(db: State, guest_id: Str, possible: [Link], added: Link) {
+proof fn helps_if_replaceable(db: State, guest_id: Str, possible: [Link]) {
+  spec reach = evidence.count_if_all_cited(db, guest_id)
+
+  require reach < 3
   require every link: Link {
     possible.has(link) == evidence.could_be_cited(db, guest_id, link)
   }
 
-  require not db.projects.has(added.project_id) and db.standing(added.member_id) is :member
-  require evidence.count_if_all_cited(db, guest_id) < 3
-  claim (reach_with(db, guest_id, link => link == added)
-      > evidence.count_if_all_cited(db, guest_id))
-    == (most_without(added.member_id, possible) == evidence.count_if_all_cited(db, guest_id))
+  claim every added: Link {
+    if not db.projects.has(added.project_id) and db.standing(added.member_id) is :member {
+      (reach_with(db, guest_id, link => link == added) > reach)
+        == (most_without(added.member_id, possible) == reach)
+    }
+  }
 }
 
 proof fn the_shortfall_is_enough(db: State, guest_id: Str, members: [Text]) {
@@ -238,6 +233,6 @@ proof fn each_project_adds_one(db: State, guest_id: Str, members: [Text], ids: [
   }
 }
 
-proof fn no_less_is_enough(db: State, guest_id: Str) {
+proof fn nothing_less_would_do(db: State, guest_id: Str) {
   claim no_fewer_could(db, guest_id, 3 - evidence.count_if_all_cited(db, guest_id))
 }
