@@ -28,6 +28,16 @@ test "a project can't be recorded twice, however its title is typed" {
   })
 }
 
+// A title that's pasted from a document or a chat often has one of these in it.
+test "a project can't be recorded again with a no-break space or an invisible character" {
+  play(() => {
+    _ = project_of("Night Atlas", [])
+    title = each("Night\u{a0}Atlas", "Night Atlas\u{200b}", "Night At\u{ad}las")
+    expect project_of(title, []) fails e
+      and e.message == "There's already a project called Night Atlas."
+  })
+}
+
 test "a project that has changed can't be corrected or deleted from a screen that's behind" {
   play(() => {
     (cora, id) = (coordinator(), project_of("Atlas", []))
