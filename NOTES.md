@@ -46,7 +46,7 @@ People and projects:
 - A citation counts only while its author is still a member, and both people are on that project's team. If a team is corrected, a project is deleted or the author leaves, the count can drop. An admission that has been made stands.
 - When a guest's work so far couldn't give three vouches, their screen tells members how many it could give, how many more projects they need, and who the next can be with. Members who would be no help are named in the directory's order, which ignores capitals and accents.
 - Only today's members count in that advice. That includes coordinators, and founders who haven't yet accepted their invitation. With fewer than three, it says instead that nobody can be admitted until there are three.
-- No two projects have the same title, whatever its capitals and spacing, so that one can't be recorded twice by mistake.
+- A project can't be saved with another's title, so that one isn't recorded twice by mistake. Capitals, invisible characters, and the kind or number of spaces between words make no difference. If an earlier release let two such titles in, both count until a coordinator renames or deletes one.
 - A vouch and a concern are independent. A member may have both, and raising a concern never changes the guest's count.
 - A member may raise several concerns. A concern can't be edited, and a withdrawn one is deleted.
 - A guest is emailed when they're admitted. Their vouches can't be changed after that, and they can read them like any member.

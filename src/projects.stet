@@ -63,9 +63,9 @@ fn save(edit db: State, id: Str, details: Details) {
   Details { title, client, year, summary, team } = details
 
   // A project that was recorded twice could count twice.
-  namesake = db.projects.find(it => it.title, rows.title_key(title))
-  if namesake is some((other_id, other)) and other_id != id {
-    fail calls.invalid("There's already a project called {other.title}.", field: "title")
+  namesakes = db.projects.all_with_key(it => it.title, rows.title_key(title)).keys()
+  if namesakes.first_where(other_id => other_id != id) is some(other_id) {
+    fail calls.invalid("There's already a project called {db.title_of(other_id)}.", field: "title")
   }
 
   if not team.all(person_id => db.people.has(person_id)) {

@@ -23,8 +23,15 @@ pub data Person {
 pub type Title = Text
   where not it.is_blank() and it.char_count() <= 80, "Enter a title of up to 80 characters."
 
-// Titles are the same if they differ only in capitals or spacing.
-pub fn title_key(title: Str) -> Text { unicode.name_key(title).words().list().join(" ") }
+// Titles are the same if they differ only in capitals, spacing or characters that can't be seen.
+pub fn title_key(title: Str) -> Text {
+  var visible = ""
+  for char in title.chars {
+    if not unicode.is_default_ignorable(char) { visible.push_char(char) }
+  }
+
+  unicode.words(unicode.name_key(visible)).join(" ")
+}
 
 pub type Year = Int where 1_000 <= it <= 9_999, "Enter a year, such as 2026."
 pub type Team = List<Text> where Set.of(it).size == it.size, "List each person only once."

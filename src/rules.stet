@@ -1,6 +1,7 @@
 // The rules that state.stet names. Each compares the State before a change with the State after it.
 import server/private_rows { Reader }
 import ./matching { Link }
+import ./rows
 import ./state { State }
 import ./tally
 
@@ -24,6 +25,13 @@ pub fn profiles_are_personal(before: State, after: State, caller: Caller) -> Boo
 
 pub fn coordinator_records_projects(before: State, after: State, caller: Caller) -> Bool {
   after.projects.all_changes(before.projects, (_, _, _) => caller.is_coordinator)
+}
+
+pub fn titles_differ(before: State, after: State) -> Bool {
+  after.projects.all_changes(before.projects, (_, _, now) => {
+    project = now else return true
+    after.projects.count_by(it => it.title, rows.title_key(project.title)) == 1
+  })
 }
 
 // ## Vouches

@@ -85,6 +85,24 @@ test "only a coordinator records projects and who worked on them" {
   expect is_allowed(caller, db => db.projects.remove("dune")) == (caller == "cora")
 }
 
+fn retitle(edit db: State, id: Str, title: Str) {
+  db.projects.put(id, Project { title, year: 2027 })
+}
+
+test "no project is saved with another's title" {
+  id = each("atlas", "dune", "new")
+  expect is_allowed("cora", db => retitle(edit db, id, "ATLAS")) == (id == "atlas")
+}
+
+test "if an earlier release saved one title twice, either project can be renamed or deleted" {
+  var before = sample()
+  retitle(edit before, "dune", "atlas\u{200b}")
+  id = each("atlas", "dune")
+  expect is_allowed("cora", before, db => retitle(edit db, id, "Ember"))
+  expect is_allowed("cora", before, db => db.projects.remove(id))
+  expect is_allowed("cora", before, db => retitle(edit db, "birch", "Ember"))
+}
+
 test "nobody can give, change or withdraw a vouch in someone else's name" {
   caller = each("cora", "ann", "bo", "gil")
   expect is_allowed(caller, db => put_vouch(edit db, "gil", "ann", ["atlas"])) == (caller == "ann")

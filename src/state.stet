@@ -30,7 +30,9 @@ pub ProjectIndexes is store.Indexes<Text, Project> {
       @worker.has(id) == ((old @worker).has(id) or project.team.has(id))
     }
 
-    @title.add_unique(rows.title_key(project.title))
+    // A rule keeps titles apart. With `add_unique`, the server wouldn't start on two projects whose
+    // titles an earlier release took to be different.
+    @title.add(rows.title_key(project.title))
     for person_id in project.team { @worker.add(person_id) }
   }
 }
@@ -75,6 +77,8 @@ pub State is saved_state.Stored {
       rules.coordinator_records_projects(before, after, caller),
     )
     proved require kept_projects
+
+    tx.guard_rule("no project is saved with another's title", rules.titles_differ(before, after))
 
     kept_own_vouches = tx.keeps_rule(
       "nobody can give, change or withdraw a vouch in someone else's name",
