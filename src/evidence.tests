@@ -2,6 +2,9 @@ import test_tabs { BrowserTab, css }
 import server/scenarios
 import ./helpers { coordinator, founder, guest, project_of, studio }
 import ./main { play }
+import ./board
+import ./guests
+import ./projects { Details }
 import ./roll
 
 with scenarios, test_tabs
@@ -69,5 +72,23 @@ test "the vouch of a member who has left is shown as lapsed, and has no line" {
     expect tab.texts(css(".vouch .badge"))
       == ["Atlas · counts", "Birch · no longer counts", "Coral · counts"]
     expect tab.count(css(".threads path")) == 2 and openings_in(tab).is_empty()
+  })
+}
+
+test "the board and a guest's screen open when two members cite 200 projects each" {
+  play(() => {
+    (ann, bo, gil, cora) = (founder("Ann"), founder("Bo"), guest("Gil"), coordinator())
+    var project_ids = List<Text>()
+    for number in 0..200 {
+      details = Details { title: "Job {number}", year: 2026, team: [ann.id, bo.id, gil.id] }
+      project_ids.push(cora.send(Server.projects.record(details)))
+    }
+
+    for member in [ann, bo] { member.vouch(gil, project_ids) }
+    cards = ann.send(Server.board.cards()) else panic("Ann is a member")
+    expect cards.map(card => (Int(card.readiness.counted.size), card.own_part))
+      == [(2, :has_vouched)]
+    case = ann.send(Server.guests.case_for(gil.id)) else panic("Gil is a guest")
+    expect case.openings.is_empty() and case.outlook.most_possible == 2
   })
 }
