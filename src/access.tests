@@ -147,3 +147,6 @@ test "a guest can't tell who vouched for them, on which project, or what was sai
     _ = our.gil.client.post_call(admitting(our.gil))
   })
 }
+
+// For tests that read a State without starting a server.
+pub fn some_member() -> Member { Member { id: "reader", is_coordinator: false } }
