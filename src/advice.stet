@@ -3,7 +3,7 @@
 import extra/text_order
 import ./access { Member }
 import ./evidence
-import ./matching { Link, needed }
+import ./matching { Link, most_without_member, needed }
 import ./names { Named }
 import ./state { State }
 
@@ -23,17 +23,16 @@ pub fn outlook(db: State, _: Member, guest_id: Str) -> Outlook {
     link => possible.has(link),
     link => evidence.could_be_cited(db, guest_id, link),
   )
-  best = matching.best_set(possible)
-  most_possible = best.size
+  most_possible = matching.best_set(possible).size
   if most_possible == needed { return Outlook { most_possible, advice: :enough_work } }
   members = member_ids(db)
   if members.size < needed { return Outlook { most_possible, advice: :too_few_members } }
 
-  // A new project counts once at most, and does count if it's with a member that `best` leaves out.
+  // A new project counts once at most, and does count if it's with a member that a best set omits.
   proof the_shortfall_is_enough(db, guest_id, members)
   proof nothing_less_would_do(db, guest_id)
 
-  no_help = irreplaceable(db, possible, best)
+  no_help = irreplaceable(db, possible)
   proof helps_if_replaceable(db, guest_id, possible)
   prove are_no_help(db, guest_id, no_help)
   Outlook { most_possible, advice: :more_projects(needed - most_possible, no_help) }
@@ -49,35 +48,20 @@ fn member_ids(db: State) -> List<Text> {
   db.people.all().keys().filter(id => db.standing(id) is :member)
 }
 
-// The members without whom no set is as large as `best`, in the order of their names. To count on a
+// The members without whom the guest could reach less, in the order of their names. To count on a
 // new project, one of them would have to give up a place that nobody else can fill.
-fn irreplaceable(db: State, possible: [Link], best: [Link]) -> List<Named> {
-  proved require best.size < 3 and best.size == matching.most_separate(link => possible.has(link))
-  proved require matching.repeats_nothing(best) and every link in best { possible.has(link) }
+fn irreplaceable(db: State, possible: [Link]) -> List<Named> {
   claim every id: Text {
-    result.any(person => person.id == id) == (most_without(id, possible) != best.size)
+    result.any(person => person.id == id)
+      == (most_without_member(id, possible) != matching.most_in(possible))
   }
 
   claim every person in result {
-    person.name == db.name_of(person.id) and best.any(link => link.member_id == person.id)
+    person.name == db.name_of(person.id) and possible.any(link => link.member_id == person.id)
   }
 
-  prove every id: Text { most_without(id, possible) <= best.size }
-  prove every id: Text {
-    best.any(link => link.member_id == id) or most_without(id, possible) == best.size
-  }
-
-  kept = best.filter(link => not is_replaceable(link.member_id, possible, best.size))
-  kept.map(link => names.person(db, link.member_id)).sorted_by(it => text_order.sort_key(it.name))
-}
-
-// Whether there's a set of this size without the member.
-fn is_replaceable(member_id: Str, possible: [Link], size: Int) -> Bool {
-  proved require 1 <= size <= 2
-  claim result == (most_without(member_id, possible) >= size)
-
-  others = possible.filter(link => link.member_id != member_id)
-  others.any(first => size == 1 or others.any(second => matching.are_separate(first, second)))
+  people = matching.irreplaceable_members(possible).map(id => names.person(db, id))
+  people.sorted_by(it => text_order.sort_key(it.name))
 }
 
 // Nothing calls this, but it's proved that any other vouches and concerns give the same outlook.
@@ -178,10 +162,6 @@ spec fn are_no_help(db: State, guest_id: Str, shown: [Named]) -> Bool {
 
 // ## Why they hold
 
-spec fn most_without(member_id: Str, possible: [Link]) -> Int {
-  matching.most_separate(link => possible.has(link) and link.member_id != member_id)
-}
-
 // A new project with one member helps just when the work so far reaches as far without them.
 proof fn helps_if_replaceable(db: State, guest_id: Str, possible: [Link]) {
   spec reach = evidence.count_if_all_cited(db, guest_id)
@@ -194,7 +174,7 @@ proof fn helps_if_replaceable(db: State, guest_id: Str, possible: [Link]) {
   claim every added: Link {
     if not db.projects.has(added.project_id) and db.standing(added.member_id) is :member {
       (reach_with(db, guest_id, link => link == added) > reach)
-        == (most_without(added.member_id, possible) == reach)
+        == (most_without_member(added.member_id, possible) == reach)
     }
   }
 }

@@ -61,12 +61,12 @@ export query cards(user: User, db: State) -> List<Card>? {
 fn own_part(db: State, member: Member, guest_id: Str) -> OwnPart {
   claim (result is :would_count) == could_add_one(db, guest_id, member.id)
 
-  links = tally.links(db, guest_id)
-  if not evidence.helpful_projects(db, guest_id, member.id, links).is_empty() {
+  limits = evidence.bottleneck(db, guest_id)
+  if not evidence.helpful_projects(db, guest_id, member.id, limits).is_empty() {
     return :would_count
   }
 
-  if links.any(link => link.member_id == member.id) { return :has_vouched }
+  if tally.links(db, guest_id).any(link => link.member_id == member.id) { return :has_vouched }
   if db.shared_projects(member.id, guest_id).is_empty() { :no_shared_work } else { :could_vouch }
 }
 

@@ -1,6 +1,6 @@
 // Why a guest's count is what it is, and who could raise it.
 import ./access { Member }
-import ./matching { Link, needed }
+import ./matching { Bottleneck, Link }
 import ./names { Named }
 import ./rules
 import ./state { State }
@@ -16,7 +16,7 @@ pub data GivenVouch { member: Named, citations: List<Citation>, note: Text, give
 pub data Opening { member: Named, projects: List<Named> }
 
 pub fn vouches_for(db: State, reader: Member, guest_id: Str) -> List<GivenVouch> {
-  (sound, counted) = (tally.links(db, guest_id), tally.counted(db, guest_id))
+  (sound, counted) = (Set.of(tally.links(db, guest_id)), tally.counted(db, guest_id))
   access.vouches_for(db, reader, guest_id).map(((member_id, vouch)) => {
     citations = vouch.project_ids.map(project_id => {
       link = Link { member_id, project_id }
@@ -44,53 +44,59 @@ table weight(is_sound: Bool, is_counted: Bool) -> Weight {
 pub fn openings(db: State, _: Member, guest_id: Str) -> List<Opening> {
   claim are_the_openings(db, guest_id, result)
 
-  links = tally.links(db, guest_id)
-  everyone = db.teammates(guest_id).map(member_id => opening_for(db, guest_id, member_id, links))
+  limits = bottleneck(db, guest_id)
+  everyone = db.teammates(guest_id).map(member_id => opening_for(db, guest_id, member_id, limits))
   prove every link: Link { offers(everyone, link) == would_raise(db, guest_id, link) }
   everyone.filter(opening => not opening.projects.is_empty())
 }
 
-fn opening_for(db: State, guest_id: Str, member_id: Str, links: List<Link>) -> Opening {
-  proved require tally.are_all_that_stand(db, guest_id, links)
+fn opening_for(db: State, guest_id: Str, member_id: Str, limits: Bottleneck) -> Opening {
+  proved require is_the_bottleneck(db, guest_id, limits)
   claim result.member.id == member_id
   claim every project_id: Text {
     lists(result, project_id) == would_raise(db, guest_id, Link { member_id, project_id })
   }
 
-  projects = helpful_projects(db, guest_id, member_id, links).map(id => names.project(db, id))
+  projects = helpful_projects(db, guest_id, member_id, limits).map(id => names.project(db, id))
   Opening { member: names.person(db, member_id), projects }
 }
 
-// The projects on which one more citation by this member would add to the guest's `links`.
-pub fn helpful_projects(db: State, guest_id: Str, member_id: Str, links: List<Link>) -> List<Text> {
-  proved require tally.are_all_that_stand(db, guest_id, links)
-  claim every project_id: Text {
-    result.has(project_id) == would_raise(db, guest_id, Link { member_id, project_id })
-  }
+pub fn bottleneck(db: State, guest_id: Str) -> Bottleneck {
+  claim is_the_bottleneck(db, guest_id, result)
 
+  links = tally.links(db, guest_id)
   proof matching.same_links_same_most(
     link => links.has(link),
     link => rules.stands(db, guest_id, link),
   )
-  count = matching.best_set(links).size
-  if count == needed or db.standing(member_id) is not :member { return [] }
-  db.shared_projects(member_id, guest_id).filter(project_id => {
-    count_with(db, guest_id, links, Link { member_id, project_id }) > count
-  })
+  prove every added: Link {
+    matching.most_separate(link => link == added or links.has(link))
+      == count_if_cited(db, guest_id, added)
+  } by {
+    matching.same_links_same_most(
+      link => link == added or links.has(link),
+      link => link == added or rules.stands(db, guest_id, link),
+    )
+  }
+
+  matching.bottleneck(links)
 }
 
-fn count_with(db: State, guest_id: Str, links: [Link], added: Link) -> Int {
-  proved require tally.are_all_that_stand(db, guest_id, links)
-  claim result == count_if_cited(db, guest_id, added)
+// The projects on which one more citation by this member would add to the guest's count.
+pub fn helpful_projects(
+  db: State,
+  guest_id: Str,
+  member_id: Str,
+  limits: Bottleneck,
+) -> List<Text> {
+  proved require is_the_bottleneck(db, guest_id, limits)
+  claim every project_id: Text {
+    result.has(project_id) == would_raise(db, guest_id, Link { member_id, project_id })
+  }
 
-  // The search tries each link of the first member's, and this one usually has no others.
-  var with_theirs: List<Link> = [added]
-  with_theirs.extend(links)
-  proof matching.same_links_same_most(
-    link => with_theirs.has(link),
-    link => link == added or rules.stands(db, guest_id, link),
-  )
-  matching.best_set(with_theirs).size
+  if db.standing(member_id) is not :member { return [] }
+  db.shared_projects(member_id, guest_id)
+    .filter(project_id => limits.is_eased_by(Link { member_id, project_id }))
 }
 
 // Every citation that a member could make for this guest.
@@ -131,6 +137,13 @@ pub spec fn could_be_cited(db: State, guest_id: Str, link: Link) -> Bool {
 pub spec fn would_raise(db: State, guest_id: Str, added: Link) -> Bool {
   could_be_cited(db, guest_id, added)
     and count_if_cited(db, guest_id, added) > tally.true_count(db, guest_id)
+}
+
+spec fn is_the_bottleneck(db: State, guest_id: Str, limits: Bottleneck) -> Bool {
+  every added: Link {
+    limits.is_eased_by(added)
+      == (count_if_cited(db, guest_id, added) > tally.true_count(db, guest_id))
+  }
 }
 
 spec fn count_if_cited(db: State, guest_id: Str, added: Link) -> Int {

@@ -7,7 +7,7 @@ pub const needed = 3
 // One way for a vouch to count: this member, on this project.
 pub data Link { member_id: Text, project_id: Text }
 
-pub fn are_separate(a: Link, b: Link) -> Bool {
+fn are_separate(a: Link, b: Link) -> Bool {
   a.member_id != b.member_id and a.project_id != b.project_id
 }
 
@@ -29,16 +29,11 @@ pub fn best_set(links: [Link]) -> List<Link> {
 
   claim result.size == most_separate(link => links.has(link))
 
-  // Any member can be swapped into a set that lacks them, in place of whoever has their project. So
-  // it's enough to try the sets that have the first member in them.
-  anchor = links.first() else return []
-  var best: List<Link> = [anchor]
-  for done, first in links {
-    invariant every i in 0..done {
-      if links[i].member_id == anchor.member_id { best.size >= most_with(links[i], links) }
-    }
+  firsts = worth_trying(links)
+  var best = List<Link>()
+  for done, first in firsts {
+    invariant every i in 0..done { best.size >= most_with(firsts[i], links) }
 
-    if first.member_id != anchor.member_id { continue }
     found = best_set_with(first, links)
     if found.size == needed { return found }
     if found.size > best.size { best = found }
@@ -50,18 +45,101 @@ pub fn best_set(links: [Link]) -> List<Link> {
 fn best_set_with(first: Link, links: [Link]) -> List<Link> {
   claim result.size >= most_with(first, links)
 
-  var best: List<Link> = [first]
-  for second in links {
-    if not are_separate(first, second) { continue }
-    if best.size == 1 { best = [first, second] }
-    for third in links {
-      if are_separate(first, third) and are_separate(second, third) {
-        return [first, second, third]
-      }
+  others = links.filter(link => are_separate(first, link))
+  for second in worth_trying(others) {
+    if others.first_where(link => are_separate(second, link)) is some(third) {
+      return [first, second, third]
     }
   }
 
-  best
+  if others.first() is some(second) { [first, second] } else { [first] }
+}
+
+// Some largest set has one of these in it. Any member can be swapped into a set that lacks them, in
+// place of whoever has their project, so only the first member's links need trying. And three of
+// those are enough, since the rest of a set takes up two projects at most.
+fn worth_trying(links: [Link]) -> List<Link> {
+  claim result.size <= needed
+    and every link in result { links.has(link) and link.member_id == links[0].member_id }
+
+  claim if result.size == needed {
+    result[0] != result[1] and result[0] != result[2] and result[1] != result[2]
+  } else {
+    every link in links {
+      if link.member_id == links[0].member_id { result.has(link) }
+    }
+  }
+
+  var found = List<Link>()
+  for link in links {
+    if link.member_id == links[0].member_id and not found.has(link) { found.push(link) }
+    if found.size == needed { break }
+  }
+
+  found
+}
+
+// What stops a largest set from growing: it's complete, or can't do without these members and
+// projects. Finding that once saves a search for each link that might be added.
+pub data Bottleneck { is_complete: Bool, member_ids: List<Text>, project_ids: List<Text> }
+
+pub fn Bottleneck.is_eased_by(self, added: Link) -> Bool {
+  not (@is_complete or @member_ids.has(added.member_id) or @project_ids.has(added.project_id))
+}
+
+pub fn bottleneck(links: [Link]) -> Bottleneck {
+  claim every added: Link { result.is_eased_by(added) == would_grow(links, added) }
+
+  prove every added: Link { would_grow(links, added) == has_room_for(links, added) } by {
+    grows_if_there_is_room(links, added)
+  }
+
+  Bottleneck {
+    is_complete: best_set(links).size == needed,
+    member_ids: irreplaceable_members(links),
+    project_ids: irreplaceable_projects(links),
+  }
+}
+
+// The members without whom no set is as large. Only those in the best set can be among them.
+pub fn irreplaceable_members(links: [Link]) -> List<Text> {
+  claim every id: Text {
+    result.has(id) == (most_without_member(id, links) != most_in(links))
+  }
+
+  best = best_set(links)
+  prove every id: Text { most_without_member(id, links) <= best.size }
+  prove every id: Text {
+    best.any(link => link.member_id == id) or most_without_member(id, links) == best.size
+  }
+
+  best.map(link => link.member_id).filter(id => count_without_member(id, links) < best.size)
+}
+
+fn irreplaceable_projects(links: [Link]) -> List<Text> {
+  claim every id: Text {
+    result.has(id) == (most_without_project(id, links) != most_in(links))
+  }
+
+  best = best_set(links)
+  prove every id: Text { most_without_project(id, links) <= best.size }
+  prove every id: Text {
+    best.any(link => link.project_id == id) or most_without_project(id, links) == best.size
+  }
+
+  best.map(link => link.project_id).filter(id => count_without_project(id, links) < best.size)
+}
+
+fn count_without_member(id: Str, links: [Link]) -> Int {
+  claim result == most_without_member(id, links)
+
+  best_set(links.filter(link => link.member_id != id)).size
+}
+
+fn count_without_project(id: Str, links: [Link]) -> Int {
+  claim result == most_without_project(id, links)
+
+  best_set(links.filter(link => link.project_id != id)).size
 }
 
 // ## What the claims mean
@@ -116,6 +194,31 @@ pub spec fn most_separate(is_allowed: fn(Link) -> Bool) -> Int {
   }
 
   if has_three { 3 } else if has_two { 2 } else if has_one { 1 } else { 0 }
+}
+
+pub spec fn most_in(links: [Link]) -> Int { most_separate(link => links.has(link)) }
+
+pub spec fn most_without_member(id: Str, links: [Link]) -> Int {
+  most_separate(link => links.has(link) and link.member_id != id)
+}
+
+spec fn most_without_project(id: Str, links: [Link]) -> Int {
+  most_separate(link => links.has(link) and link.project_id != id)
+}
+
+spec fn would_grow(links: [Link], added: Link) -> Bool {
+  most_separate(link => link == added or links.has(link)) > most_in(links)
+}
+
+spec fn has_room_for(links: [Link], added: Link) -> Bool {
+  most_in(links) < 3
+    and most_without_member(added.member_id, links) == most_in(links)
+    and most_without_project(added.project_id, links) == most_in(links)
+}
+
+// If one largest set does without a member, and another without a project, one does without both.
+proof fn grows_if_there_is_room(links: [Link], added: Link) {
+  claim would_grow(links, added) == has_room_for(links, added)
 }
 
 // Only which links are allowed matters, and not how that's worked out.

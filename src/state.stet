@@ -182,7 +182,11 @@ pub fn State.shared_projects(self, member_id: Str, guest_id: Str) -> List<Text> 
     result.has(id) == (@is_on_team(member_id, id) and @is_on_team(guest_id, id))
   }
 
-  @projects_of(guest_id).filter(id => @worked_together(member_id, guest_id, id))
+  // This is asked of each of a guest's teammates, so it goes through the shorter list.
+  has_fewer =
+    @projects.count_by(it => it.worker, member_id) < @projects.count_by(it => it.worker, guest_id)
+  @projects_of(if has_fewer { member_id } else { guest_id })
+    .filter(id => @worked_together(member_id, guest_id, id))
 }
 
 // The ids of everyone on this person's projects, including their own.

@@ -70,7 +70,3 @@ pub spec fn has_three(db: State, guest_id: Str) -> Bool {
     }
   }
 }
-
-pub spec fn are_all_that_stand(db: State, guest_id: Str, found: [Link]) -> Bool {
-  every link: Link { found.has(link) == rules.stands(db, guest_id, link) }
-}
