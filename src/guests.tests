@@ -129,3 +129,21 @@ test "a concern is raised once, whatever the network does" {
     expect tab.texts(css(".concern .written")) == ["Late."]
   })
 }
+
+test "a member can still vouch when a project that they've ticked stops being shared" {
+  play(() => {
+    our = studio()
+    tab = our.ann.open_tab("/people/{our.gil.id}")
+    tab.click(css("label", text: "Atlas"))
+    tab.type("What stood out", "Calm.")
+    set_team(our.atlas, [our.gil.id])
+    wait(5s)
+    tab.click(css("label", text: "Birch"))
+    tab.click("Vouch")
+    expect tab.has_text(css("form"), "You can only cite a project that you and Gil both worked on.")
+
+    tab.click(css("label", text: "A project that you no longer share"))
+    tab.click("Vouch")
+    expect seats(tab) == ["Ann on Birch"] and tab.is_visible("“Calm.”")
+  })
+}
