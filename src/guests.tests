@@ -1,9 +1,12 @@
 // Scenes on a guest's screen, with a tab for each member.
+import calls { Seen }
 import test_tabs { BrowserTab, css }
 import server/scenarios { becomes_true, wait }
 import ./account
-import ./helpers { admitting, coordinator, project_of, set_team, studio }
+import ./helpers { Studio, admitting, coordinator, project_of, set_team, studio }
 import ./main { play }
+import ./projects
+import ./vouches { Backing }
 
 with scenarios, test_tabs
 
@@ -145,5 +148,61 @@ test "a member can still vouch when a project that they've ticked stops being sh
     tab.click(css("label", text: "A project that you no longer share"))
     tab.click("Vouch")
     expect seats(tab) == ["Ann on Birch"] and tab.is_visible("“Calm.”")
+  })
+}
+
+type Loss = member_off_team | guest_off_team | project_deleted
+
+fn lose_atlas(our: Studio, loss: Loss) {
+  match loss {
+    :member_off_team => set_team(our.atlas, [our.gil.id])
+    :guest_off_team => set_team(our.atlas, [our.ann.id])
+    :project_deleted => {
+      seen = Seen.of(coordinator().send(Server.projects.one(our.atlas)).details)
+      coordinator().send(Server.projects.delete(our.atlas, seen))
+    }
+  }
+}
+
+fn send_with_only_birch(tab: BrowserTab, our: Studio) {
+  for id in [our.atlas, our.birch, our.coral] {
+    box = css("input[value='{id}']")
+    if tab.count(box) == 1 and tab.is_checked(box) != (id == our.birch) { tab.click(box) }
+  }
+
+  tab.click(css("form .primary"))
+}
+
+test "the vouch form sends just the boxes that show as ticked, whatever changes while it's open" {
+  play(() => {
+    our = studio()
+    saved = each("", our.atlas, our.coral)
+    if saved != "" { our.ann.vouch(our.gil, [saved]) }
+    tab = our.ann.open_tab("/people/{our.gil.id}")
+    if saved != "" { tab.click("Change vouch") }
+    if saved != our.atlas { tab.click(css("label", text: "Atlas")) }
+    tab.click(css("label", text: "Birch"))
+    tab.type("What stood out", "Calm.")
+
+    lose_atlas(our, each(Loss.all))
+    wait(5s)
+    if each(false, true) {
+      // A form whose choices have changed starts afresh, and what was typed is quoted in a notice.
+      tab.reload()
+      expect tab.has_text(css("#notices"), "Calm.")
+      if saved != "" { tab.click("Change vouch") }
+      tab.type("What stood out", "Calm.")
+    }
+
+    send_with_only_birch(tab, our)
+
+    // If the saved vouch has lost a citation too, the first press stops to ask about that.
+    if tab.is_visible("Keep mine") {
+      tab.click("Keep mine")
+      send_with_only_birch(tab, our)
+    }
+
+    expect our.ann.send(Server.vouches.mine(our.gil.id)).backing
+      == Backing { project_ids: [our.birch], note: "Calm." }
   })
 }
