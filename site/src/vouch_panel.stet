@@ -48,6 +48,11 @@ fn summary(own: OwnVouch) -> Text {
 view VouchForm(guest: Named, own: OwnVouch, on.close) {
   var draft = Draft.of(own.backing)
 
+  // A tick stays in the draft if its project stops being shared, so it needs a box to untick.
+  live lapsed = (@draft.project_ids.value() else [])
+    .filter(id => not own.shared_projects.any(it => it.id == id))
+    .map(id => Named { id, name: "A project that you no longer share" })
+
   <form
     edits={edit @draft}
     key={guest.id}
@@ -58,7 +63,7 @@ view VouchForm(guest: Named, own: OwnVouch, on.close) {
   >
     <fieldset>
       <legend>"Projects that you can speak to"</legend>
-      for project in own.shared_projects {
+      for project in own.shared_projects + @lapsed {
         <label>
           <input type="checkbox" checked={edit @draft.project_ids} value={project.id}/>
           {project.name}
