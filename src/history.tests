@@ -1,6 +1,7 @@
 import calls { Seen }
 import test_tabs { css }
 import server/scenarios
+import ./concerns
 import ./helpers { admitting, coordinator, founder, project_of, studio }
 import ./main { play }
 import ./roll
@@ -32,5 +33,21 @@ test "anyone who came in without vouches is shown as a founding member" {
     ann = founder("Ann")
     tab = founder("Bo").open_tab("/people/{ann.id}")
     expect tab.is_visible("Founding member") and not tab.is_visible("Vouched in")
+  })
+}
+
+test "members still see the vouches and concerns of a guest who has left" {
+  play(() => {
+    our = studio()
+    our.ann.vouch(our.gil, [our.atlas], "Calm under pressure.")
+    _ = our.bo.send(Server.concerns.raise(our.gil.id, "Missed two handovers."))
+    coordinator().send(Server.roll.set_left(our.gil.id, true))
+    tab = our.bo.open_tab("/people/{our.gil.id}")
+    expect tab.is_visible("Missed two handovers.") and tab.is_visible("“Calm under pressure.”")
+    expect not tab.is_visible("Raise a concern") and not tab.is_visible("Vouch")
+
+    tab.click("Withdraw concern")
+    tab.click("Withdraw")
+    expect our.ann.send(Server.concerns.about(our.gil.id)).is_empty()
   })
 }
