@@ -51,3 +51,30 @@ test "members still see the vouches and concerns of a guest who has left" {
     expect our.ann.send(Server.concerns.about(our.gil.id)).is_empty()
   })
 }
+
+type Fate = stays | leaves | returns
+
+fn meet(fate: Fate, id: Str) {
+  if fate is not :stays { coordinator().send(Server.roll.set_left(id, true)) }
+  if fate is :returns { coordinator().send(Server.roll.set_left(id, false)) }
+}
+
+test "a person's screen has each vouch and open concern once, whatever has become of anyone" {
+  play(() => {
+    our = studio()
+    our.give_three_vouches()
+    is_admitted = each(false, true)
+    if is_admitted {
+      coordinator().send(admitting(our.gil))
+    } else {
+      for text in ["Late.", "Curt."] { _ = our.bo.send(Server.concerns.raise(our.gil.id, text)) }
+    }
+
+    meet(each(Fate.all), our.gil.id)
+    meet(each(Fate.all), our.bo.id)
+    tab = our.ann.open_tab("/people/{our.gil.id}")
+    expect tab.texts(css(".vouch .person span:last-child")) == ["Ann", "Bo", "Cy"]
+    expect tab.texts(css(".concern .written")).join(" ")
+      == if is_admitted { "" } else { "Late. Curt." }
+  })
+}
