@@ -50,6 +50,6 @@ People and projects:
 - A vouch and a concern are independent. A member may have both, and raising a concern never changes the guest's count.
 - A member may raise several concerns. A concern can't be edited, and a withdrawn one is deleted.
 - A guest is emailed when they're admitted. Their vouches can't be changed after that, and they can read them like any member.
-- A guest who has left can't be vouched for or admitted. If they come back, their vouches and concerns are as they were.
+- A guest who has left can't be vouched for or admitted. Members still see their vouches and concerns, and a concern's author can withdraw it. If they come back, those all apply again.
 - An invitation can be deleted only until it's accepted, and only while no project, vouch or concern names that person.
 - A coordinator can demote any other coordinator or mark them as having left, but can't do either to themselves.

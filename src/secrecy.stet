@@ -34,7 +34,7 @@ pub fn guests_are_turned_away(
     and is_refused(() => concerns.withdraw(user, edit db, guest_id, concern_id))
 }
 
-// The other exports that show vouches turn a guest away too.
+// The exports that show vouches, or the concerns about someone who has left, turn a guest away too.
 pub fn guests_read_no_vouch(db: State, user: User, id: Text) -> Bool fails nothing {
   claim result
 

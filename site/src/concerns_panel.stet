@@ -24,7 +24,7 @@ pub view ConcernsPanel(guest: Named, open: [OpenConcern]) {
   </div>
 }
 
-view ConcernCard(guest: Named, concern: OpenConcern) {
+pub view ConcernCard(guest: Named, concern: OpenConcern) {
   fn withdraw() {
     detail = "It will be deleted, and will no longer stop {guest.name} from being admitted."
     if await dialog.confirm("Withdraw your concern?", detail, accept: "Withdraw") {

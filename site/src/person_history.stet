@@ -1,7 +1,9 @@
-// The parts of a person's screen that say how they joined, and what they've worked on.
+// The parts of a person's screen that say how they joined or left, and what they've worked on.
 import locale
-import ../../src/history { Joining }
+import ../../src/history { Joining, ShelvedCase }
+import ../../src/names { Named }
 import ../../src/projects { Listing }
+import ./concerns_panel { ConcernCard }
 import ./parts { byline }
 import ./seats { Seats }
 import ./vouch_list { VouchList }
@@ -14,6 +16,25 @@ pub view HowTheyJoined(joining: Joining) {
     </hgroup>
     <Seats counted={joining.counted}/>
     <VouchList vouches={joining.vouches}/>
+  </section>
+}
+
+pub view BeforeTheyLeft(guest: Named, case: ShelvedCase) {
+  <section class="stack" tabindex="-1">
+    <hgroup>
+      <h2>"Left as a guest"</h2>
+      <p>"If they come back, their vouches and concerns will be as they are now."</p>
+    </hgroup>
+    if case.concerns.is_empty() {
+      <p class="muted">"No concerns are open."</p>
+    } else {
+      <h3>"Open concerns"</h3>
+    }
+    for concern in case.concerns { <ConcernCard guest={guest} concern={concern}/> }
+    if not case.vouches.is_empty() {
+      <h3>"Vouches"</h3>
+      <VouchList vouches={case.vouches}/>
+    }
   </section>
 }
 

@@ -8,7 +8,7 @@ import ../../src/people { Entry }
 import ./guest_case { GuestCase }
 import ./layout { Shell }
 import ./parts { byline, standing_of }
-import ./person_history { HowTheyJoined, TheirProjects }
+import ./person_history { BeforeTheyLeft, HowTheyJoined, TheirProjects }
 import ./roll_menu { RollMenu }
 
 view PersonScreen(id: Text) at "/people/{id}" in Shell {
@@ -16,6 +16,7 @@ view PersonScreen(id: Text) at "/people/{id}" in Shell {
   live person = await Server.people.one(id)
   live case = await Server.guests.case_for(id)
   live past = await Server.history.of(id)
+  live guest = Named { id, name: @person.profile.name }
 
   <title>{@person.profile.name}</title>
   <header>
@@ -29,9 +30,9 @@ view PersonScreen(id: Text) at "/people/{id}" in Shell {
   </header>
   if not @person.profile.about.is_blank() { <p class="written">{@person.profile.about}</p> }
   if @case is some(case) {
-    guest = Named { id, name: @person.profile.name }
-    <GuestCase guest={guest} case={case} may_admit={@me.is_coordinator}/>
+    <GuestCase guest={@guest} case={case} may_admit={@me.is_coordinator}/>
   }
+  if @past.shelved is some(shelved) { <BeforeTheyLeft guest={@guest} case={shelved}/> }
   if @past.joining is some(joining) { <HowTheyJoined joining={joining}/> }
   <TheirProjects listings={@past.projects}/>
 }
