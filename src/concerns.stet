@@ -42,6 +42,13 @@ export mutation raise(
 // This deletes the concern, so that it isn't there for the guest to read once they're a member. A
 // concern never changes, so its id is enough to say what its author saw.
 export mutation withdraw(user: User, edit db: State, guest_id: Text, id: Text) {
+  // One that's withdrawn by mistake would let an admission through, so no other goes with it.
+  claim if succeeds {
+    every key: (Text, Text) {
+      db.concerns.has(key) == ((old db.concerns).has(key) and key != (guest_id, id))
+    }
+  }
+
   access.check_own_concern(db, user, guest_id, id)
   db.concerns.remove((guest_id, id))
 }

@@ -38,11 +38,12 @@ spec fn is_own(db: State, person_id: Str, shown: OwnProject) -> Bool {
   }
 }
 
-// Whether this has the project's title, and names only people who were on it.
+// Whether this has the project's own details, and names only people who were on it.
 spec fn describes(db: State, project: Project, shown: OwnProject) -> Bool {
   opaque
 
-  project.title == shown.title and every name in shown.teammates {
-    any id in project.team { name == db.name_of(id) }
-  }
+  (project.title, project.client, project.year) == (shown.title, shown.client, shown.year)
+    and every name in shown.teammates {
+      any id in project.team { name == db.name_of(id) }
+    }
 }

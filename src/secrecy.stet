@@ -3,6 +3,7 @@
 import calls { CallError }
 import error
 import server/backend { Tx, User }
+import ./account
 import ./admissions
 import ./board
 import ./concerns
@@ -59,6 +60,21 @@ pub fn progress_ignores_concerns(edit db: State, user: User, other: State) -> Bo
   db.concerns = copy other.concerns
   after = progress.mine(user, db) catch _ { return false }
   before == after
+}
+
+// The same screen shows their account, which owes nothing to concerns or to vouches.
+pub fn account_ignores_concerns_and_vouches(edit db: State, user: User, other: State) -> Bool
+    fails nothing {
+  claim result
+
+  before = own_account(db, user)
+  db.concerns = copy other.concerns
+  db.vouches = copy other.vouches
+  own_account(db, user) == before
+}
+
+fn own_account(db: State, user: User) -> account.Me? {
+  account.me(user, db) catch _ { return none }
 }
 
 // Nobody is sent a concern about themselves, even once they're a member. `State.rules` proves that
