@@ -17,6 +17,16 @@ test "a founder is a member at once, and a guest isn't" {
   })
 }
 
+// The access test can't try this, since its set-up has already admitted someone.
+test "while founders can still be invited, only a coordinator can invite one" {
+  play(() => {
+    for caller in [founder("Ann"), guest("Gil")] {
+      expect caller.send(Server.roll.invite(invitation("Di", :founder))) fails e
+        and e.kind is :forbidden
+    }
+  })
+}
+
 test "a second invitation can't turn a guest into a founder" {
   play(() => {
     cora = coordinator()

@@ -183,3 +183,14 @@ test "only a member can be made a coordinator" {
   saved_state.run_rules(db, db, edit tx)
   expect (tx.broken_rule is none) == (invited_as is :founder and not has_left)
 }
+
+test "only a coordinator says who is a coordinator" {
+  (callers_role, given) =
+    (each(roles.ordinary, roles.coordinator), each(roles.ordinary, roles.coordinator))
+  var db = sample(), tx = saved_state.fake_tx("ann", Moment.epoch(), callers_role)
+  di = members.add_account(edit tx, "di", members.no_password(), state.database)
+  db.people.put(di.id, person(:founder))
+  members.set_role(edit tx, di.id, given, members.allowed_by_app(), state.database)
+  saved_state.run_rules(db, db, edit tx)
+  expect (tx.broken_rule is none) == (callers_role == roles.coordinator)
+}

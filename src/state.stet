@@ -128,6 +128,10 @@ pub State is saved_state.Stored {
     )
     proved require kept_one_way_in
 
+    // The other rules all trust the caller's rank.
+    is_theirs_to_give = caller.is_coordinator or tx.members.new_roles().is_empty()
+    tx.guard_rule("only a coordinator says who is a coordinator", is_theirs_to_give)
+
     are_members = tx.members.new_roles()
       .all(it => it.role == roles.ordinary or after.standing(it.id) is :member)
     tx.guard_rule("only a member can be made a coordinator", are_members)
