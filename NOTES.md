@@ -1,7 +1,12 @@
 # Notes
 
 ## Open questions
-There are none.
+- **Should a coordinator who has left come back as a coordinator?** Today they do. Their screen only says "Has left", and the menu can't demote them until they're back. So someone who is brought back just to withdraw a concern can at once admit guests, or remove the coordinator who let them in. The alternative is that leaving ends the role.
+- **Should there be a limit on a member's open concerns?** Today there's none, and nobody else can remove them. On a server with 256 MB, a script's 10,000 of the longest concerns stopped every member's home page from opening, and 20,000 stopped anyone from saving another. The alternative is a limit for each member and guest, such as ten.
+- **Is it enough to trust a coordinator with duplicates?** A guest with an open concern can be invited again at another address, and admitted on new vouches without it. One project can be recorded as "Night Atlas", "NightAtlas" and "Night Atlas.", and count three times. The alternative is a warning about similar names and titles, or a second member's approval.
+- **May two people have the same name?** Today they may, and a guest can take a member's. The team picker shows only names, so a coordinator could put the wrong one on a project. The alternative is to show each person's address there.
+- **May a guest guess at a concern from the wait?** They're told nothing of one, but they see "3 of 3", and that a concern would hold them up. The only way to hide that is to stop showing the third vouch.
+- **Should the advice on projects have its own heading?** It's under "Who could add the next one", so Bo can be named as no help for the next project just above being listed for the next vouch. Both are true.
 
 ## Rules that always hold
 Who may see and do what:
@@ -37,7 +42,7 @@ Admission:
 People and projects:
 - Only a coordinator records projects and who worked on them.
 - Only a coordinator adds people, or marks them as having left. Only you can edit your profile.
-- A guest can't be made a coordinator.
+- Only a coordinator makes or demotes a coordinator, and a guest can't be made one.
 - A coordinator can invite founding members, who need no vouches. That ends for good at the first admission.
 - Whoever runs the server can still add a coordinator at any time, by a new ADMIN_EMAIL, but can't promote a guest that way.
 
