@@ -1,11 +1,14 @@
 import tasks
 import server/scenarios { anonymous, checkpoint, day, wait }
 import ./account
+import ./concerns
 import ./helpers {
-  Actor, coordinator, founder, guest, invitation, mailed_code, project_of, set_team, signed_in,
+  Actor, admitting, coordinator, founder, guest, invitation, mailed_code, project_of, set_team,
+  signed_in, studio, working_coordinator,
 }
 import ./main { play }
 import ./people
+import ./projects { Details }
 import ./reset
 
 with scenarios
@@ -94,6 +97,27 @@ test "someone who has left is signed out until they're brought back" {
     expect anonymous().send(Server.account.sign_in("ann@example.com", "a-password")) fails _
     cora.send(Server.roll.set_left(ann.id, false))
     expect signed_in("Ann").send(Server.account.me()).is_member
+  })
+}
+
+test "a coordinator who is brought back to withdraw a concern is an ordinary member" {
+  play(() => {
+    (our, cora) = (studio(), working_coordinator())
+    our.give_three_vouches()
+    cora.send(Server.roll.set_coordinator(our.ann.id, true))
+    concern_id = our.ann.send(Server.concerns.raise(our.gil.id, "Late."))
+    cora.send(Server.roll.set_left(our.ann.id, true))
+    cora.send(Server.roll.set_left(our.ann.id, false))
+    expect cora.send(Server.concerns.about(our.gil.id)).map(it => it.id) == [concern_id]
+
+    ann = signed_in("Ann")
+    ann.send(Server.concerns.withdraw(our.gil.id, concern_id))
+    expect ann.send(Server.roll.set_left(cora.id, true)) fails e and e.kind is :forbidden
+    expect ann.send(Server.people.list()).all(it => it.email is none)
+    expect ann.send(Server.roll.invite(invitation("Hana", :guest))) fails e and e.kind is :forbidden
+    expect ann.send(Server.projects.record(Details { title: "Dune", year: 2026 })) fails e
+      and e.kind is :forbidden
+    expect ann.send(admitting(our.gil)) fails e and e.kind is :forbidden
   })
 }
 
