@@ -3,7 +3,10 @@ import server/scenarios
 import ./helpers { coordinator, founder, guest }  // so that stet eval has them
 
 // Starts the server and runs a scene.
-pub fn play(scene: fn()) {
+pub fn play(scene: fn()) { play_on([], scene) }
+
+// The same, on a disk that starts with these files.
+pub fn play_on(files: [(Str, [u8])], scene: fn()) {
   settings: [Str] = [
     "ADMIN_EMAIL=cora@example.com",
     "ADMIN_PASSWORD=a-password",
@@ -12,7 +15,7 @@ pub fn play(scene: fn()) {
     "SITE_URL=https://app.example",
   ]
 
-  scenarios.run(main, settings: settings, scene)
+  scenarios.run(main, settings: settings, files: files, scene)
 }
 
 pub fn play_without_settings(scene: fn()) { scenarios.run(main, scene) }

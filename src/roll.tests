@@ -2,6 +2,7 @@ import tasks
 import server/scenarios { anonymous, checkpoint, day, wait }
 import ./account
 import ./concerns
+import ./earlier_release
 import ./helpers {
   Actor, admitting, coordinator, founder, guest, invitation, mailed_code, project_of, set_team,
   signed_in, studio, working_coordinator,
@@ -119,6 +120,48 @@ test "a coordinator who is brought back to withdraw a concern is an ordinary mem
       and e.kind is :forbidden
     expect ann.send(admitting(our.gil)) fails e and e.kind is :forbidden
   })
+}
+
+type RollStep = appoint | demote | leave | bring_back
+
+// Any step may come from a screen that's out of date, so this tries every order of three. It starts
+// from an account that has a coordinator's role, and compares with what the steps should leave.
+fn try_steps_on(id: Str, has_left: Bool) {
+  cora = coordinator()
+  var is_here = not has_left, is_appointed = not has_left
+  for _ in 0..3 {
+    step = each(RollStep.all)
+    reply = cora.post_call(match step {
+      :appoint | :demote => Server.roll.set_coordinator(id, step is :appoint)
+      :leave | :bring_back => Server.roll.set_left(id, step is :leave)
+    })
+
+    expect (reply.status() == 200) == (is_here or step is not :appoint)
+    match step {
+      :appoint => is_appointed = is_here
+      :demote => is_appointed = false
+      :leave => (is_here, is_appointed) = (false, false)
+      :bring_back => is_here = true
+    }
+
+    entry = cora.send(Server.people.one(id))
+    expect (entry.standing is :member) == is_here
+    if is_here { expect entry.is_coordinator == is_appointed }
+  }
+}
+
+test "someone is a coordinator just if they've been appointed, and not left or been demoted since" {
+  set_time_limit(2m)
+  play(() => {
+    ann = founder("Ann")
+    coordinator().send(Server.roll.set_coordinator(ann.id, true))
+    try_steps_on(ann.id, false)
+  })
+}
+
+test "someone who left as a coordinator under an earlier release is only one if appointed again" {
+  set_time_limit(2m)
+  earlier_release.play(() => try_steps_on(earlier_release.id_of("Ann"), true))
 }
 
 test "a link that was mailed before someone left doesn't let them back in" {

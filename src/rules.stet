@@ -1,6 +1,8 @@
 // The rules that state.stet names. Each compares the State before a change with the State after it.
+import server/members { Members, NewRole }
 import server/private_rows { Reader }
 import ./matching { Link }
+import ./roles
 import ./rows
 import ./state { State }
 import ./tally
@@ -13,6 +15,15 @@ pub data Caller { id: Text, is_coordinator: Bool }
 pub fn coordinator_keeps_the_roll(before: State, after: State, caller: Caller) -> Bool {
   caller.is_coordinator
     or after.people.all_changes(before.people, (_, was, now) => was?.has_left == now?.has_left)
+}
+
+// This tests those who come back too, since an earlier release let people leave with their role.
+pub fn leaving_ends_the_role(before: State, after: State, accounts: Members) -> Bool {
+  after.people.all_changes(before.people, (id, was, now) => {
+    if was is none or now is none or was?.has_left == now?.has_left { return true }
+    account = accounts.get(id) else return true
+    account.role < roles.coordinator
+  })
 }
 
 pub fn profiles_are_personal(before: State, after: State, caller: Caller) -> Bool {
@@ -126,6 +137,15 @@ pub spec fn nobody_slips_in(before: State, after: State, caller: Caller) -> Bool
       caller.is_coordinator
         and tally.has_three(before, id)
         and before.concerns.count_in(:under(id)) == 0
+    }
+  }
+}
+
+// Whatever role someone had, the change that brings them back makes it the ordinary one.
+pub spec fn nobody_returns_in_charge(before: State, after: State, given: [NewRole]) -> Bool {
+  every id: Text {
+    if before.people.row(id)?.has_left == true and after.people.row(id)?.has_left == false {
+      given.last_where(it => it.id == id)?.role == roles.ordinary
     }
   }
 }

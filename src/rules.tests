@@ -194,3 +194,19 @@ test "only a coordinator says who is a coordinator" {
   saved_state.run_rules(db, db, edit tx)
   expect (tx.broken_rule is none) == (callers_role == roles.coordinator)
 }
+
+test "nobody leaves, or comes back, as a coordinator" {
+  (had_left, has_left) = (each(false, true), each(false, true))
+  role = each(roles.ordinary, roles.coordinator)
+  var before = sample(), tx = saved_state.fake_tx("cora", Moment.epoch(), roles.coordinator)
+  di = members.add_account(edit tx, "di", members.no_password(), state.database)
+  members.set_role(edit tx, di.id, role, members.allowed_by_app(), state.database)
+  before.people.put(di.id, Person { ..person(:founder), has_left: had_left })
+  var after = copy before
+  after.people.put(di.id, Person { ..person(:founder), has_left })
+  expect leaving_ends_the_role(before, after, tx.members)
+    == (had_left == has_left or role == roles.ordinary)
+
+  saved_state.run_rules(before, after, edit tx)
+  expect (tx.broken_rule is none) == (role == roles.ordinary or not (had_left or has_left))
+}

@@ -136,9 +136,15 @@ pub State is saved_state.Stored {
       .all(it => it.role == roles.ordinary or after.standing(it.id) is :member)
     tx.guard_rule("only a member can be made a coordinator", are_members)
 
-    // These two are only proved, and never run. The `if` leaves out the tests that break rules.
+    tx.guard_rule(
+      "nobody leaves, or comes back, as a coordinator",
+      rules.leaving_ends_the_role(before, after, tx.members),
+    )
+
+    // These are only proved, and never run. The `if` leaves out the tests that break rules.
     if not tx.skips_proof {
       proved require rules.nobody_slips_in(before, after, caller)
+      proved require rules.nobody_returns_in_charge(before, after, tx.members.new_roles())
       proved require if rules.concerns_predate_joining(before) {
         rules.concerns_predate_joining(after)
       }

@@ -1,0 +1,2 @@
+
+2323246746 12675 29 2 4799
