@@ -1,7 +1,6 @@
 # Notes
 
 ## Open questions
-- **Should a coordinator who has left come back as a coordinator?** Today they do. Their screen only says "Has left", and the menu can't demote them until they're back. So someone who is brought back just to withdraw a concern can at once admit guests, or remove the coordinator who let them in. The alternative is that leaving ends the role.
 - **Should there be a limit on a member's open concerns?** Today there's none, and nobody else can remove them. On a server with 256 MB, a script's 10,000 of the longest concerns stopped every member's home page from opening, and 20,000 stopped anyone from saving another. The alternative is a limit for each member and guest, such as ten.
 - **Is it enough to trust a coordinator with duplicates?** A guest with an open concern can be invited again at another address, and admitted on new vouches without it. One project can be recorded as "Night Atlas", "NightAtlas" and "Night Atlas.", and count three times. The alternative is a warning about similar names and titles, or a second member's approval.
 - **May two people have the same name?** Today they may, and a guest can take a member's. The team picker shows only names, so a coordinator could put the wrong one on a project. The alternative is to show each person's address there.
@@ -43,6 +42,7 @@ People and projects:
 - Only a coordinator records projects and who worked on them.
 - Only a coordinator adds people, or marks them as having left. Only you can edit your profile.
 - Only a coordinator makes or demotes a coordinator, and a guest can't be made one.
+- Leaving ends a coordinator's role, and nobody comes back as one, even if they left under an earlier release. Whoever is brought back is an ordinary member, or a guest if they left as one, until a coordinator appoints them.
 - A coordinator can invite founding members, who need no vouches. That ends for good at the first admission.
 - Whoever runs the server can still add a coordinator at any time, by a new ADMIN_EMAIL, but can't promote a guest that way.
 
@@ -58,3 +58,5 @@ People and projects:
 - A guest who has left can't be vouched for or admitted. Members still see their vouches and concerns, and a concern's author can withdraw it. If they come back, those all apply again.
 - An invitation can be deleted only until it's accepted, and only while no project, vouch or concern names that person.
 - A coordinator can demote any other coordinator or mark them as having left, but can't do either to themselves.
+- The question that confirms a coordinator's leaving says that it ends their role.
+- Bringing back someone who is already back changes nothing.

@@ -1,7 +1,8 @@
 import test_tabs { css }
-import server/scenarios { checkpoint }
-import ./helpers { admitting, coordinator, founder, guest, mail_to, studio }
+import server/scenarios { checkpoint, wait }
+import ./helpers { admitting, coordinator, founder, guest, mail_to, signed_in, studio }
 import ./main { play }
+import ./projects { Details }
 import ./roll
 
 with scenarios, test_tabs
@@ -59,6 +60,39 @@ test "a coordinator shares their role, takes it back, and brings back someone wh
       tab.click(choice)
       expect tab.is_visible("{standing} · ann@example.com")
     }
+  })
+}
+
+test "the question that confirms a coordinator's leaving says that it ends the role" {
+  play(() => {
+    (cora, ann, is_coordinator) = (coordinator(), founder("Ann"), each(false, true))
+    cora.send(Server.roll.set_coordinator(ann.id, is_coordinator))
+    tab = cora.open_tab("/people/{ann.id}")
+    tab.click("Manage")
+    tab.click("Mark as having left")
+    expect tab.has_text(css("dialog"), "Any concern of theirs stays open")
+    expect tab.has_text(css("dialog"), "Leaving ends their role as a coordinator") == is_coordinator
+  })
+}
+
+test "bringing back someone who is already back, and a coordinator again, changes nothing" {
+  play(() => {
+    (cora, ann) = (coordinator(), founder("Ann"))
+    cora.send(Server.roll.set_coordinator(ann.id, true))
+    cora.send(Server.roll.set_left(ann.id, true))
+    tab = cora.open_tab("/people/{ann.id}")
+    tab.click("Manage")
+    tab.set_network(:late_request(5s))
+    tab.click("Bring back")
+
+    cora.send(Server.roll.set_left(ann.id, false))
+    cora.send(Server.roll.set_coordinator(ann.id, true))
+    (returned, since) = (signed_in("Ann"), checkpoint())
+    _ = returned.send(Server.projects.record(Details { title: "Atlas", year: 2026 }))
+    wait(20s)
+    expect since.was_logged("POST /_calls/roll/set_left")
+    _ = returned.send(Server.projects.record(Details { title: "Birch", year: 2026 }))
+    expect tab.is_visible("Coordinator · ann@example.com")
   })
 }
 

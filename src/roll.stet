@@ -125,10 +125,17 @@ export mutation set_coordinator(
   members.set_role(edit tx, id, rank, members.as_staff(staff), database)
 }
 
-// Someone who has left is signed out and can't sign in. Their rows stay, in case they come back.
+// Someone who has left is signed out, can't sign in, and is no longer a coordinator. Their rows
+// stay, in case they come back.
 export mutation set_left(staff: Staff, edit db: State, edit tx: Tx, id: Text, has_left: Bool) {
   person = access.person(db, access.as_coordinator(db, staff), id)
+
+  // A screen that's out of date can offer to bring back someone who has since been appointed.
+  if not has_left and not person.has_left { return }
   db.people.put(id, Person { ..person, has_left })
+
+  // The role is taken on the way back too, since an earlier release let people leave with it.
+  members.set_role(edit tx, id, roles.ordinary, members.as_staff(staff), database)
   if has_left {
     members.disable(edit tx, id, members.as_staff(staff), database)
   } else {

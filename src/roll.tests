@@ -233,3 +233,16 @@ test "the server's settings add a coordinator at a new address, but never promot
     expect added.is_member and added.is_coordinator
   })
 }
+
+test "the server's settings don't give the role back to a first coordinator who has left" {
+  play(() => {
+    (cora, ann) = (working_coordinator(), founder("Ann"))
+    cora.send(Server.roll.set_coordinator(ann.id, true))
+    ann.send(Server.roll.set_left(cora.id, true))
+    scenarios.start([])
+    ann.send(Server.roll.set_left(cora.id, false))
+    scenarios.start([])
+    returned = signed_in("Cora").send(Server.account.me())
+    expect returned.is_member and not returned.is_coordinator
+  })
+}

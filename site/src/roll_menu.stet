@@ -42,10 +42,14 @@ fn delete_invitation(person: Entry) {
 
 fn mark_as_left(person: Entry) {
   question = "Has {person.profile.name} left?"
-  detail = if person.standing is :member {
+  var detail = if person.standing is :member {
     "They'll be signed out, and their vouches will stop counting. Any concern of theirs stays open, since only they can withdraw it."
   } else {
     "They'll be signed out, and can't be admitted unless you bring them back."
+  }
+
+  if person.is_coordinator {
+    detail += " Leaving ends their role as a coordinator, so they'd come back as an ordinary member."
   }
 
   if await dialog.confirm(question, detail, accept: "They've left", is_destructive: true) {
