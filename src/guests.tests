@@ -1,9 +1,9 @@
 // Scenes on a guest's screen, with a tab for each member.
 import calls { Seen }
-import test_tabs { BrowserTab, css }
+import test_tabs { BrowserTab, css, in_row }
 import server/scenarios { becomes_true, wait }
 import ./account
-import ./helpers { Studio, admitting, coordinator, project_of, set_team, studio }
+import ./helpers { Studio, admitting, coordinator, guest, project_of, set_team, studio }
 import ./main { play }
 import ./projects
 import ./vouches { Backing }
@@ -130,6 +130,31 @@ test "a concern is raised once, whatever the network does" {
     tab.click("Save concern")
     wait(45s)
     expect tab.texts(css(".concern .written")) == ["Late."]
+  })
+}
+
+test "a member's sixth concern about a guest stays in the form until they withdraw one" {
+  play(() => {
+    (our, hana) = (studio(), guest("Hana"))
+    for n in 1..=5 {
+      _ = our.bo.send(Server.concerns.raise(our.gil.id, "Worry {n}"))
+    }
+
+    tab = our.bo.open_tab("/people/{our.gil.id}")
+    write_concern(tab, "Worry 6")
+    tab.click("Save concern")
+    expect tab.is_visible(
+      "You already have 5 or more open concerns about Gil. Withdraw one before you add another."
+    )
+    expect tab.value("What's worrying you?") == "Worry 6"
+
+    _ = our.bo.send(Server.concerns.raise(hana.id, "About Hana"))
+    _ = our.ann.send(Server.concerns.raise(our.gil.id, "From Ann"))
+    tab.click(in_row("Worry 2", "Withdraw concern"))
+    tab.click("Withdraw")
+    tab.click("Save concern")
+    expect tab.texts(css(".concern .written"))
+      == ["Worry 1", "Worry 3", "Worry 4", "Worry 5", "From Ann", "Worry 6"]
   })
 }
 
