@@ -1,5 +1,9 @@
+import tasks
+import test_tabs { css }
 import server/scenarios { anonymous, kill, start }
-import ./helpers { coordinator, founder, guest, invitation }
+import ./account
+import ./earlier_release
+import ./helpers { coordinator, founder, guest, invitation, signed_in }
 import ./main { play }
 import ./roll
 
@@ -66,5 +70,46 @@ test "a concern is saved once, even if it's sent again after the server is kille
     expect ann.send(Server.concerns.about(gil.id)).size == 1
     _ = same_call.send(Server.concerns.raise(gil.id, "Late."))
     expect ann.send(Server.concerns.about(gil.id)).size == 1
+  })
+}
+
+test "concerns that are sent at once never take a member past five, or push out an earlier one" {
+  play(() => {
+    (bo, gil) = (founder("Bo"), guest("Gil"))
+    (open_count, sent_count) = each((4, 2), (3, 4))
+    earlier = List.filled_by(open_count, _ => bo.send(Server.concerns.raise(gil.id, "Late.")))
+    simulate(only: [], () => {
+      replies = tasks.map_index(sent_count, i => {
+        bo.client.post_call(Server.concerns.raise(gil.id, "Worry {i}"))
+      })
+
+      expect replies.count(reply => reply.status() == 200) == 5 - open_count
+      expect replies.all(reply => reply.status() == 200 or reply.contains("5 or more"))
+      open = bo.send(Server.concerns.about(gil.id)).map(it => it.id)
+      expect open.size == 5 and open[..open_count] == earlier
+    })
+  })
+}
+
+test "seven concerns from an earlier release stay open, and three have to go before one is added"
+    with test_tabs {
+  earlier_release.play(() => {
+    coordinator().send(Server.roll.set_left(earlier_release.id_of("Ann"), false))
+    for name in ["Ann", "Bo"] { earlier_release.renew_password(name) }
+    (ann, bo, gil_id) = (signed_in("Ann"), signed_in("Bo"), earlier_release.id_of("Gil"))
+    returned = ann.send(Server.account.me())
+    expect returned.is_member and not returned.is_coordinator
+    tab = ann.open_tab("/people/{gil_id}")
+    expect tab.texts(css(".concern .written")) == List.filled_by(7, i => "Worry {i + 1}")
+
+    for concern in bo.send(Server.concerns.about(gil_id))[..3] {
+      expect bo.send(Server.concerns.raise(gil_id, "Worry 8")) fails e
+        and e.message.starts_with("You already have 5 or more open concerns about Gil.")
+      bo.send(Server.concerns.withdraw(gil_id, concern.id))
+    }
+
+    _ = bo.send(Server.concerns.raise(gil_id, "Worry 8"))
+    tab.reload()
+    expect tab.texts(css(".concern .written")) == List.filled_by(5, i => "Worry {i + 4}")
   })
 }

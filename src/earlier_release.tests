@@ -13,8 +13,11 @@ const state_end: [u8] = embed "../test/earlier_data/state.end"
 
 // Starts the server on that data, and runs a scene in which Cora can sign in.
 pub fn play(scene: fn()) {
-  files: [(Str, [u8])] =
-    [("data/state.0", state_0), ("data/state.1", state_1), ("data/state.end", state_end)]
+  files: [(Str, [u8])] = [
+    ("data/state.0", state_0),
+    ("data/state.1", state_1),
+    ("data/state.end", state_end),
+  ]
   main.play_on(files, () => {
     renew_password("Cora")
     scene()

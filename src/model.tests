@@ -180,7 +180,9 @@ fn Trial.vouch(edit self, member: Str, name: Str, chosen: List<Text>) {
 }
 
 fn Trial.raise(edit self, author: Str, about: Str) {
-  is_allowed = @model.is_member(author) and @model.is_guest(about)
+  is_allowed = @model.is_member(author)
+    and @model.is_guest(about)
+    and @model.worries.count(it => it.author == author and it.about == about) < 5
   var id = ""
   is_saved = works(() => {
     id = @actor(author).send(Server.concerns.raise(@actor(about).id, "Late."))
@@ -315,6 +317,32 @@ test "the server agrees with a plain model, whatever people do" (seed: u32) {
     for _ in 0..60 {
       trial.take_any_step(edit rng)
       trial.compare(pick(edit rng, everyone))
+    }
+  })
+}
+
+// Two members raise more than they withdraw, so that they often reach their limit.
+test "the model's concerns are the ones that are open, as members reach their limit or change roles" (
+  seed: u32,
+) {
+  set_time_limit(5m)
+  play(() => {
+    var rng = random.new(seed)
+    var trial = Trial()
+    for _ in 0..60 {
+      author = pick(edit rng, founders[..2])
+      match rng.below(12) {
+        0 => trial.leave_or_return(Text(trial.model.away.first() else author))
+        1 => if trial.model.is_member(author) {
+          trial.cora.send(Server.roll.set_coordinator(trial.actor(author).id, rng.below(2) == 0))
+        }
+        2 | 3 => if not trial.model.worries.is_empty() {
+          trial.withdraw(author, pick(edit rng, trial.model.worries))
+        }
+        else => trial.raise(author, pick(edit rng, invited))
+      }
+
+      trial.compare(author)
     }
   })
 }

@@ -150,6 +150,42 @@ pub spec fn nobody_returns_in_charge(before: State, after: State, given: [NewRol
   }
 }
 
+// Whoever raises a concern then has at most five open about that guest. This only speaks of new
+// ones, since an earlier release may have saved more.
+pub spec fn nobody_is_buried(before: State, after: State, caller: Caller) -> Bool {
+  every key: (Text, Text) {
+    if before.concerns.row(key) is none and after.concerns.row(key) is not none {
+      concerns_by(after, caller.id, key.0).size <= 5
+    }
+  }
+}
+
+// The keys of the concerns that this member has open about this guest.
+pub spec fn concerns_by(db: State, author_id: Str, guest_id: Str) -> [(Text, Text)] {
+  claim result.all_distinct(key => key)
+  claim every key: (Text, Text) {
+    result.has(key) == (key.0 == guest_id and is_by(db, author_id, key))
+  }
+
+  db.concerns.contents().keys().filter(key => key.0 == guest_id and is_by(db, author_id, key))
+}
+
+pub spec fn is_by(db: State, author_id: Str, key: (Text, Text)) -> Bool {
+  db.concerns.row(key) is some(stored)
+    and stored.read(private_rows.read_as(state.concerns_owner))?.author_id == author_id
+}
+
+// A concern is never edited, and the change that removes one does nothing else.
+pub spec fn concerns_only_go_by_withdrawal(before: State, after: State) -> Bool {
+  every key: (Text, Text) {
+    if before.concerns.row(key) is some(stored) and after.concerns.row(key) != stored {
+      after.concerns.row(key) is none
+        and after.concerns.differs_only_at(before.concerns, key)
+        and identical(after, State { ..before, concerns: after.concerns })
+    }
+  }
+}
+
 // Members read every concern, so none may be saved about someone who has joined.
 pub spec fn concerns_predate_joining(db: State) -> Bool {
   every key: (Text, Text) {

@@ -145,6 +145,8 @@ pub State is saved_state.Stored {
     if not tx.skips_proof {
       proved require rules.nobody_slips_in(before, after, caller)
       proved require rules.nobody_returns_in_charge(before, after, tx.members.new_roles())
+      proved require rules.nobody_is_buried(before, after, caller)
+      proved require rules.concerns_only_go_by_withdrawal(before, after)
       proved require if rules.concerns_predate_joining(before) {
         rules.concerns_predate_joining(after)
       }
