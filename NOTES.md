@@ -1,7 +1,6 @@
 # Notes
 
 ## Open questions
-- **Should there be a limit on a member's open concerns?** Today there's none, and nobody else can remove them. On a server with 256 MB, a script's 10,000 of the longest concerns stopped every member's home page from opening, and 20,000 stopped anyone from saving another. The alternative is a limit for each member and guest, such as ten.
 - **Is it enough to trust a coordinator with duplicates?** A guest with an open concern can be invited again at another address, and admitted on new vouches without it. One project can be recorded as "Night Atlas", "NightAtlas" and "Night Atlas.", and count three times. The alternative is a warning about similar names and titles, or a second member's approval.
 - **May two people have the same name?** Today they may, and a guest can take a member's. The team picker shows only names, so a coordinator could put the wrong one on a project. The alternative is to show each person's address there.
 - **May a guest guess at a concern from the wait?** They're told nothing of one, but they see "3 of 3", and that a concern would hold them up. The only way to hide that is to stop showing the third vouch.
@@ -29,7 +28,8 @@ What a guest still needs:
 
 Concerns:
 - Only a member can raise a concern, in their own name, and only about a guest.
-- Only the member who raised a concern can withdraw it. A coordinator can't.
+- No new concern takes a member past five open ones about a guest, even if several are sent at once. Nobody else's count toward that, and nor do those about other guests.
+- A concern goes only when its author withdraws that very concern. A coordinator can't remove it, and nor does the limit or a change of role.
 - A concern stays open when its author leaves. There's no override, but a coordinator can bring the author back to withdraw it.
 - A guest is told nothing of a concern about them: not the name, the text, or that there is one. That holds after they're admitted too.
 
@@ -53,7 +53,8 @@ People and projects:
 - Only today's members count in that advice. That includes coordinators, and founders who haven't yet accepted their invitation. With fewer than three, it says instead that nobody can be admitted until there are three.
 - A project can't be saved with another's title, so that one isn't recorded twice by mistake. Capitals, invisible characters, and the kind or number of spaces between words make no difference. If an earlier release let two such titles in, both count until a coordinator renames or deletes one.
 - A vouch and a concern are independent. A member may have both, and raising a concern never changes the guest's count.
-- A member may raise several concerns. A concern can't be edited, and a withdrawn one is deleted.
+- A concern can't be edited, and a withdrawn one is deleted.
+- A member who already has five or more concerns open about a guest is refused another, and what they typed stays in the form. If an earlier release saved more than five, they all stay open, and each can be withdrawn.
 - A guest is emailed when they're admitted. Their vouches can't be changed after that, and they can read them like any member.
 - A guest who has left can't be vouched for or admitted. Members still see their vouches and concerns, and a concern's author can withdraw it. If they come back, those all apply again.
 - An invitation can be deleted only until it's accepted, and only while no project, vouch or concern names that person.

@@ -5,7 +5,11 @@ import server/private_rows { Private }
 import ./access
 import ./names { Named }
 import ./rows { Concern }
+import ./rules
 import ./state { State }
+
+// How many concerns one member may have open about one guest.
+const max_open = 5
 
 pub data OpenConcern { key id: Text, author: Named, text: Text, raised_at: Moment, is_mine: Bool }
 
@@ -32,10 +36,32 @@ export mutation raise(
   guest_id: Text,
   text: rows.ConcernText,
 ) -> Text {
+  claim succeeds
+    == (db.standing(user.id) is :member
+      and db.standing(guest_id) is :guest
+      and rules.concerns_by(old db, user.id, guest_id).size < 5)
+  claim if succeeds {
+    rules.concerns_by(db, user.id, guest_id).has((guest_id, result))
+  }
+
+  claim if succeeds { rules.concerns_by(db, user.id, guest_id).size <= 5 }
+
   candidacy = access.candidacy(db, user, guest_id)
+  if access.own_concern_count(db, user, guest_id) >= max_open {
+    fail calls.invalid(
+      "You already have {max_open} or more open concerns about {db.name_of(guest_id)}. Withdraw one before you add another."
+    )
+  }
+
   concern = Concern { author_id: candidacy.member_id, text, raised_at: tx.now }
   id = tx.new_id()
+  spec earlier = rules.concerns_by(db, user.id, guest_id)
   db.concerns.insert((guest_id, id), Private(state.concerns_owner, concern))
+  proof pigeonhole(
+    rules.concerns_by(db, user.id, guest_id),
+    key => key,
+    earlier + [(Text(guest_id), id)],
+  )
   id
 }
 

@@ -6,6 +6,7 @@ import ./account
 import ./admissions { Pairing }
 import ./concerns
 import ./rows
+import ./rules
 import ./state { State }
 
 // A coordinator who presses Admit on a fresh screen succeeds just if it said that the guest was
@@ -28,7 +29,8 @@ pub fn ready_guests_are_admitted(edit db: State, edit tx: Tx, staff: Staff, gues
   shown.stage is :ready and me.is_member
 }
 
-// Any member can raise a concern about any guest, and the admission that comes next is refused.
+// Any member can raise a concern about any guest, unless they already have five open. Either way,
+// the admission that comes next is refused.
 pub fn a_new_concern_stops_admission(
   edit db: State,
   edit raising: Tx,
@@ -42,7 +44,10 @@ pub fn a_new_concern_stops_admission(
   claim result
 
   if db.standing(author.id) is not :member or db.standing(guest_id) is not :guest { return true }
-  _ = concerns.raise(author, edit db, edit raising, guest_id, text) catch _ { return false }
+  _ = concerns.raise(author, edit db, edit raising, guest_id, text) catch _ { "" }
+  spec own = rules.concerns_by(db, author.id, guest_id)
+  prove own.size > 0 and db.concerns.row(own[0]) is not none and own[0].0 == guest_id
+  prove db.concerns.count_in(:under(guest_id)) > 0
   admissions.admit(staff, edit db, edit admitting, guest_id, seen) catch _ {
     return db.standing(guest_id) is :guest
   }

@@ -117,6 +117,8 @@ export mutation set_coordinator(
   id: Text,
   is_coordinator: Bool,
 ) {
+  claim identical(db.concerns, old db.concerns)
+
   if is_coordinator and db.standing(id) is not :member {
     fail calls.invalid("Only a member can be a coordinator.")
   }
@@ -128,6 +130,8 @@ export mutation set_coordinator(
 // Someone who has left is signed out, can't sign in, and is no longer a coordinator. Their rows
 // stay, in case they come back.
 export mutation set_left(staff: Staff, edit db: State, edit tx: Tx, id: Text, has_left: Bool) {
+  claim identical(db.concerns, old db.concerns)
+
   person = access.person(db, access.as_coordinator(db, staff), id)
 
   // A screen that's out of date can offer to bring back someone who has since been appointed.
