@@ -1,6 +1,7 @@
 # Notes
 
 ## Open questions
+- **Should a guest's screen show their concerns a page at a time?** Today it shows them all, and the limit of five doesn't remove those that an earlier release saved. With 10,000 of the longest, the home page opens on a server with 256 MB, but that guest's screen, where they're withdrawn, needs 512 MB.
 - **Is it enough to trust a coordinator with duplicates?** A guest with an open concern can be invited again at another address, and admitted on new vouches without it. One project can be recorded as "Night Atlas", "NightAtlas" and "Night Atlas.", and count three times. The alternative is a warning about similar names and titles, or a second member's approval.
 - **May two people have the same name?** Today they may, and a guest can take a member's. The team picker shows only names, so a coordinator could put the wrong one on a project. The alternative is to show each person's address there.
 - **May a guest guess at a concern from the wait?** They're told nothing of one, but they see "3 of 3", and that a concern would hold them up. The only way to hide that is to stop showing the third vouch.

@@ -28,7 +28,7 @@ export query readiness(user: User, db: State, guest_id: Text) -> Readiness {
   claim if succeeds { is_true_of(db, guest_id, result) }
   claim if succeeds { result.counted.map(link_of) == tally.counted(db, guest_id) }
 
-  open_concerns = access.concerns_about(db, user, guest_id).size
+  open_concerns = access.concern_count(db, access.as_member(db, user), guest_id)
   counted = pairings(db, tally.counted(db, guest_id))
   Readiness { stage: stage_of(open_concerns, counted.size), counted, open_concerns }
 }

@@ -41,6 +41,9 @@ export query cards(user: User, db: State) -> List<Card>? {
     }
   }
 
+  // An earlier release may have saved more concerns than a request has the memory to list.
+  claim never uses access.concerns_about
+
   member = try access.find_member(db, user)
   unsorted = access.guest_ids(db, member).map(id => {
     person = access.person(db, member, id)
@@ -50,8 +53,7 @@ export query cards(user: User, db: State) -> List<Card>? {
       invited_at: person.invited_at,
       readiness: admissions.readiness(user, db, id),
       own_part: own_part(db, member, id),
-      has_own_concern: access.concerns_about(db, user, id)
-        .any(((_, it)) => it.author_id == user.id),
+      has_own_concern: access.own_concern_count(db, user, id) > 0,
     }
   })
 
