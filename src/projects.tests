@@ -1,6 +1,7 @@
 import test_tabs { BrowserTab, css }
 import server/scenarios
-import ./helpers { coordinator, founder, guest, invitation, project_of }
+import ./account { Profile }
+import ./helpers { Actor, coordinator, founder, guest, invitation, project_of }
 import ./main { play }
 import ./roll
 
@@ -101,6 +102,36 @@ test "a coordinator records a project, corrects its team and deletes it" with te
     tab.click("Delete")
     tab.click("Delete project")
     expect tab.is_visible("No projects have been recorded yet.")
+  })
+}
+
+fn rename(actor: Actor, name: Str) {
+  saved = actor.send(Server.account.me()).profile
+  _ = actor.send(Server.account.edit_profile(Edit.of(saved, Profile { name })))
+}
+
+test "the team picker tells namesakes apart by their addresses, which a member doesn't see"
+    with test_tabs {
+  play(() => {
+    (_, bo, gil) = (founder("Ann"), founder("Bo"), guest("Gil"))
+    rename(gil, "Ann")
+    tab = coordinator().open_tab("/new-project")
+    tab.type("Title", "Atlas")
+    tab.type("Year", "2026")
+    tab.type("Who worked on it", "Ann")
+    expect tab.texts(css("[role=option]")) == ["Ann ann@example.com", "Ann gil@example.com"]
+    tab.type("Who worked on it", "gil@")
+    expect tab.texts(css("[role=option]")) == ["Ann gil@example.com"]
+    tab.click(css("[role=option]"))
+    expect tab.count(css("[role=option]", showing: "gil@")) == 0
+    expect tab.has_text(css(".team"), "Ann gil@example.com")
+    tab.click("Save project")
+
+    saved = bo.send(Server.projects.list())[0]
+    expect saved.details.team == [gil.id]
+    bos_tab = bo.open_tab("/projects/{saved.id}")
+    expect bos_tab.texts(css(".person span:last-child")) == ["Ann"]
+    expect not bos_tab.screen().contains("@")
   })
 }
 
