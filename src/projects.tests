@@ -3,7 +3,7 @@ import server/scenarios
 import ./account { Profile }
 import ./helpers { Actor, coordinator, founder, guest, invitation, project_of }
 import ./main { play }
-import ./roll
+import ./roll { Invitation }
 
 with scenarios
 
@@ -132,6 +132,60 @@ test "the team picker tells namesakes apart by their addresses, which a member d
     bos_tab = bo.open_tab("/projects/{saved.id}")
     expect bos_tab.texts(css(".person span:last-child")) == ["Ann"]
     expect not bos_tab.screen().contains("@")
+  })
+}
+
+// The last few are meant to pass for Ann's name and address, or to turn the address around.
+type Disguise = same | in_capitals | with_invisible | with_address | as_address | reversing
+
+table name_for(disguise: Disguise) -> Str {
+  :same           => "Ann"
+  :in_capitals    => "ANN"
+  :with_invisible => "Ann\u{200b}"
+  :with_address   => "Ann ann@example.com"
+  :as_address     => "ann@example.com"
+  :reversing      => "Ann\u{202e}"
+}
+
+test "whatever people call themselves, the one who is picked by their address joins the team"
+    with test_tabs {
+  set_time_limit(2m)
+  play(() => {
+    (ann, gil, id) = (founder("Ann"), guest("Gil"), project_of("Atlas", []))
+    rename(gil, name_for(each(Disguise.all)))
+    if each(false, true) { coordinator().send(Server.roll.set_left(gil.id, true)) }
+    (wanted_id, address) = each((ann.id, "ann@example.com"), (gil.id, "gil@example.com"))
+    tab = coordinator().open_tab("/projects/{id}/edit")
+    tab.type("Who worked on it", each("an", address[..4]))
+    offered = tab.texts(css("[role=option]")).filter(it => it.ends_with(" {address}"))
+    expect offered.size == 1
+    tab.click(css("[role=option]", text: offered[0]))
+    tab.click("Save project")
+    expect ann.send(Server.projects.one(id)).details.team == [wanted_id]
+
+    tab.click("Edit")
+    expect tab.texts(css(".chip")) == ["{offered[0]} ×"]
+  })
+}
+
+test "the team picker shows all of the longest name and address on a phone" with test_tabs {
+  play(() => {
+    addresses = ["1", "2"].map(last => "{"w".repeat(63)}{last}@{"w".repeat(60)}.example.com")
+    ids = addresses.map(email => {
+      invitee = Invitation { ..invitation("W".repeat(80), :guest), email }
+      coordinator().send(Server.roll.invite(invitee))
+    })
+
+    tab = coordinator().open_tab("/projects/{project_of("Atlas", [ids[0]])}/edit")
+    tab.resize(320, 800)
+    tab.type("Who worked on it", "www")
+    expect not tab.overflows_horizontally(css("html"))
+    for i, part in [".chip", "[role=option]"] {
+      expect tab.has_text(css(part), addresses[i])
+      expect not tab.overflows_horizontally(css("{part}, {part} *"))
+      box = tab.bounding_box(css(part))
+      expect box.x >= 0.0 and box.x + box.width <= 320.0
+    }
   })
 }
 
