@@ -118,7 +118,9 @@ pub fn concerns_about(db: State, user: User, guest_id: Str) -> List<(Text, Conce
   stored.map((((_, id), concern)) => (id, read_concern(db, user, concern)))
 }
 
-pub fn concern_count(db: State, _: Member, guest_id: Str) -> Int { db.concerns.count_under(guest_id) }
+pub fn concern_count(db: State, _: Member, guest_id: Str) -> Int {
+  db.concerns.count_under(guest_id)
+}
 
 // How many of the open concerns about a guest are the caller's. An earlier release may have saved
 // thousands, so this reads them one at a time.

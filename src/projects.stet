@@ -4,7 +4,7 @@ import server/backend { Staff, Tx, User }
 import ./access
 import ./names { Named }
 import ./rows { Project }
-import ./state { State }
+import ./state { database, State }
 
 pub data Details {
   title: rows.Title,
@@ -34,10 +34,17 @@ export query one(user: User, db: State, id: Text) -> Listing {
   Listing(db, id, access.project(db, access.as_member(db, user), id))
 }
 
-// Those who have left are offered too, since they may have worked on an old project.
-export query team_choices(staff: Staff, db: State) -> List<Named> {
-  everyone = access.people(db, access.as_coordinator(db, staff))
-  everyone.map(((id, _)) => names.person(db, id))
+// Two people may have one name, but never one address.
+pub data TeamChoice { key id: Text, name: Text, email: Text }
+
+// Those who have left are offered too, since they may have worked on an old project. A query that's
+// given the State can't read the accounts too, so this fetches both itself.
+export query team_choices(staff: Staff) -> List<TeamChoice> {
+  db = database.state()
+  access.people(db, access.as_coordinator(db, staff)).filter_map(((id, person)) => {
+    account = try database.members().get(id)  // Their invitation may just have been deleted.
+    TeamChoice { id, name: person.profile.name, email: account.name }
+  })
 }
 
 export mutation record(_: Staff, edit db: State, edit tx: Tx, details: Details) -> Text {

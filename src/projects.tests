@@ -1,5 +1,5 @@
 import test_tabs { BrowserTab, css }
-import server/scenarios
+import server/scenarios { becomes_true }
 import ./account { Profile }
 import ./helpers { Actor, coordinator, founder, guest, invitation, project_of }
 import ./main { play }
@@ -73,7 +73,7 @@ test "a team never names someone who isn't listed" {
 
 fn add_to_team(tab: BrowserTab, name: Str) {
   tab.type("Who worked on it", name)
-  tab.click(css("[role=option]", text: name))
+  tab.click(css("[role=option]", text: "{name} {name.lower_ascii()}@example.com"))
 }
 
 test "a coordinator records a project, corrects its team and deletes it" with test_tabs {
@@ -186,6 +186,20 @@ test "the team picker shows all of the longest name and address on a phone" with
       box = tab.bounding_box(css(part))
       expect box.x >= 0.0 and box.x + box.width <= 320.0
     }
+  })
+}
+
+test "the team picker follows invitations that are sent or deleted while it's open" with test_tabs {
+  play(() => {
+    cora = coordinator()
+    tab = cora.open_tab("/new-project")
+    tab.type("Who worked on it", "gil@")
+    expect tab.is_visible("Nobody has that name or address.")
+    id = cora.send(Server.roll.invite(invitation("Gil", :guest)))
+    expect becomes_true(5s, () => tab.count(css("[role=option]")) == 1)
+    tab.click(css("[role=option]"))
+    cora.send(Server.roll.delete_invitation(id))
+    expect becomes_true(5s, () => tab.texts(css(".chip")) == ["No longer listed ×"])
   })
 }
 

@@ -3,8 +3,7 @@ import editing { Draft }
 import router
 import text_search
 import widgets/combobox { MultiSelect, Option }
-import ../../src/names { Named }
-import ../../src/projects { Details }
+import ../../src/projects { Details, TeamChoice }
 import ./layout { Field, Shell, TextBox }
 
 view NewProject() at "/new-project" in Shell {
@@ -55,7 +54,7 @@ view EditProject(id: Text) at "/projects/{id}/edit" in Shell {
   </form>
 }
 
-view ProjectFields(edit project: Draft<Details>, choices: [Named]) {
+view ProjectFields(edit project: Draft<Details>, choices: [TeamChoice]) {
   <Field label="Title" value={edit @project.title} required/>
   <div class="client-and-year">
     <Field label="Client" value={edit @project.client} placeholder="Optional"/>
@@ -69,24 +68,42 @@ view ProjectFields(edit project: Draft<Details>, choices: [Named]) {
   />
 }
 
-view TeamPicker(team: [Text], choices: [Named], on.change: List<Text>) {
+view TeamPicker(team: [Text], choices: [TeamChoice], on.change: List<Text>) {
   var typed = ""
-  live options = choices.map(it => Option { value: it.id, label: it.name })
+  live by_id = Map.of(choices, it => (it.id, it))
+  live options = choices.map(it => Option { value: it.id, label: label_of(it) })
   live chosen = team.map(id => Option {
     value: id,
-    label: choices.first_where(it => it.id == id)?.name else "No longer listed",
+    label: @by_id.get(id).map(label_of) else "No longer listed",
   })
 
   <div class="team">
     <label for="team">"Who worked on it"</label>
     <MultiSelect
       id="team"
-      placeholder="Type a name"
-      no_options="Nobody has that name."
+      placeholder="Type a name or an address"
+      no_options="Nobody has that name or address."
       chosen={@chosen}
       options={@options.filter(it => text_search.contains(it.label, @typed))}
       on.search={@typed = value}
       on.change={on.change(value.map(it => it.value))}
-    />
+    >
+      view row(option) { <Teammate option={option} by_id={@by_id}/> }
+      view chip(option) { <Teammate option={option} by_id={@by_id}/> }
+    </MultiSelect>
   </div>
+}
+
+// This is what typing searches, and what a screen reader calls someone who has been chosen.
+fn label_of(choice: TeamChoice) -> Text { "{choice.name} {choice.email}" }
+
+// People choose their own names, so the address is set apart, where a name can't pass for it.
+view Teammate(option: Option, by_id: Map<Text, TeamChoice>) {
+  if by_id.get(option.value) is some(choice) {
+    <span class="teammate">
+      <bdi>{choice.name}</bdi> " " <small class="muted">{choice.email}</small>
+    </span>
+  } else {
+    {option.label}
+  }
 }
