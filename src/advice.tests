@@ -103,3 +103,37 @@ test "members are named in the order of their names, whatever their capitals and
     )
   })
 }
+
+// The headings, and what's under each, in the order that they're read.
+fn hints(tab: BrowserTab) -> List<Text> {
+  tab.texts(css(".openings > :is(h2, p), .openings li :is(.person > span:last-child, .muted)"))
+}
+
+test "the next vouch and the next project each have their own heading" {
+  play(() => {
+    (amara, gil, _) = (founder("Amara"), guest("Gil"), founder("Bo"))
+    solo = project_of("Solo", [amara.id, gil.id])
+    tab = amara.open_tab("/people/{gil.id}")
+    vouch: List<Text> = ["Who could add the next vouch", "Amara", "by citing Solo"]
+    work: List<Text> = [
+      "Work still needed",
+      "Even if everyone vouched, the work so far would give 1 of 3. Gil needs 2 more projects. The next project can be with any member but Amara.",
+    ]
+    expect hints(tab) == vouch + work
+    amara.vouch(gil, [solo])
+    tab.reload()
+    expect hints(tab) == work
+  })
+}
+
+test "a guest whose work could give three vouches has no heading about work" {
+  play(() => {
+    hana = guest("Hana")
+    for (name, title) in [("Ann", "Atlas"), ("Bo", "Birch"), ("Amara", "Coral")] {
+      _ = project_of(title, [founder(name).id, hana.id])
+    }
+
+    expect hints(coordinator().open_tab("/people/{hana.id}")).join(" | ")
+      == "Who could add the next vouch | Ann | by citing Atlas | Bo | by citing Birch | Amara | by citing Coral"
+  })
+}
