@@ -3,7 +3,7 @@ import calls { Edit }
 import test_tabs { BrowserTab, css }
 import server/scenarios { becomes_true }
 import ./account { Profile }
-import ./helpers { Actor, coordinator, founder, guest, project_of }
+import ./helpers { Actor, coordinator, founder, guest, hints_on, project_of }
 import ./main { play }
 import ./progress
 import ./roll
@@ -104,11 +104,6 @@ test "members are named in the order of their names, whatever their capitals and
   })
 }
 
-// The headings, and what's under each, in the order that they're read.
-fn hints(tab: BrowserTab) -> List<Text> {
-  tab.texts(css(".openings > :is(h2, p), .openings li :is(.person > span:last-child, .muted)"))
-}
-
 test "the next vouch and the next project each have their own heading" {
   play(() => {
     (amara, gil, _) = (founder("Amara"), guest("Gil"), founder("Bo"))
@@ -119,10 +114,10 @@ test "the next vouch and the next project each have their own heading" {
       "Work still needed",
       "Even if everyone vouched, the work so far would give 1 of 3. Gil needs 2 more projects. The next project can be with any member but Amara.",
     ]
-    expect hints(tab) == vouch + work
+    expect hints_on(tab) == vouch + work
     amara.vouch(gil, [solo])
     tab.reload()
-    expect hints(tab) == work
+    expect hints_on(tab) == work
   })
 }
 
@@ -133,7 +128,22 @@ test "a guest whose work could give three vouches has no heading about work" {
       _ = project_of(title, [founder(name).id, hana.id])
     }
 
-    expect hints(coordinator().open_tab("/people/{hana.id}")).join(" | ")
+    expect hints_on(coordinator().open_tab("/people/{hana.id}")).join(" | ")
       == "Who could add the next vouch | Ann | by citing Atlas | Bo | by citing Birch | Amara | by citing Coral"
+  })
+}
+
+test "if no single vouch would help, that's said under the heading about vouches" {
+  play(() => {
+    ((amara, jonas, mei), noor) = (founders(), guest("Noor"))
+    ferry = project_of("Ferry", [amara.id, jonas.id, noor.id])
+    _ = project_of("Seeds", [amara.id, noor.id])
+    amara.vouch(noor, [ferry])
+    atlas = project_of("Atlas", [mei.id, noor.id])
+    mei.vouch(noor, [atlas])
+    expect hints_on(mei.open_tab("/people/{noor.id}")) == [
+      "Who could add the next vouch",
+      "No single vouch would help yet. Someone who has vouched has to cite more of their projects first.",
+    ]
   })
 }

@@ -1,6 +1,6 @@
 // The people and the steps that scenes share.
 import calls { Edit, ExportCall, Seen }
-import test_tabs { BrowserTab }
+import test_tabs { BrowserTab, css }
 import server/scenarios {
   Checkpoint, TestClient, anonymous, as_user, becomes_true, checkpoint, last_as_reply,
 }
@@ -121,4 +121,9 @@ pub fn Actor.vouch(self, candidate: Actor, project_ids: List<Text>, note: Str = 
 pub fn admitting(candidate: Actor) -> ExportCall<()> {
   counted = coordinator().send(Server.admissions.readiness(candidate.id)).counted
   Server.admissions.admit(candidate.id, Seen.of(counted))
+}
+
+// What a guest's screen says of their next vouch and project, with the headings, from the top down.
+pub fn hints_on(tab: BrowserTab) -> List<Text> {
+  tab.texts(css(".openings > :is(h2, p), .openings li :is(.person > span:last-child, .muted)"))
 }

@@ -2,7 +2,7 @@
 // the code or its claims, so it would also notice a mistake that those two had in common.
 import calls { Seen }
 import random
-import test_tabs { css }
+import test_tabs
 import server/scenarios { TestClient, kill, start }
 import ./account
 import ./admissions { Stage }
@@ -10,7 +10,7 @@ import ./board { OwnPart }
 import ./concerns
 import ./guests { Case }
 import ./helpers {
-  Actor, admitting, founder, guest, project_of, set_team, signed_in, working_coordinator,
+  Actor, admitting, founder, guest, hints_on, project_of, set_team, signed_in, working_coordinator,
 }
 import ./main { play }
 import ./progress
@@ -79,17 +79,43 @@ fn Model.reach_after(self, name: Str, teams: [List<Text>]) -> Int {
   count_of(later.citable(name))
 }
 
-// The paragraphs under "Who could add the next one". The advice is found by trying new projects.
+// What members read about a guest's next steps, with the headings. The advice is found by trying
+// new projects.
 fn Model.hints(self, name: Str) -> List<Text> {
+  if count_of(@sound(name)) == 3 { return [] }
   reach = @reach_after(name, [])
-  if reach == 3 {
-    if count_of(@sound(name)) == 3 or not @helpful(name).is_empty() { return [] }
-    return [
-      "No single vouch would help yet. Someone who has vouched has to cite more of their projects first.",
-    ]
+  var lines = @helpers(name)
+  if lines.is_empty() and reach == 3 {
+    lines.push(
+      "No single vouch would help yet. Someone who has vouched has to cite more of their projects first."
+    )
   }
 
-  ["Even if everyone vouched, the work so far would give {reach} of 3. {@advice(name)}"]
+  if not lines.is_empty() { lines.insert(0, "Who could add the next vouch") }
+  if reach < 3 {
+    lines.push("Work still needed")
+    lines.push("Even if everyone vouched, the work so far would give {reach} of 3. {@advice(name)}")
+  }
+
+  lines
+}
+
+// Each member who could add a vouch, in the order that they were invited, and then how.
+fn Model.helpers(self, name: Str) -> List<Text> {
+  var lines = List<Text>()
+  for member in ["Coordinator"] + everyone {
+    citable = titles.filter(title => @helpful(name).has(Pair { member, title }))
+    if citable.is_empty() { continue }
+    lines.push(member)
+    lines.push("by citing {one_of(citable)}")
+  }
+
+  lines
+}
+
+fn one_of(choices: [Text]) -> Text {
+  last = choices.size - 1
+  if last < 2 { choices.join(" or ") } else { "{choices[..last].join(", ")}, or {choices[last]}" }
 }
 
 fn Model.advice(self, name: Str) -> Text {
@@ -103,7 +129,7 @@ fn Model.advice(self, name: Str) -> Text {
   projects = if teams.size == 1 { "1 more project" } else { "{teams.size} more projects" }
   no_help = members.filter(it => @reach_after(name, [[it]]) == @reach_after(name, []))
   exceptions = if no_help.is_empty() { "" } else { " but {no_help.join(" or ")}" }
-  "{name} needs {projects}. The next can be with any member{exceptions}."
+  "{name} needs {projects}. The next project can be with any member{exceptions}."
 }
 
 // This tries every set: each pair is either left out or taken.
@@ -377,7 +403,7 @@ test "a guest's screen says what they still need, whoever worked on what" (seed:
     for _ in 0..10 {
       trial.reshuffle(edit rng)
       tab = trial.cora.open_tab("/people/{trial.actor("Gil").id}")
-      expect tab.texts(css(".openings > p")) == trial.model.hints("Gil")
+      expect hints_on(tab) == trial.model.hints("Gil")
       tab.close()  // An open tab would redraw at each step of the next shuffle, which is slow.
     }
   })
