@@ -4,7 +4,6 @@
 - **Should a guest's screen show their concerns a page at a time?** Today it shows them all, and the limit of five doesn't remove those that an earlier release saved. With 10,000 of the longest, the home page opens on a server with 256 MB, but that guest's screen, where they're withdrawn, needs 512 MB.
 - **Is it enough to trust a coordinator with duplicates?** A guest with an open concern can be invited again at another address, and admitted on new vouches without it. One project can be recorded as "Night Atlas", "NightAtlas" and "Night Atlas.", and count three times. The alternative is a warning about similar names and titles, or a second member's approval.
 - **May a guest guess at a concern from the wait?** They're told nothing of one, but they see "3 of 3", and that a concern would hold them up. The only way to hide that is to stop showing the third vouch.
-- **Should the advice on projects have its own heading?** It's under "Who could add the next one", so Bo can be named as no help for the next project just above being listed for the next vouch. Both are true.
 
 ## Rules that always hold
 Who may see and do what:
@@ -49,7 +48,8 @@ People and projects:
 ## Other rules
 - A member has one vouch for each guest. It may cite several projects, and the app picks the one that helps most.
 - A citation counts only while its author is still a member, and both people are on that project's team. If a team is corrected, a project is deleted or the author leaves, the count can drop. An admission that has been made stands.
-- When a guest's work so far couldn't give three vouches, their screen tells members how many it could give, how many more projects they need, and who the next can be with. Members who would be no help are named in the directory's order, which ignores capitals and accents.
+- While a guest has fewer than three, "Who could add the next vouch" lists the members who could, and what they'd cite. If there are none but the work so far could give three, it says that no single vouch would help yet. Otherwise that heading is left out.
+- When a guest's work so far couldn't give three vouches, "Work still needed" comes next. It tells members how many it could give, how many more projects they need, and who the next project can be with. Members who would be no help are named in the directory's order, which ignores capitals and accents.
 - Only today's members count in that advice. That includes coordinators, and founders who haven't yet accepted their invitation. With fewer than three, it says instead that nobody can be admitted until there are three.
 - A project can't be saved with another's title, so that one isn't recorded twice by mistake. Capitals, invisible characters, and the kind or number of spaces between words make no difference. If an earlier release let two such titles in, both count until a coordinator renames or deletes one.
 - People may share a name. In the team picker, both the choices and those already chosen show the person's email address after their name, and typing part of either finds them. It fits a phone's screen, even with a long address.

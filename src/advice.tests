@@ -24,9 +24,9 @@ test "a third project can be with someone from the first two" {
     team: List<Text> = [amara.id, jonas.id, mei.id, noor.id]
     (ferry, seeds) = (project_of("Ferry", team), project_of("Seeds", team))
     tab = mei.open_tab("/people/{noor.id}")
-    expect_advice(tab, 2, "Noor needs 1 more project. The next can be with any member.")
+    expect_advice(tab, 2, "Noor needs 1 more project. The next project can be with any member.")
     for member in [amara, jonas, mei] { member.vouch(noor, [ferry, seeds]) }
-    expect_advice(tab, 2, "Noor needs 1 more project. The next can be with any member.")
+    expect_advice(tab, 2, "Noor needs 1 more project. The next project can be with any member.")
 
     atlas = project_of("Atlas", [amara.id, noor.id])
     expect becomes_true(5s, () => tab.count(css(".openings > p")) == 0)
@@ -43,7 +43,7 @@ test "a guest with one project needs two more" {
     ((amara, jonas, mei), mateo) = (founders(), guest("Mateo"))
     _ = project_of("Ferry", [amara.id, jonas.id, mei.id, mateo.id])
     tab = mei.open_tab("/people/{mateo.id}")
-    expect_advice(tab, 1, "Mateo needs 2 more projects. The next can be with any member.")
+    expect_advice(tab, 1, "Mateo needs 2 more projects. The next project can be with any member.")
   })
 }
 
@@ -51,9 +51,9 @@ test "a guest who hasn't worked with a member needs three projects" {
   play(() => {
     ((_, _, mei), felix) = (founders(), guest("Felix"))
     tab = mei.open_tab("/people/{felix.id}")
-    expect_advice(tab, 0, "Felix needs 3 more projects. The next can be with any member.")
+    expect_advice(tab, 0, "Felix needs 3 more projects. The next project can be with any member.")
     _ = project_of("Ferry", [felix.id, guest("Noor").id])
-    expect_advice(tab, 0, "Felix needs 3 more projects. The next can be with any member.")
+    expect_advice(tab, 0, "Felix needs 3 more projects. The next project can be with any member.")
   })
 }
 
@@ -63,7 +63,11 @@ test "a member is no help if nobody could take their place" {
     _ = project_of("Ferry", [amara.id, yuki.id])
     _ = project_of("Seeds", [jonas.id, mei.id, yuki.id])
     tab = mei.open_tab("/people/{yuki.id}")
-    expect_advice(tab, 2, "Yuki needs 1 more project. The next can be with any member but Amara.")
+    expect_advice(
+      tab,
+      2,
+      "Yuki needs 1 more project. The next project can be with any member but Amara.",
+    )
   })
 }
 
@@ -78,11 +82,15 @@ test "the advice follows the roll, until there are too few members for anyone to
     expect_advice(
       tab,
       2,
-      "Ines needs 1 more project. The next can be with any member but Amara or Jonas.",
+      "Ines needs 1 more project. The next project can be with any member but Amara or Jonas.",
     )
 
     coordinator().send(Server.roll.set_left(jonas.id, true))
-    expect_advice(tab, 1, "Ines needs 2 more projects. The next can be with any member but Amara.")
+    expect_advice(
+      tab,
+      1,
+      "Ines needs 2 more projects. The next project can be with any member but Amara.",
+    )
     coordinator().send(Server.roll.set_left(mei.id, true))
     expect_advice(tab, 1, "Nobody can be admitted until the collective has three members.")
   })
@@ -99,7 +107,7 @@ test "members are named in the order of their names, whatever their capitals and
     expect_advice(
       jonas.open_tab("/people/{ines.id}"),
       2,
-      "Ines needs 1 more project. The next can be with any member but {name} or Jonas.",
+      "Ines needs 1 more project. The next project can be with any member but {name} or Jonas.",
     )
   })
 }

@@ -1,5 +1,6 @@
 .case { display: grid; grid-template-columns: minmax(0, 1fr); align-items: start; gap: 2.5rem; margin-top: 2rem }
 .evidence { gap: 2.5rem }
+.openings > ul + h2 { margin-top: 2rem }
 .openings > p { margin-top: 0.5rem }
 .openings li { gap: 0 0.5rem }
 

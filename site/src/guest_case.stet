@@ -42,26 +42,32 @@ pub view GuestCase(guest: Named, case: Case, may_admit: Bool) {
 }
 
 view Openings(guest: Named, case: Case) {
+  advice = wording(guest, case.outlook.advice)
+
   <div class="openings">
-    <h2>"Who could add the next one"</h2>
-    if wording(guest, case.outlook.advice) is some(advice) {
-      <p class="muted">
-        "Even if everyone vouched, the work so far would give {case.outlook.most_possible} of 3. {advice}"
-      </p>
-    } else if case.openings.is_empty() {
+    if not case.openings.is_empty() {
+      <h2>"Who could add the next vouch"</h2>
+      <ul class="list">
+        for opening in case.openings key opening.member.id {
+          titles = opening.projects.map(it => it.name)
+          <li>
+            <PersonLink id={opening.member.id} name={opening.member.name}/>
+            <span class="muted">"by citing {locale.list(titles, :disjunction)}"</span>
+          </li>
+        }
+      </ul>
+    } else if advice is none {
+      <h2>"Who could add the next vouch"</h2>
       <p class="muted">
         "No single vouch would help yet. Someone who has vouched has to cite more of their projects first."
       </p>
     }
-    <ul class="list">
-      for opening in case.openings key opening.member.id {
-        titles = opening.projects.map(it => it.name)
-        <li>
-          <PersonLink id={opening.member.id} name={opening.member.name}/>
-          <span class="muted">"by citing {locale.list(titles, :disjunction)}"</span>
-        </li>
-      }
-    </ul>
+    if advice is some(needed) {
+      <h2>"Work still needed"</h2>
+      <p class="muted">
+        "Even if everyone vouched, the work so far would give {case.outlook.most_possible} of 3. {needed}"
+      </p>
+    }
   </div>
 }
 
@@ -73,7 +79,7 @@ fn wording(guest: Named, advice: Advice) -> Text? {
       projects = count.with_noun("more project", "more projects")
       excepted = locale.list(no_help.map(it => it.name), :disjunction)
       partner = if no_help.is_empty() { "any member" } else { "any member but {excepted}" }
-      "{guest.name} needs {projects}. The next can be with {partner}."
+      "{guest.name} needs {projects}. The next project can be with {partner}."
     }
   }
 }
