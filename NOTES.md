@@ -2,8 +2,6 @@
 
 ## Open questions
 - **Should a guest's screen show their concerns a page at a time?** Today it shows them all, and the limit of five doesn't remove those that an earlier release saved. With 10,000 of the longest, the home page opens on a server with 256 MB, but that guest's screen, where they're withdrawn, needs 512 MB.
-- **Is it enough to trust a coordinator with duplicates?** A guest with an open concern can be invited again at another address, and admitted on new vouches without it. One project can be recorded as "Night Atlas", "NightAtlas" and "Night Atlas.", and count three times. The alternative is a warning about similar names and titles, or a second member's approval.
-- **May a guest guess at a concern from the wait?** They're told nothing of one, but they see "3 of 3", and that a concern would hold them up. The only way to hide that is to stop showing the third vouch.
 
 ## Rules that always hold
 Who may see and do what:
@@ -31,6 +29,7 @@ Concerns:
 - A concern goes only when its author withdraws that very concern. A coordinator can't remove it, and nor does the limit or a change of role.
 - A concern stays open when its author leaves. There's no override, but a coordinator can bring the author back to withdraw it.
 - A guest is told nothing of a concern about them: not the name, the text, or that there is one. That holds after they're admitted too.
+- A guest sees their true count, even if a long wait at "3 of 3" lets them guess at a concern.
 
 Admission:
 - Only a coordinator admits a guest, and only with three vouches from three different members on three different projects.
@@ -39,6 +38,7 @@ Admission:
 
 People and projects:
 - Only a coordinator records projects and who worked on them.
+- A coordinator is trusted not to invite one person at two addresses, or record one project under two titles.
 - Only a coordinator adds people, or marks them as having left. Only you can edit your profile.
 - Only a coordinator makes or demotes a coordinator, and a guest can't be made one.
 - Leaving ends a coordinator's role, and nobody comes back as one, even if they left under an earlier release. Whoever is brought back is an ordinary member, or a guest if they left as one, until a coordinator appoints them.
