@@ -1,14 +1,14 @@
 # Notes
 
 ## Open questions
-- **Should a guest's screen show their concerns a page at a time?** Today it shows them all, and the limit of five doesn't remove those that an earlier release saved. With 10,000 of the longest, the home page opens on a server with 256 MB, but that guest's screen, where they're withdrawn, needs 512 MB.
+None.
 
 ## Rules that always hold
 Who may see and do what:
 - A **visitor** can only sign in or reset a password. Everyone comes in by invitation.
-- A **guest** sees how many of the three vouches they have, and their own projects and teammates. They don't see who vouched, or anything about a concern.
-- A **member** sees every person, project, vouch and open concern. They vouch and raise concerns.
-- A **coordinator** is a member who also invites people, records projects, admits guests and marks who has left. Only coordinators see email addresses.
+- A **guest** sees how many of the three vouches they have, and their own projects and teammates. They don't see who vouched. Nothing that they're shown or sent depends on a notice or a concern, until they're admitted.
+- A **member** sees every person, project, vouch, notice and open concern. They vouch and raise concerns.
+- A **coordinator** is a member who also invites people, records projects, gives notice, admits guests and marks who has left. Only coordinators see email addresses.
 - **Someone who has left** can't sign in.
 
 Vouches:
@@ -31,8 +31,17 @@ Concerns:
 - A guest is told nothing of a concern about them: not the name, the text, or that there is one. That holds after they're admitted too.
 - A guest sees their true count, even if a long wait at "3 of 3" lets them guess at a concern.
 
+Notices:
+- A guest has one notice at most. Only a coordinator gives or cancels it, and nothing moves its end.
+- Notice is for 3 to 30 whole days of 24 hours, and only of a guest with three separate vouches and no open concern.
+- A notice lapses if the guest leaves, or if their count falls below three for any reason, before or after its end. Coming back or regaining three doesn't revive it.
+- It stays through a concern, through any change that leaves three separate vouches, even a different three, and if whoever gave it leaves.
+- An out-of-date screen never cancels a later notice.
+- No mail mentions a concern that was raised, or shows anyone else's address.
+
 Admission:
 - Only a coordinator admits a guest, and only with three vouches from three different members on three different projects.
+- Nobody is admitted before the end of a notice of at least three days, and they've been a guest with three separate vouches at every moment since it was given. It never happens by itself.
 - Nobody is admitted while a concern about them is open, even one that was saved a moment earlier.
 - A guest becomes a member in no other way, and the record of an admission is never changed.
 
@@ -56,6 +65,15 @@ People and projects:
 - A vouch and a concern are independent. A member may have both, and raising a concern never changes the guest's count.
 - A concern can't be edited, and a withdrawn one is deleted.
 - A member who already has five or more concerns open about a guest is refused another, and what they typed stays in the form. If an earlier release saved more than five, they all stay open, and each can be withdrawn.
+- A guest's screen shows all of their concerns at once, however many there are.
+- A coordinator who gives notice is offered 7 days. Any coordinator can cancel it, after confirming. A new notice has a full wait and new mail.
+- Everyone who is a member when notice is given gets one email, including coordinators, and founders who haven't yet accepted. It names the guest and the three members and projects that counted then, gives the end in UTC, and links to the guest's screen.
+- Everyone who is a coordinator when a notice ends gets one email saying so, even if the guest is on hold. Nobody is mailed when a notice is cancelled or lapses.
+- Mail about a notice is tried until it's sent, unless its reader has left, or the notice has been cancelled or has lapsed. So it still goes out after the admission.
+- On the board, a guest with three vouches and no open concern is under "Needs notice", "On notice" or "Ready to admit". While a notice stands, their card and screen show its end in the reader's own time, even on hold. The screen also says who gave it, and what has to happen next. Open screens move on when the end comes.
+- If an admission is refused for want of a notice, or because it hasn't ended, that's only said when there's no other reason.
+- An admission's record shows who gave notice, when, and when it ended. One from before there were notices says nothing of them.
+- "How joining works" tells every guest that members get some days' notice first.
 - A guest is emailed when they're admitted. Their vouches can't be changed after that, and they can read them like any member.
 - A guest who has left can't be vouched for or admitted. Members still see their vouches and concerns, and a concern's author can withdraw it. If they come back, those all apply again.
 - An invitation can be deleted only until it's accepted, and only while no project, vouch or concern names that person.
