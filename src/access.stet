@@ -5,7 +5,7 @@ import extra/text_order
 import server/backend { Staff, User }
 import server/private_rows { Private }
 import ./roles
-import ./rows { Admission, Concern, Person, Project, Vouch }
+import ./rows { Admission, Concern, Notice, Person, Project, Vouch }
 import ./rules
 import ./state { State }
 
@@ -79,6 +79,8 @@ pub fn vouches_for(db: State, _: Member, guest_id: Str) -> List<(Text, Vouch)> {
 }
 
 pub fn admission(db: State, _: Member, id: Str) -> Admission? { db.admissions.get(id) }
+
+pub fn notice(db: State, _: Member, guest_id: Str) -> Notice? { db.notices.get(guest_id) }
 
 // A member's right to weigh in on someone who is still a guest.
 pub check Candidacy { pub readonly member_id: Text, pub readonly guest_id: Text }

@@ -9,6 +9,7 @@ import ./helpers {
 import ./main { play }
 import ./roll { Invitation }
 import ./concerns
+import ./notices
 import ./people
 import ./progress
 import ./vouches { Backing }
@@ -63,6 +64,7 @@ fn set_up(name: Str) -> Customer {
     staff_only: [
       "/_calls/roll/*",
       "/_calls/admissions/admit",
+      "/_calls/notices/*",
       "/_calls/projects/record",
       "/_calls/projects/correct",
       "/_calls/projects/delete",
@@ -85,10 +87,12 @@ test "only a coordinator can tell what someone's email address is" {
       () => cora.post_call(Server.roll.invite(Invitation { ..ann, email: "amy@example.com" })),
     )
 
-    // The test can't make up the arguments for these two calls.
+    // The test can't make up the arguments for these calls.
     gil = guest("Gil")
     bo.vouch(gil, [project_of("Atlas", [bo.id, gil.id])])
     _ = bo.client.post_call(admitting(gil))
+    _ = bo.client.post_call(Server.notices.give(gil.id, 7))
+    _ = bo.client.post_call(Server.notices.cancel(gil.id, "1"))
   })
 }
 

@@ -4,6 +4,7 @@ import server/backend { Staff, Tx, User }
 import ./access
 import ./matching { Link, needed }
 import ./names { Named }
+import ./notices
 import ./rows { Admission, CountedVouch }
 import ./rules
 import ./state { State }
@@ -21,16 +22,18 @@ pub fn Pairing.new(db: State, link: Link) -> Pairing {
 
 fn pairings(db: State, links: [Link]) -> List<Pairing> { links.map(link => Pairing(db, link)) }
 
-pub data Readiness { stage: Stage, counted: List<Pairing>, open_concerns: Int }
+pub data Readiness { stage: Stage, counted: List<Pairing>, open_concerns: Int, notice: notices.Shown? }
 
 export query readiness(user: User, db: State, guest_id: Text) -> Readiness {
   claim succeeds == (db.standing(user.id) is :member)
   claim if succeeds { is_true_of(db, guest_id, result) }
   claim if succeeds { result.counted.map(link_of) == tally.counted(db, guest_id) }
 
-  open_concerns = access.concern_count(db, access.as_member(db, user), guest_id)
+  member = access.as_member(db, user)
+  open_concerns = access.concern_count(db, member, guest_id)
+  notice = notices.shown(db, member, guest_id)
   counted = pairings(db, tally.counted(db, guest_id))
-  Readiness { stage: stage_of(open_concerns, counted.size), counted, open_concerns }
+  Readiness { stage: stage_of(open_concerns, counted.size), counted, open_concerns, notice }
 }
 
 table stage_of(open_concerns: Int, vouch_count: Int) -> Stage {

@@ -4,8 +4,9 @@ import test_tabs { BrowserTab, css }
 import server/scenarios {
   Checkpoint, TestClient, anonymous, as_user, becomes_true, checkpoint, last_as_reply,
 }
-import ./account
+import ./account { Profile }
 import ./admissions
+import ./notices
 import ./people
 import ./projects { Details }
 import ./reset
@@ -38,7 +39,11 @@ pub fn invitation(name: Str, invited_as: InvitedAs) -> Invitation {
 fn accepted(name: Str, invited_as: InvitedAs) -> Actor {
   since = checkpoint()
   id = coordinator().send(Server.roll.invite(invitation(name, invited_as)))
-  anonymous().send(Server.reset.set_password(mailed_code(name, since), "a-password"))
+  accept(name, id, mailed_code(name, since))
+}
+
+fn accept(name: Str, id: Str, code: Str) -> Actor {
+  anonymous().send(Server.reset.set_password(code, "a-password"))
   Actor { id, client: signed_in(name) }
 }
 
@@ -115,6 +120,63 @@ pub fn vouching(candidate: Actor, project_ids: List<Text>) -> ExportCall<Backing
 pub fn Actor.vouch(self, candidate: Actor, project_ids: List<Text>, note: Str = "") {
   saved = @send(Server.vouches.mine(candidate.id)).backing
   _ = @send(Server.vouches.give(candidate.id, Edit.of(saved, Backing { project_ids, note })))
+}
+
+// ## Notices and admission
+
+// Cora coordinates. Ann, Bo, Amara and Dev are founders, though Dev hasn't accepted, and Lee has
+// left. For the guest Gil, Ann cites Atlas, Bo cites Ferry and Amara cites Solo. Hana has two.
+pub data Collective {
+  cora: Actor,
+  ann: Actor,
+  bo: Actor,
+  amara: Actor,
+  gil: Actor,
+  hana: Actor,
+  solo: Text,
+  dev_id: Text,
+  dev_code: Text,
+}
+
+pub fn collective() -> Collective {
+  cora = working_coordinator()
+  cora.rename("Cora")
+  (ann, bo, amara, gil, hana) =
+    (founder("Ann"), founder("Bo"), founder("Amara"), guest("Gil"), guest("Hana"))
+  cora.send(Server.roll.set_left(founder("Lee").id, true))
+  for (member, title) in [(ann, "Atlas"), (bo, "Ferry")] {
+    project_id = project_of(title, [member.id, gil.id, hana.id])
+    for candidate in [gil, hana] { member.vouch(candidate, [project_id]) }
+  }
+
+  solo = project_of("Solo", [amara.id, gil.id])
+  amara.vouch(gil, [solo])
+  since = checkpoint()
+  dev_id = cora.send(Server.roll.invite(invitation("Dev", :founder)))
+  Collective { cora, ann, bo, amara, gil, hana, solo, dev_id, dev_code: mailed_code("Dev", since) }
+}
+
+pub fn Actor.rename(self, name: Str) {
+  saved = @send(Server.account.me()).profile
+  _ = @send(Server.account.edit_profile(Edit.of(saved, Profile { name })))
+}
+
+pub fn Collective.dev_accepts(self) -> Actor { accept("Dev", @dev_id, @dev_code) }
+
+pub fn Collective.dev_as_coordinator(self) -> Actor {
+  dev = @dev_accepts()
+  @cora.send(Server.roll.set_coordinator(dev.id, true))
+  dev
+}
+
+// Cora gives notice about Gil.
+pub fn Collective.give_notice(self, days: notices.Days) -> notices.Shown {
+  @cora.send(Server.notices.give(@gil.id, days))
+  notice_of(@gil) else panic("it has just been given")
+}
+
+pub fn notice_of(candidate: Actor) -> notices.Shown? {
+  coordinator().send(Server.admissions.readiness(candidate.id)).notice
 }
 
 // The call that admits a guest, from a screen that the coordinator opens now.

@@ -8,6 +8,7 @@ import ./board
 import ./concerns
 import ./guests
 import ./history
+import ./notices
 import ./people
 import ./progress
 import ./projects
@@ -32,6 +33,7 @@ pub fn add(edit router: backend.Router) {
   concerns.add_routes(edit router)
   guests.add_routes(edit router)
   history.add_routes(edit router)
+  notices.add_routes(edit router)
   people.add_routes(edit router)
   progress.add_routes(edit router)
   projects.add_routes(edit router)

@@ -96,6 +96,33 @@ pub fn concerns_are_about_guests(before: State, after: State) -> Bool {
   })
 }
 
+// ## Notices
+
+pub fn coordinator_gives_notice(before: State, after: State, caller: Caller, at: Moment) -> Bool {
+  after.notices.all_changes(before.notices, (guest_id, was, now) => {
+    if was is not none { return true }
+    notice = now else return true
+    caller.is_coordinator
+      and notice.given_by == caller.id
+      and notice.given_at == at
+      and 72h <= notice.ends_at - at <= 720h
+      and is_guest_with_three(after, guest_id)
+      and after.concerns.count_under(guest_id) == 0
+  })
+}
+
+pub fn notices_are_fixed(before: State, after: State) -> Bool {
+  after.notices.all_changes(before.notices, (_, was, now) => was is none or now is none)
+}
+
+pub fn coordinator_cancels_notice(before: State, after: State, caller: Caller) -> Bool {
+  after.notices.all_changes(before.notices, (_, _, now) => now is not none or caller.is_coordinator)
+}
+
+fn is_guest_with_three(db: State, id: Str) -> Bool {
+  db.standing(id) is :guest and tally.counted(db, id).size == 3
+}
+
 // ## Becoming a member
 
 pub fn admission_takes_three(before: State, after: State, caller: Caller) -> Bool {

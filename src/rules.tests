@@ -4,7 +4,9 @@ import server/members
 import server/private_rows { Private }
 import server/saved_state
 import ./roles
-import ./rows { Admission, Concern, CountedVouch, InvitedAs, Person, Profile, Project, Vouch }
+import ./rows {
+  Admission, Concern, CountedVouch, InvitedAs, Notice, Person, Profile, Project, Vouch,
+}
 
 // Cora is the coordinator, and Gil is a guest. Ann, Bo and Cy are members who worked with Gil on
 // Atlas, Birch and Coral, and each has cited all three. Ann did Dune alone.
@@ -126,6 +128,50 @@ test "only its author raises or withdraws a concern" {
 test "a concern is from a member, and about a guest" {
   expect not is_allowed("gil", db => put_concern(edit db, "gil", "gil"))
   expect not is_allowed("ann", db => put_concern(edit db, "bo", "ann"))
+}
+
+// Changes are made at the epoch, so this begins just then unless it has an age.
+fn notice_for(length: Duration, given_by: Str = "cora", age: Duration = 0s) -> Notice {
+  given_at = Moment.epoch() - age
+  Notice { id: "1", given_by, given_at, ends_at: given_at + length }
+}
+
+fn with_notice(notice: Notice) -> State {
+  var db = sample()
+  db.notices.put("gil", notice)
+  db
+}
+
+test "only a coordinator gives or cancels a notice" {
+  (caller, noticed) = (each("cora", "ann", "gil"), with_notice(notice_for(72h)))
+  expect is_allowed(caller, db => db.notices.put("gil", notice_for(72h, given_by: caller)))
+    == (caller == "cora")
+  expect is_allowed(caller, noticed, db => db.notices.remove("gil")) == (caller == "cora")
+}
+
+test "a notice is in its giver's name, and runs for 3 to 30 days from when it's given" {
+  expect is_allowed("cora", db => db.notices.put("gil", notice_for(720h)))
+  unfair = each(
+    notice_for(72h - 1s),
+    notice_for(720h + 1s),
+    notice_for(168h, age: 1s),
+    notice_for(168h, given_by: "ann"),
+  )
+  expect not is_allowed("cora", db => db.notices.put("gil", unfair))
+}
+
+test "notice is only given of a guest with three vouches and no open concern" {
+  var short = sample()
+  mark_as_left(edit short, each("gil", "bo"))
+  for before in [short, with_anns_concern(), with_gil_admitted()] {
+    expect not is_allowed("cora", before, db => db.notices.put("gil", notice_for(72h)))
+  }
+}
+
+test "a notice is never replaced, and nothing moves its end" {
+  notice = notice_for(168h)
+  changed = each(notice_for(72h), notice_for(720h), Notice { ..notice, id: "2" })
+  expect not is_allowed("cora", with_notice(notice), db => db.notices.put("gil", changed))
 }
 
 test "only a coordinator admits a guest" {

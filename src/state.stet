@@ -4,7 +4,7 @@ import server/private_rows { Private }
 import server/saved_state
 import server/store
 import ./roles
-import ./rows { Admission, Concern, Person, Project, Vouch }
+import ./rows { Admission, Concern, Notice, Person, Project, Vouch }
 import ./rules
 
 pub type State {
@@ -15,6 +15,9 @@ pub type State {
 
   // The open concerns, by guest and id. A key isn't private, so the author is only in the row.
   pub concerns: store.Table<(Text, Text), Private<Concern>> = store.Table(),
+
+  // The notices that stand, by guest.
+  pub notices: store.Table<Text, Notice> = store.Table(),
 }
 
 pub State is store.Tables
@@ -57,7 +60,7 @@ pub State is saved_state.Stored {
   // has the prover show that no mutation ever breaks that rule.
   fn rules(before: State, after: State, edit tx: saved_state.Tx) {
     // A new table won't compile until it's listed here, as a reminder to give it a rule.
-    State { people: _, projects: _, vouches: _, admissions: _, concerns: _ } = after
+    State { people: _, projects: _, vouches: _, admissions: _, concerns: _, notices: _ } = after
     caller = rules.Caller { id: tx.user_id, is_coordinator: tx.role >= roles.coordinator }
 
     kept_roll = tx.keeps_rule(
@@ -103,6 +106,24 @@ pub State is saved_state.Stored {
       rules.concerns_are_about_guests(before, after),
     )
     proved require kept_concerns_on_guests
+
+    kept_fair_notice = tx.keeps_rule(
+      "a coordinator gives 3 to 30 days' notice, of a guest with three vouches and no concern",
+      rules.coordinator_gives_notice(before, after, caller, tx.now),
+    )
+    proved require kept_fair_notice
+
+    kept_notices_fixed = tx.keeps_rule(
+      "a notice is never replaced, and nothing moves its end",
+      rules.notices_are_fixed(before, after),
+    )
+    proved require kept_notices_fixed
+
+    kept_notices_standing = tx.keeps_rule(
+      "only a coordinator cancels a notice",
+      rules.coordinator_cancels_notice(before, after, caller),
+    )
+    proved require kept_notices_standing
 
     kept_three_vouches = tx.keeps_rule(
       "only a coordinator admits a guest, and only on three separate vouches",

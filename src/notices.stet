@@ -1,0 +1,58 @@
+// The notice that members get before a guest is admitted, so that they have time to speak up.
+import calls
+import server/backend { Staff, Tx, User }
+import ./access { Member }
+import ./matching { needed }
+import ./rows { Notice }
+import ./state { State }
+import ./tally
+
+pub type Days = Int where 3 <= it <= 30, "Choose from 3 to 30 days."
+
+// A notice as members see it. `given_by` is a name.
+pub data Shown { id: Text, given_by: Text, given_at: Moment, ends_at: Moment }
+
+pub fn shown(db: State, reader: Member, guest_id: Str) -> Shown? {
+  Notice { id, given_by, given_at, ends_at } = try access.notice(db, reader, guest_id)
+  Shown { id, given_by: db.name_of(given_by), given_at, ends_at }
+}
+
+export mutation give(staff: Staff, edit db: State, edit tx: Tx, guest_id: Text, days: Days) {
+  _ = access.candidacy(db, User.of_staff(staff), guest_id)
+  name = db.name_of(guest_id)
+  if db.notices.has(guest_id) {
+    fail calls.invalid("Members have already been given notice about {name}.")
+  }
+
+  if db.concerns.count_under(guest_id) > 0 {
+    fail calls.invalid("Notice wasn't given, because a member has an open concern about {name}.")
+  }
+
+  links = tally.counted(db, guest_id)
+  if links.size < needed {
+    fail calls.invalid(
+      "Notice wasn't given, because {name} has {links.size} of the 3 separate vouches."
+    )
+  }
+
+  notice = Notice {
+    id: tx.new_id(),
+    given_by: staff.id,
+    given_at: tx.now,
+    ends_at: tx.now + 24h * days,
+  }
+
+  db.notices.insert(guest_id, notice)
+}
+
+// No two notices have one id, and none is edited, so its id says what the coordinator saw.
+export mutation cancel(staff: Staff, edit db: State, guest_id: Text, id: Text) {
+  _ = access.candidacy(db, User.of_staff(staff), guest_id)
+  notice = db.notices.get(guest_id)
+    else fail calls.invalid("That notice has already been cancelled, or has lapsed.")
+  if notice.id != id {
+    fail calls.invalid("Nothing was cancelled, because a later notice has taken that one's place.")
+  }
+
+  db.notices.remove(guest_id)
+}
