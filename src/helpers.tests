@@ -2,7 +2,7 @@
 import calls { Edit, ExportCall, Seen }
 import test_tabs { BrowserTab, css }
 import server/scenarios {
-  Checkpoint, TestClient, anonymous, as_user, becomes_true, checkpoint, last_as_reply,
+  Checkpoint, TestClient, anonymous, as_user, becomes_true, checkpoint, last_as_reply, wait,
 }
 import ./account { Profile }
 import ./admissions
@@ -133,6 +133,7 @@ pub data Collective {
   amara: Actor,
   gil: Actor,
   hana: Actor,
+  atlas: Text,
   solo: Text,
   dev_id: Text,
   dev_code: Text,
@@ -144,16 +145,19 @@ pub fn collective() -> Collective {
   (ann, bo, amara, gil, hana) =
     (founder("Ann"), founder("Bo"), founder("Amara"), guest("Gil"), guest("Hana"))
   cora.send(Server.roll.set_left(founder("Lee").id, true))
-  for (member, title) in [(ann, "Atlas"), (bo, "Ferry")] {
-    project_id = project_of(title, [member.id, gil.id, hana.id])
-    for candidate in [gil, hana] { member.vouch(candidate, [project_id]) }
+  atlas = project_of("Atlas", [ann.id, gil.id, hana.id])
+  ferry = project_of("Ferry", [bo.id, gil.id, hana.id])
+  solo = project_of("Solo", [amara.id, gil.id])
+  for candidate in [gil, hana] {
+    ann.vouch(candidate, [atlas])
+    bo.vouch(candidate, [ferry])
   }
 
-  solo = project_of("Solo", [amara.id, gil.id])
   amara.vouch(gil, [solo])
   since = checkpoint()
   dev_id = cora.send(Server.roll.invite(invitation("Dev", :founder)))
-  Collective { cora, ann, bo, amara, gil, hana, solo, dev_id, dev_code: mailed_code("Dev", since) }
+  dev_code = mailed_code("Dev", since)
+  Collective { cora, ann, bo, amara, gil, hana, atlas, solo, dev_id, dev_code }
 }
 
 pub fn Actor.rename(self, name: Str) {
@@ -177,6 +181,50 @@ pub fn Collective.give_notice(self, days: notices.Days) -> notices.Shown {
 
 pub fn notice_of(candidate: Actor) -> notices.Shown? {
   coordinator().send(Server.admissions.readiness(candidate.id)).notice
+}
+
+// Each way in which Gil can stop being a guest with three vouches.
+pub type Setback =
+  | vouch_withdrawn
+  | vouch_moved
+  | member_off_team
+  | guest_off_team
+  | project_deleted
+  | member_leaves
+  | guest_leaves
+
+// Gil has that setback, and a minute later he has three again.
+pub fn Collective.lose_and_regain(self, setback: Setback) {
+  team: List<Text> = [@amara.id, @gil.id]
+  var cited = copy @solo
+  match setback {
+    :vouch_withdrawn => @withdraw_amaras_vouch()
+    :vouch_moved => {
+      set_team(@atlas, team + [@ann.id])
+      @amara.vouch(@gil, [@atlas])
+    }
+    :member_off_team => set_team(@solo, [@gil.id])
+    :guest_off_team => set_team(@solo, [@amara.id])
+    :project_deleted => {
+      seen = Seen.of(@cora.send(Server.projects.one(@solo)).details)
+      @cora.send(Server.projects.delete(@solo, seen))
+      cited = project_of("Solo", team)
+    }
+    :member_leaves => @cora.send(Server.roll.set_left(@amara.id, true))
+    :guest_leaves => @cora.send(Server.roll.set_left(@gil.id, true))
+  }
+
+  wait(1m)
+  match setback {
+    :vouch_withdrawn | :vouch_moved | :project_deleted => @amara.vouch(@gil, [cited])
+    :member_off_team | :guest_off_team => set_team(@solo, team)
+    :member_leaves => @cora.send(Server.roll.set_left(@amara.id, false))
+    :guest_leaves => @cora.send(Server.roll.set_left(@gil.id, false))
+  }
+}
+
+pub fn Collective.withdraw_amaras_vouch(self) {
+  @amara.send(Server.vouches.withdraw(@gil.id, Seen.of(Backing { project_ids: [@solo] })))
 }
 
 // The call that admits a guest, from a screen that the coordinator opens now.

@@ -56,3 +56,23 @@ export mutation cancel(staff: Staff, edit db: State, guest_id: Text, id: Text) {
 
   db.notices.remove(guest_id)
 }
+
+// Ends each notice whose guest has left, or no longer has three. The store calls this in every
+// change, so a count can't dip unnoticed, whichever mutation lowers it.
+pub fn remove_lapsed(before: State, edit db: State) {
+  if loses_nothing(before, db) { return }
+  for guest_id in db.notices.all().keys() {
+    if db.standing(guest_id) is not :guest or tally.counted(db, guest_id).size < needed {
+      db.notices.remove(guest_id)
+    }
+  }
+}
+
+// A change that only adds rows, or edits a profile, can't lower a count, so it needs no recount.
+fn loses_nothing(before: State, after: State) -> Bool {
+  after.vouches.all_old_rows(before.vouches, _ => false)
+    and after.projects.all_old_rows(before.projects, _ => false)
+    and after.people.all_changes(before.people, (_, was, now) => {
+      was is none or (was?.has_left == now?.has_left and was?.invited_as == now?.invited_as)
+    })
+}

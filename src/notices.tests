@@ -1,6 +1,6 @@
 import tasks
-import server/scenarios
-import ./helpers { collective, notice_of }
+import server/scenarios { day, wait }
+import ./helpers { Setback, collective, notice_of, project_of }
 import ./concerns
 import ./main { play }
 import ./roll
@@ -72,5 +72,41 @@ test "any coordinator can cancel a notice, but never a later one than they saw" 
     expect our.cora.send(cancelling_first) fails e and e.message.contains("a later notice")
     our.cora.send(Server.roll.set_left(dev.id, true))
     expect notice_of(our.gil) == second and second?.given_by == "Dev"
+  })
+}
+
+test "a notice lapses for good at any setback, before or after its end" {
+  play(() => {
+    our = collective()
+    _ = our.give_notice(7)
+    wait(day * each(6, 8))
+    our.lose_and_regain(each(Setback.all))
+    expect notice_of(our.gil) is none
+
+    again = our.give_notice(7)
+    expect again.ends_at - again.given_at == 168h
+  })
+}
+
+test "a notice stays through a change to a different three" {
+  play(() => {
+    our = collective()
+    posters = project_of("Posters", [our.cora.id, our.gil.id])
+    notice = our.give_notice(7)
+    our.cora.vouch(our.gil, [posters])
+    wait(day * 3)
+    our.withdraw_amaras_vouch()
+    expect notice_of(our.gil) == notice
+  })
+}
+
+test "one guest's setback leaves another's notice standing" {
+  play(() => {
+    our = collective()
+    our.amara.vouch(our.hana, [project_of("Posters", [our.amara.id, our.hana.id])])
+    our.cora.send(Server.notices.give(our.hana.id, 7))
+    _ = our.give_notice(7)
+    our.withdraw_amaras_vouch()
+    expect notice_of(our.gil) is none and notice_of(our.hana) is not none
   })
 }

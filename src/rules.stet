@@ -116,7 +116,9 @@ pub fn notices_are_fixed(before: State, after: State) -> Bool {
 }
 
 pub fn coordinator_cancels_notice(before: State, after: State, caller: Caller) -> Bool {
-  after.notices.all_changes(before.notices, (_, _, now) => now is not none or caller.is_coordinator)
+  after.notices.all_changes(before.notices, (guest_id, _, now) => {
+    now is not none or caller.is_coordinator or not is_guest_with_three(after, guest_id)
+  })
 }
 
 fn is_guest_with_three(db: State, id: Str) -> Bool {

@@ -168,6 +168,18 @@ test "notice is only given of a guest with three vouches and no open concern" {
   }
 }
 
+test "a member's change ends a notice only if it leaves the guest with fewer than three" {
+  cited = each("atlas", "birch")
+  var before = with_notice(notice_for(72h))
+  for id in ["bo", "cy"] { put_vouch(edit before, "gil", id, ["birch", "coral"]) }
+  is_saved = is_allowed("ann", before, db => {
+    put_vouch(edit db, "gil", "ann", [cited])
+    db.notices.remove("gil")
+  })
+
+  expect is_saved == (cited == "birch")
+}
+
 test "a notice is never replaced, and nothing moves its end" {
   notice = notice_for(168h)
   changed = each(notice_for(72h), notice_for(720h), Notice { ..notice, id: "2" })

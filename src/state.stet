@@ -3,6 +3,7 @@ import server/members
 import server/private_rows { Private }
 import server/saved_state
 import server/store
+import ./notices
 import ./roles
 import ./rows { Admission, Concern, Notice, Person, Project, Vouch }
 import ./rules
@@ -55,6 +56,10 @@ pub State is saved_state.Stored {
   keeps_members = true
   keeps_jobs = true
   staff_role = roles.coordinator
+
+  fn add_to_change(before: State, edit after: State, edit _tx: saved_state.Tx) {
+    notices.remove_lapsed(before, edit after)
+  }
 
   // These run after every change, and nothing is saved if one is broken. Each `proved require` also
   // has the prover show that no mutation ever breaks that rule.
@@ -120,7 +125,7 @@ pub State is saved_state.Stored {
     proved require kept_notices_fixed
 
     kept_notices_standing = tx.keeps_rule(
-      "only a coordinator cancels a notice",
+      "a notice stands until it lapses, or a coordinator ends it",
       rules.coordinator_cancels_notice(before, after, caller),
     )
     proved require kept_notices_standing
