@@ -1,11 +1,12 @@
 import tasks
-import server/scenarios { day, wait }
-import ./helpers { Setback, collective, notice_of, project_of }
+import test_tabs { css }
+import server/scenarios { becomes_true, day, wait }
+import ./helpers { Setback, collective, notice_of, project_of, sign_in_by_form }
 import ./concerns
 import ./main { play }
 import ./roll
 
-with scenarios
+with scenarios, test_tabs
 
 test "notice is for 3 to 30 days, by a coordinator, of a guest with three vouches and no concern" {
   play(() => {
@@ -108,5 +109,73 @@ test "one guest's setback leaves another's notice standing" {
     _ = our.give_notice(7)
     our.withdraw_amaras_vouch()
     expect notice_of(our.gil) is none and notice_of(our.hana) is not none
+  })
+}
+
+// ## Screens
+
+test "a coordinator gives notice from a guest's screen, and cancels it after confirming" {
+  play(() => {
+    our = collective()
+    office = our.cora.open_tab("/people/{our.gil.id}")
+    expect office.value("Days of notice") == "7"
+    for days in ["2", "31", "3.5", ""] {
+      office.type("Days of notice", days)
+      office.click("Give notice")
+      expect notice_of(our.gil) is none
+    }
+
+    office.type("Days of notice", "10")
+    office.click("Give notice")
+    expect office.has_text(css(".verdict"), "Notice ends Mar 11, 2027")
+    expect not office.is_visible("Give notice")
+
+    office.click("Cancel notice")
+    office.click("Keep it")
+    expect notice_of(our.gil) is not none
+    office.click("Cancel notice")
+    office.click("Cancel it")
+    expect notice_of(our.gil) is none and office.is_visible("Give notice")
+  })
+}
+
+test "a member reads who gave notice and its end in their own time, even on hold" {
+  play(() => {
+    our = collective()
+    expect not our.ann.open_tab("/people/{our.gil.id}").is_visible("Give notice")
+    _ = our.give_notice(7)
+    if each(false, true) { _ = our.bo.send(Server.concerns.raise(our.gil.id, "Late.")) }
+    tab = test_tabs.open_blank_tab()
+    tab.set_time_zone("Pacific/Honolulu")
+    tab.visit("/people/{our.gil.id}")
+    sign_in_by_form(tab, "Ann", "a-password")
+    expect tab.texts(css(".notice"))
+      == ["Cora gave notice on Feb 28, 2027, 11:00 PM. Notice ends Mar 7, 2027, 11:00 PM."]
+    expect not tab.is_visible("Cancel notice")
+    tab.visit("/")
+    expect tab.texts(css(".guest .notice")) == ["Notice ends Mar 7, 2027, 11:00 PM"]
+  })
+}
+
+test "a screen or a question about one notice never cancels the next" {
+  play(() => {
+    our = collective()
+    (dev, first) = (our.dev_as_coordinator(), our.give_notice(7))
+    office = our.cora.open_tab("/people/{our.gil.id}")
+    office.set_network(:offline)
+    dev.send(Server.notices.cancel(our.gil.id, first.id))
+    dev.send(Server.notices.give(our.gil.id, 3))
+    office.click("Cancel notice")
+
+    // The screen may catch up behind the question.
+    if each(false, true) {
+      office.set_network(:ok)
+      expect becomes_true(30s, () => office.has_text(css(".notice"), "Dev gave notice"))
+    }
+
+    office.click("Cancel it")
+    office.set_network(:ok)
+    expect becomes_true(20s, () => office.has_text(css("body"), "Nothing was cancelled"))
+    expect notice_of(our.gil)?.given_by == "Dev"
   })
 }

@@ -5,6 +5,7 @@ import ../../src/admissions { Stage }
 import ../../src/board { Card, OwnPart }
 import ./invite_form { InviteButton }
 import ./marks { Marks }
+import ./notice_parts
 import ./parts { byline }
 
 pub view MemberHome(cards: [Card], is_coordinator: Bool) {
@@ -65,6 +66,7 @@ view GuestCard(card: Card) {
       <Marks count={count} class="emblem"/>
       <strong class="end">"{count} of 3"</strong>
     </div>
+    if card.readiness.notice is some(notice) { <p class="notice">{notice_parts.ending(notice)}</p> }
     if concerns > 0 {
       <p class="status warning">
         {concerns.with_noun("open concern", "open concerns")}

@@ -1,10 +1,11 @@
-// Says whether a guest can be admitted, and has the button that does it.
+// Says whether a guest can be admitted, and has the buttons that lead to it.
 import calls
 import widgets/dialog
 import widgets/toasts
 import ../../src/admissions { Readiness }
 import ../../src/names { Named }
 import ../../src/roll
+import ./notice_parts { CancelButton, NoticeForm }
 
 pub view Verdict(guest: Named, readiness: Readiness, may_admit: Bool) {
   live is_ready = readiness.stage is :ready
@@ -12,8 +13,15 @@ pub view Verdict(guest: Named, readiness: Readiness, may_admit: Bool) {
   <div class="verdict alert" class.success={@is_ready} class.warning={readiness.stage is :on_hold}>
     <p role="status">
       <strong>"{readiness.counted.size} of 3 vouches."</strong>" {explanation(readiness)}"
+      if readiness.notice is some(notice) {
+        <span class="notice">{notice_parts.account_of(notice)}</span>
+      }
     </p>
-    if may_admit { <AdmitButton guest={guest} readiness={readiness}/> }
+    if may_admit {
+      if @is_ready and readiness.notice is none { <NoticeForm guest={guest}/> }
+      if readiness.notice is some(notice) { <CancelButton guest={guest} notice={notice}/> }
+      <AdmitButton guest={guest} readiness={readiness}/>
+    }
   </div>
 }
 
