@@ -3,8 +3,8 @@ import server/access_test { Customer }
 import server/scenarios { anonymous }
 import server/two_worlds
 import ./helpers {
-  Actor, admitting, coordinator, founder, guest, invitation, project_of, signed_in, studio,
-  vouching,
+  Actor, admitting, coordinator, founder, guest, invitation, project_of, serve_notice, signed_in,
+  studio, vouching,
 }
 import ./main { play }
 import ./roll { Invitation }
@@ -48,6 +48,7 @@ fn admitted(name: Str) -> Actor {
     ])
   }
 
+  serve_notice(newcomer)
   cora.send(admitting(newcomer))
   newcomer
 }
@@ -117,7 +118,7 @@ test "a guest who is admitted can't tell that a concern about them was raised an
   set_time_limit(5m)
   two_worlds.run(play, worlds => {
     (our, hana) = (studio(), guest("Hana"))
-    our.give_three_vouches()
+    our.make_ready()
     _ = worlds.secretly(
       owner: our.ann.client,
       outsiders: [our.gil.client],

@@ -11,7 +11,7 @@ import ./state { State }
 import ./tally
 import ./welcome_mail
 
-pub type Stage = ready | gathering | on_hold
+pub type Stage = ready | on_notice | needs_notice | gathering | on_hold
 
 // A member, and the project on which their vouch counts.
 pub data Pairing { member: Named, project: Named }
@@ -22,7 +22,12 @@ pub fn Pairing.new(db: State, link: Link) -> Pairing {
 
 fn pairings(db: State, links: [Link]) -> List<Pairing> { links.map(link => Pairing(db, link)) }
 
-pub data Readiness { stage: Stage, counted: List<Pairing>, open_concerns: Int, notice: notices.Shown? }
+pub data Readiness {
+  stage: Stage,
+  counted: List<Pairing>,
+  open_concerns: Int,
+  notice: notices.Shown?,
+}
 
 export query readiness(user: User, db: State, guest_id: Text) -> Readiness {
   claim succeeds == (db.standing(user.id) is :member)
@@ -33,13 +38,16 @@ export query readiness(user: User, db: State, guest_id: Text) -> Readiness {
   open_concerns = access.concern_count(db, member, guest_id)
   notice = notices.shown(db, member, guest_id)
   counted = pairings(db, tally.counted(db, guest_id))
-  Readiness { stage: stage_of(open_concerns, counted.size), counted, open_concerns, notice }
+  stage = stage_of(open_concerns, counted.size, notice?.has_ended)
+  Readiness { stage, counted, open_concerns, notice }
 }
 
-table stage_of(open_concerns: Int, vouch_count: Int) -> Stage {
-  0 | 3 => :ready
-  0 | _ => :gathering
-  _ | _ => :on_hold
+table stage_of(open_concerns: Int, vouch_count: Int, has_notice_ended: Bool?) -> Stage {
+  0 | 3 | some(true)  => :ready
+  0 | 3 | some(false) => :on_notice
+  0 | 3 | none        => :needs_notice
+  0 | _ | _           => :gathering
+  _ | _ | _           => :on_hold
 }
 
 // Changes are saved one at a time, so a concern either comes before this and stops it, or comes
@@ -56,7 +64,9 @@ export mutation admit(
       and old db.standing(guest_id) is :guest
       and old db.concerns.count_under(guest_id) == 0
       and tally.has_three(old db, guest_id)
-      and seen.value == pairings(old db, tally.counted(old db, guest_id)))
+      and seen.value == pairings(old db, tally.counted(old db, guest_id))
+      and (old db).notices.get(guest_id) is some(notice)
+      and notice.ends_at <= old tx.now)
 
   // This guest and nobody else becomes a member, on the three that the coordinator saw.
   claim if succeeds { db.standing(guest_id) is :member }
@@ -71,6 +81,7 @@ export mutation admit(
   _ = access.candidacy(db, User.of_staff(staff), guest_id)
   links = grounds(db, guest_id)
   seen.check_unchanged(pairings(db, links))
+  close_notice(edit db, edit tx, guest_id)
   vouches = links.map(link => CountedVouch { link, project_title: db.title_of(link.project_id) })
   db.admissions.insert(guest_id, Admission { vouches, admitted_by: staff.id, admitted_at: tx.now })
   welcome_mail.add(edit tx, guest_id)
@@ -96,14 +107,31 @@ fn grounds(db: State, guest_id: Str) -> List<Link> {
   links
 }
 
+fn close_notice(edit db: State, edit tx: Tx, guest_id: Str) {
+  name = db.name_of(guest_id)
+  notice = db.notices.get(guest_id)
+    else fail calls.invalid("{name} wasn't admitted, because members haven't been given notice.")
+  if tx.now < notice.ends_at {
+    fail calls.invalid("{name} wasn't admitted, because the notice hasn't ended.")
+  }
+
+  db.notices.remove(guest_id)
+}
+
 // ## What the claims mean
 
 // Whether everything that a member reads here about this guest is so.
 pub spec fn is_true_of(db: State, guest_id: Str, shown: Readiness) -> Bool {
   open_concerns = db.concerns.count_under(guest_id)
+  is_clear = open_concerns == 0 and tally.has_three(db, guest_id)
+  notice = db.notices.row(guest_id)
   shown.open_concerns == open_concerns
     and (shown.stage is :on_hold) == (open_concerns > 0)
-    and (shown.stage is :ready) == (open_concerns == 0 and tally.has_three(db, guest_id))
+    and (shown.stage is :needs_notice) == (is_clear and notice is none)
+    and (shown.stage is :on_notice) == (is_clear and notice?.has_ended == false)
+    and (shown.stage is :ready) == (is_clear and notice?.has_ended == true)
+    and shown.notice?.id == notice?.id
+    and shown.notice?.ends_at == notice?.ends_at
     and shown.counted.size == tally.true_count(db, guest_id)
     and matching.repeats_nothing(shown.counted.map(link_of))
     and every pairing in shown.counted {

@@ -3,8 +3,8 @@ import server/scenarios
 import ./account
 import ./concerns
 import ./helpers {
-  Actor, admitting, coordinator, founder, guest, invitation, project_of, signed_in, studio,
-  working_coordinator,
+  Actor, admitting, coordinator, founder, guest, invitation, project_of, serve_notice, signed_in,
+  studio, working_coordinator,
 }
 import ./main { play }
 import ./roll
@@ -16,7 +16,7 @@ fn is_member(asker: Actor) -> Bool { asker.send(Server.account.me()).is_member }
 test "the coordinator admits a guest who has three, and they can then vouch for others" {
   play(() => {
     (our, cora, hana) = (studio(), coordinator(), guest("Hana"))
-    our.give_three_vouches()
+    our.make_ready()
     call = admitting(our.gil)
     for other in [our.ann, our.gil] { expect other.send(call) fails e and e.kind is :forbidden }
     expect not is_member(our.gil)
@@ -35,6 +35,7 @@ test "a coordinator's own vouch counts as one of the three" {
     our.ann.vouch(our.gil, [our.atlas])
     our.bo.vouch(our.gil, [our.birch])
     cora.vouch(our.gil, [project_of("Dune", [cora.id, our.gil.id])])
+    serve_notice(our.gil)
     cora.send(admitting(our.gil))
     expect is_member(our.gil)
   })
@@ -52,7 +53,7 @@ test "one close team can't admit a friend" {
 test "admission waits for every concern to be withdrawn, and the new member can't read them" {
   play(() => {
     (our, cora) = (studio(), coordinator())
-    our.give_three_vouches()
+    our.make_ready()
     call = admitting(our.gil)
     ids = ["Late.", "Curt."].map(text => our.ann.send(Server.concerns.raise(our.gil.id, text)))
     for id in ids {
@@ -69,7 +70,7 @@ test "admission waits for every concern to be withdrawn, and the new member can'
 test "a concern holds up admission after its author leaves, until they return to withdraw it" {
   play(() => {
     (our, cora, di) = (studio(), coordinator(), founder("Di"))
-    our.give_three_vouches()
+    our.make_ready()
     concern_id = di.send(Server.concerns.raise(our.gil.id, "Late."))
     cora.send(Server.roll.set_left(di.id, true))
     expect cora.send(admitting(our.gil)) fails e
@@ -85,7 +86,7 @@ test "a concern holds up admission after its author leaves, until they return to
 test "when a concern and an admission race, exactly one of them is saved" {
   play(() => {
     (our, cora) = (studio(), coordinator())
-    our.give_three_vouches()
+    our.make_ready()
     (admission, concern) = (admitting(our.gil), Server.concerns.raise(our.gil.id, "Wait."))
     simulate(only: [], () => {
       replies = tasks.map_index(2, i => {
@@ -102,7 +103,7 @@ test "when a concern and an admission race, exactly one of them is saved" {
 test "a concern that was reported as saved stops an admission, whatever befalls the server" {
   play(() => {
     (our, cora) = (studio(), coordinator())
-    our.give_three_vouches()
+    our.make_ready()
     reply = simulate(() => our.ann.client.post_call(Server.concerns.raise(our.gil.id, "Wait.")))
     if reply.end is :status(200) {
       expect cora.send(admitting(our.gil)) fails e and e.message.contains("open concern")
@@ -113,7 +114,7 @@ test "a concern that was reported as saved stops an admission, whatever befalls 
 test "nobody is admitted on a different three from those that the coordinator saw" {
   play(() => {
     (our, cora) = (studio(), coordinator())
-    our.give_three_vouches()
+    our.make_ready()
     stale_call = admitting(our.gil)
     our.ann.vouch(our.gil, [project_of("Dune", [our.ann.id, our.gil.id])])
     expect cora.send(stale_call) fails e and e.code == "changed_elsewhere"
@@ -124,7 +125,7 @@ test "nobody is admitted on a different three from those that the coordinator sa
 test "a guest who has left can't be admitted" {
   play(() => {
     (our, cora) = (studio(), coordinator())
-    our.give_three_vouches()
+    our.make_ready()
     cora.send(Server.roll.set_left(our.gil.id, true))
     expect cora.send(admitting(our.gil)) fails e and e.message == "Gil has left the collective."
   })
@@ -133,7 +134,7 @@ test "a guest who has left can't be admitted" {
 test "after the first admission, nobody comes in as a founding member" {
   play(() => {
     (our, cora) = (studio(), coordinator())
-    our.give_three_vouches()
+    our.make_ready()
     cora.send(admitting(our.gil))
     expect cora.send(Server.roll.invite(invitation("Di", :founder))) fails e
       and e.message.contains("Invite them as a guest")

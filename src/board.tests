@@ -13,13 +13,24 @@ test "the board puts each guest at their stage, with their count and the member'
     our = showcase()
     tab = our.amara.open_tab("/")
     expect tab.texts(css(".ready h3")) == ["Noor Haddad"]
+    expect tab.texts(css(".on_notice h3")) == ["Inês Carvalho"]
+    expect tab.texts(css(".needs_notice h3")) == ["Tomas Novak"]
     expect tab.texts(css(".gathering h3")) == ["Mateo Álvarez", "Yuki Sørensen"]
     expect tab.texts(css(".on_hold h3")) == ["Felix Dubois"]
-    expect tab.texts(css(".stage > .row > .badge")) == ["1", "2", "1"]
-    expect tab.texts(css(".guest strong")) == ["3 of 3", "2 of 3", "0 of 3", "3 of 3"]
+    expect tab.texts(css(".stage > .row > .badge")) == ["1", "1", "1", "2", "1"]
+    expect tab.texts(css(".guest strong"))
+      == ["3 of 3", "3 of 3", "3 of 3", "2 of 3", "0 of 3", "3 of 3"]
     expect tab.count(css(".gathering .filled")) == 2
-    expect tab.texts(css(".own-part"))
-      == ["You've vouched", "You could add one", "No project with you", "You've vouched"]
+    expect tab.texts(css(".own-part")) == [
+      "You've vouched",
+      "You've vouched",
+      "You've vouched",
+      "You could add one",
+      "No project with you",
+      "You've vouched",
+    ]
+    expect tab.texts(css(".guest .notice")).map(it => Text(it.cut(',').0))
+      == ["Notice ended Mar 4", "Notice ends Mar 8", "Notice ends Mar 8"]
     expect tab.is_visible("Your vouch would move 1 guest a step closer.")
 
     expect tab.texts(css(".guest .status")) == ["1 open concern"]

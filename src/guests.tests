@@ -73,7 +73,7 @@ test "the coordinator is told what stands in a guest's way, and can't press Admi
 test "a concern puts admission on hold until its author withdraws it" {
   play(() => {
     our = studio()
-    our.give_three_vouches()
+    our.make_ready()
     path = "/people/{our.gil.id}"
     (tab, office) = (our.ann.open_tab(path), coordinator().open_tab(path))
     write_concern(tab, "Missed two handovers.")
@@ -96,7 +96,7 @@ test "a concern puts admission on hold until its author withdraws it" {
 test "a concern that's saved while the coordinator is confirming stops the admission" {
   play(() => {
     our = studio()
-    our.give_three_vouches()
+    our.make_ready()
     office = coordinator().open_tab("/people/{our.gil.id}")
     office.click("Admit Gil")
     _ = our.ann.send(Server.concerns.raise(our.gil.id, "Wait."))
@@ -110,7 +110,7 @@ test "a concern that's saved while the coordinator is confirming stops the admis
 test "a member whose concern arrives after the admission is told that it's too late" {
   play(() => {
     our = studio()
-    our.give_three_vouches()
+    our.make_ready()
     (tab, cora, call) =
       (our.ann.open_tab("/people/{our.gil.id}"), coordinator(), admitting(our.gil))
     write_concern(tab, "Wait.")

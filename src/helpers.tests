@@ -100,6 +100,11 @@ pub fn Studio.give_three_vouches(self) {
   @cy.vouch(@gil, [@coral])
 }
 
+pub fn Studio.make_ready(self) {
+  @give_three_vouches()
+  serve_notice(@gil)
+}
+
 // Records a project, and returns its id.
 pub fn project_of(title: Str, team: List<Text>) -> Text {
   coordinator().send(Server.projects.record(Details { title, year: 2026, team }))
@@ -177,6 +182,12 @@ pub fn Collective.dev_as_coordinator(self) -> Actor {
 pub fn Collective.give_notice(self, days: notices.Days) -> notices.Shown {
   @cora.send(Server.notices.give(@gil.id, days))
   notice_of(@gil) else panic("it has just been given")
+}
+
+// Gives the shortest notice, and lets it run out.
+pub fn serve_notice(candidate: Actor) {
+  coordinator().send(Server.notices.give(candidate.id, 3))
+  wait(72h + 2s, jumps: 3)
 }
 
 pub fn notice_of(candidate: Actor) -> notices.Shown? {

@@ -12,7 +12,7 @@ test "a new member's screen keeps how they joined, even if a project or a vouche
   play(() => {
     (our, cora) = (studio(), coordinator())
     _ = project_of("Dune", [our.ann.id])
-    our.give_three_vouches()
+    our.make_ready()
     our.ann.vouch(our.gil, [our.atlas], "Calm under pressure.")
     cora.send(admitting(our.gil))
     atlas = cora.send(Server.projects.one(our.atlas))
@@ -21,7 +21,7 @@ test "a new member's screen keeps how they joined, even if a project or a vouche
 
     tab = our.gil.open_tab("/people/{our.gil.id}")
     expect tab.texts(css(".seats li")) == ["Ann on Atlas", "Bo on Birch", "Cy on Coral"]
-    expect tab.is_visible("Admitted by Coordinator on Mar 1, 2027")
+    expect tab.is_visible("Admitted by Coordinator on Mar 4, 2027")
     expect tab.is_visible("“Calm under pressure.”") and not tab.is_visible("Raise a concern")
     expect tab.texts(css(".their-projects a")) == ["Coral", "Birch"]
     expect not tab.is_visible("Founding member")
@@ -62,7 +62,7 @@ fn meet(fate: Fate, id: Str) {
 test "a person's screen has each vouch and open concern once, whatever has become of anyone" {
   play(() => {
     our = studio()
-    our.give_three_vouches()
+    our.make_ready()
     is_admitted = each(false, true)
     if is_admitted {
       coordinator().send(admitting(our.gil))

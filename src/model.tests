@@ -3,16 +3,18 @@
 import calls { Seen }
 import random
 import test_tabs
-import server/scenarios { TestClient, kill, start }
+import server/scenarios { TestClient, kill, move_clock, start, wait }
 import ./account
 import ./admissions { Stage }
 import ./board { OwnPart }
 import ./concerns
 import ./guests { Case }
 import ./helpers {
-  Actor, admitting, founder, guest, hints_on, project_of, set_team, signed_in, working_coordinator,
+  Actor, admitting, coordinator, founder, guest, hints_on, notice_of, project_of, set_team,
+  signed_in, working_coordinator,
 }
 import ./main { play }
+import ./notices
 import ./progress
 import ./roll
 import ./vouches
@@ -36,6 +38,7 @@ data Model {
   worked: List<Pair> = [],
   cited: List<(Text, Pair)> = [],  // with the guest that each is for
   worries: List<Worry> = [],
+  days_left: Map<Text, Int> = Map(),  // of each notice that stands
 }
 
 fn Model.is_member(self, name: Str) -> Bool { @joined.has(name) and not @away.has(name) }
@@ -55,7 +58,14 @@ fn Model.sound(self, name: Str) -> List<Pair> {
 
 fn Model.stage(self, name: Str) -> Stage {
   if @worries.any(it => it.about == name) { return :on_hold }
-  if count_of(@sound(name)) == 3 { :ready } else { :gathering }
+  if count_of(@sound(name)) < 3 { return :gathering }
+  days = @days_left.get(name) else return :needs_notice
+  if days > 0 { :on_notice } else { :ready }
+}
+
+fn Model.forget_lapsed(edit self) {
+  holding = invited.filter(name => @is_guest(name) and count_of(@sound(name)) == 3)
+  @days_left.retain((name, _) => holding.has(name))
 }
 
 fn Model.helpful(self, name: Str) -> List<Pair> {
@@ -225,6 +235,30 @@ fn Trial.withdraw(edit self, caller: Str, worry: Worry) {
   if is_saved { @model.worries.retain(it => it != worry) }
 }
 
+fn Trial.give_notice(edit self, name: Str, days: notices.Days) {
+  is_saved = works(() => @cora.send(Server.notices.give(@actor(name).id, days)))
+  expect is_saved == (@model.is_guest(name) and @model.stage(name) is :needs_notice)
+  if is_saved { @model.days_left[name] = days }
+}
+
+fn Trial.cancel_notice(edit self, name: Str) {
+  call = Server.notices.cancel(@actor(name).id, notice_of(@actor(name))?.id else "")
+  expect works(() => @cora.send(call)) == @model.days_left.has(name)
+  @model.days_left.retain((other, _) => other != name)
+}
+
+// A session lasts 30 days, so everyone signs in afresh.
+fn Trial.pass_days(edit self, days: Int) {
+  move_clock(24h * days)
+  wait(3s)
+  for name in @model.days_left.keys() { @model.days_left.get_or_insert(name, 0) -= days }
+  @cora = coordinator()
+  @actors["Coordinator"] = working_coordinator()
+  for name in everyone.filter(it => not @model.away.has(it)) {
+    @actors[name] = Actor { id: @actor(name).id, client: signed_in(name) }
+  }
+}
+
 fn Trial.admit(edit self, name: Str) {
   is_saved = works(() => @cora.send(admitting(@actor(name))))
   expect is_saved == (@model.is_guest(name) and @model.stage(name) is :ready)
@@ -256,7 +290,7 @@ fn pick_team(edit rng: random.Rng) -> List<Text> {
 fn Trial.take_any_step(edit self, edit rng: random.Rng) {
   (caller, name) = (pick(edit rng, everyone), pick(edit rng, invited))
   (title, other_title) = (pick(edit rng, titles), pick(edit rng, titles))
-  match rng.below(24) {
+  match rng.below(34) {
     0 => @staff_project(title, pick_team(edit rng))
     1 | 2 => @leave_or_return(Text(@model.away.first() else caller))
     3 | 4 => @raise(caller, name)
@@ -270,8 +304,13 @@ fn Trial.take_any_step(edit self, edit rng: random.Rng) {
       start([])
     }
     12 => @vouch(caller, name, [])
+    13..=17 => @give_notice(name, pick(edit rng, [3, 4]))
+    18 => @cancel_notice(name)
+    19..=22 => @pass_days(pick(edit rng, [1, 3]))
     else => @vouch(caller, name, titles.filter(it => it == title or it == other_title))
   }
+
+  @model.forget_lapsed()
 }
 
 // ## What everyone is sent
@@ -309,6 +348,7 @@ fn Model.compare_case(self, name: Str, case: Case) {
   expect counted.size == count_of(sound) and counted.size == count_of(counted)
   expect counted.all(it => sound.has(it))
   expect case.readiness.stage == @stage(name)
+  expect (case.readiness.notice is not none) == @days_left.has(name)
   expect case.concerns.map(it => Worry { id: it.id, author: it.author.name, about: name })
     == @worries.filter(it => it.about == name)
 
@@ -340,9 +380,36 @@ test "the server agrees with a plain model, whatever people do" (seed: u32) {
     var rng = random.new(seed)
     var trial = Trial()
     for title in titles { trial.staff_project(title, pick_team(edit rng)) }
-    for _ in 0..60 {
+    for _ in 0..100 {
       trial.take_any_step(edit rng)
       trial.compare(pick(edit rng, everyone))
+    }
+  })
+}
+
+// Guests are often given back just three vouches here, so that notices are given, lapse and end.
+test "the model's notices are the ones that stand, as guests lose and regain their three" (
+  seed: u32,
+) {
+  set_time_limit(5m)
+  play(() => {
+    var rng = random.new(seed)
+    var trial = Trial()
+    for title in titles { trial.staff_project(title, everyone) }
+    for _ in 0..80 {
+      name = pick(edit rng, invited)
+      match rng.below(8) {
+        0 | 1 => for i, member in founders[..3] {
+          trial.vouch(member, name, [titles[i]])
+          trial.model.forget_lapsed()
+        }
+        2 => trial.give_notice(name, 3)
+        3 => trial.pass_days(2)
+        4 => if rng.below(2) == 0 { trial.admit(name) }
+        else => trial.take_any_step(edit rng)
+      }
+
+      trial.compare("Coordinator")
     }
   })
 }

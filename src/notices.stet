@@ -1,20 +1,21 @@
 // The notice that members get before a guest is admitted, so that they have time to speak up.
 import calls
 import server/backend { Staff, Tx, User }
+import server/jobs
 import ./access { Member }
 import ./matching { needed }
 import ./rows { Notice }
-import ./state { State }
+import ./state { database, State }
 import ./tally
 
 pub type Days = Int where 3 <= it <= 30, "Choose from 3 to 30 days."
 
 // A notice as members see it. `given_by` is a name.
-pub data Shown { id: Text, given_by: Text, given_at: Moment, ends_at: Moment }
+pub data Shown { id: Text, given_by: Text, given_at: Moment, ends_at: Moment, has_ended: Bool }
 
 pub fn shown(db: State, reader: Member, guest_id: Str) -> Shown? {
-  Notice { id, given_by, given_at, ends_at } = try access.notice(db, reader, guest_id)
-  Shown { id, given_by: db.name_of(given_by), given_at, ends_at }
+  Notice { id, given_by, given_at, ends_at, has_ended } = try access.notice(db, reader, guest_id)
+  Shown { id, given_by: db.name_of(given_by), given_at, ends_at, has_ended }
 }
 
 export mutation give(staff: Staff, edit db: State, edit tx: Tx, guest_id: Text, days: Days) {
@@ -45,7 +46,7 @@ export mutation give(staff: Staff, edit db: State, edit tx: Tx, guest_id: Text, 
   db.notices.insert(guest_id, notice)
 }
 
-// No two notices have one id, and none is edited, so its id says what the coordinator saw.
+// No two notices have one id, and no end ever moves, so its id says what the coordinator saw.
 export mutation cancel(staff: Staff, edit db: State, guest_id: Text, id: Text) {
   _ = access.candidacy(db, User.of_staff(staff), guest_id)
   notice = db.notices.get(guest_id)
@@ -57,7 +58,19 @@ export mutation cancel(staff: Staff, edit db: State, guest_id: Text, id: Text) {
   db.notices.remove(guest_id)
 }
 
-// Ends each notice whose guest has left, or no longer has three. The store calls this in every
+// Runs until the server stops. Saving each end is what moves open screens on. A query that took the
+// time instead would be run again every two seconds for each of them.
+pub fn mark_ends() {
+  jobs.when_due(database, db => db.notices.times(it => it.ends), mark_end)
+}
+
+fn mark_end(edit db: State, edit tx: Tx, guest_id: Str) {
+  notice = db.notices.get(guest_id) else panic("a row that's due is there")
+  if tx.now < notice.ends_at { return }  // The clock has just been put back.
+  db.notices.put(guest_id, Notice { ..notice, has_ended: true })
+}
+
+// Removes each notice whose guest has left, or no longer has three. The store calls this in every
 // change, so a count can't dip unnoticed, whichever mutation lowers it.
 pub fn remove_lapsed(before: State, edit db: State) {
   if loses_nothing(before, db) { return }

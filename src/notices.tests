@@ -1,12 +1,31 @@
+import calls
 import tasks
 import test_tabs { css }
-import server/scenarios { becomes_true, day, wait }
-import ./helpers { Setback, collective, notice_of, project_of, sign_in_by_form }
+import server/scenarios { becomes_true, checkpoint, day, move_clock, wait }
+import ./helpers {
+  Collective, Setback, admitting, collective, notice_of, project_of, sign_in_by_form,
+}
+import ./account
+import ./admissions { Stage }
 import ./concerns
+import ./history
 import ./main { play }
 import ./roll
 
 with scenarios, test_tabs
+
+const no_notice = "Gil wasn't admitted, because members haven't been given notice."
+const too_early = "Gil wasn't admitted, because the notice hasn't ended."
+const held = "Gil wasn't admitted, because a member has an open concern."
+
+fn refusal(our: Collective) -> Text {
+  our.cora.send(admitting(our.gil)) catch e { return e.message }
+  panic("Gil was admitted")
+}
+
+fn stage_of(our: Collective) -> Stage {
+  our.cora.send(Server.admissions.readiness(our.gil.id)).stage
+}
 
 test "notice is for 3 to 30 days, by a coordinator, of a guest with three vouches and no concern" {
   play(() => {
@@ -73,6 +92,8 @@ test "any coordinator can cancel a notice, but never a later one than they saw" 
     expect our.cora.send(cancelling_first) fails e and e.message.contains("a later notice")
     our.cora.send(Server.roll.set_left(dev.id, true))
     expect notice_of(our.gil) == second and second?.given_by == "Dev"
+    wait(day * 3)
+    our.cora.send(admitting(our.gil))
   })
 }
 
@@ -82,10 +103,12 @@ test "a notice lapses for good at any setback, before or after its end" {
     _ = our.give_notice(7)
     wait(day * each(6, 8))
     our.lose_and_regain(each(Setback.all))
-    expect notice_of(our.gil) is none
+    wait(day * 2)
+    expect stage_of(our) is :needs_notice and refusal(our) == no_notice
 
-    again = our.give_notice(7)
-    expect again.ends_at - again.given_at == 168h
+    _ = our.give_notice(7)
+    wait(day * 6)
+    expect refusal(our) == too_early
   })
 }
 
@@ -98,6 +121,11 @@ test "a notice stays through a change to a different three" {
     wait(day * 3)
     our.withdraw_amaras_vouch()
     expect notice_of(our.gil) == notice
+
+    wait(day * 4)
+    our.cora.send(admitting(our.gil))
+    joining = our.cora.send(Server.history.of(our.gil.id)).joining else panic("he was admitted")
+    expect joining.counted.map(it => it.member.name).sorted() == ["Ann", "Bo", "Cora"]
   })
 }
 
@@ -112,7 +140,75 @@ test "one guest's setback leaves another's notice standing" {
   })
 }
 
+test "a concern puts a guest on hold, and neither stops the clock nor restarts it" {
+  play(() => {
+    our = collective()
+    notice = our.give_notice(7)
+    wait(day * 2)
+    concern_id = our.bo.send(Server.concerns.raise(our.gil.id, "Late."))
+    expect stage_of(our) is :on_hold and notice_of(our.gil) == notice
+    wait(day * 6)
+    expect stage_of(our) is :on_hold and refusal(our) == held
+    our.bo.send(Server.concerns.withdraw(our.gil.id, concern_id))
+    our.cora.send(admitting(our.gil))
+  })
+}
+
+test "every other reason to refuse an admission comes before the notice" {
+  play(() => {
+    our = collective()
+    if each(false, true) { _ = our.give_notice(7) }
+    expect our.cora.send(Server.admissions.admit(our.gil.id, calls.Seen.of([]))) fails e
+      and e.code == "changed_elsewhere"
+    _ = our.bo.send(Server.concerns.raise(our.gil.id, "Late."))
+    expect refusal(our) == held
+  })
+}
+
+test "an admission goes by the clock, whether or not the end has been marked" {
+  play(() => {
+    our = collective()
+    _ = our.give_notice(3)
+    if each(false, true) {
+      wait(day * 3 + 5s)
+      move_clock(-1h)
+      expect refusal(our) == too_early
+    }
+
+    move_clock(day * 3)
+    our.cora.send(admitting(our.gil))
+  })
+}
+
 // ## Screens
+
+test "a guest can be admitted from the end on, when open screens move on by themselves" {
+  play(() => {
+    our = collective()
+    (board, office) = (our.ann.open_tab("/"), our.cora.open_tab("/people/{our.gil.id}"))
+    expect board.texts(css(".needs_notice :is(h2, h3)")) == ["Needs notice", "Gil"]
+    expect office.has_text(css(".verdict"), "Next, a coordinator has to give members notice")
+    expect office.is_disabled("Admit Gil") and refusal(our) == no_notice
+
+    notice = our.give_notice(7)
+    move_clock(168h - 10s)  // An open tab would be busy all through a wait of a week.
+    wait(3s)
+    expect board.texts(css(".on_notice :is(h2, h3)")) == ["On notice", "Gil"]
+    expect office.has_text(css(".verdict"), "A coordinator can admit them once the notice ends")
+    expect office.is_disabled("Admit Gil")
+    wait(Duration.from_ms(notice.ends_at.ms() - checkpoint().at) - 1s)
+    expect refusal(our) == too_early and stage_of(our) is :on_notice
+
+    wait(1100ms)
+    expect board.texts(css(".ready :is(h2, h3)")) == ["Ready to admit", "Gil"]
+    expect office.has_text(css(".verdict"), "Notice ended Mar 8, 2027, 9:00 AM.")
+    wait(30s)
+    expect not our.gil.send(Server.account.me()).is_member
+    office.click("Admit Gil")
+    office.click("Admit")
+    expect office.is_visible("Gil is now a member.")
+  })
+}
 
 test "a coordinator gives notice from a guest's screen, and cancels it after confirming" {
   play(() => {
@@ -135,7 +231,7 @@ test "a coordinator gives notice from a guest's screen, and cancels it after con
     expect notice_of(our.gil) is not none
     office.click("Cancel notice")
     office.click("Cancel it")
-    expect notice_of(our.gil) is none and office.is_visible("Give notice")
+    expect notice_of(our.gil) is none and office.value("Days of notice") == "7"
   })
 }
 
@@ -144,13 +240,16 @@ test "a member reads who gave notice and its end in their own time, even on hold
     our = collective()
     expect not our.ann.open_tab("/people/{our.gil.id}").is_visible("Give notice")
     _ = our.give_notice(7)
-    if each(false, true) { _ = our.bo.send(Server.concerns.raise(our.gil.id, "Late.")) }
+    is_held = each(false, true)
+    if is_held { _ = our.bo.send(Server.concerns.raise(our.gil.id, "Late.")) }
     tab = test_tabs.open_blank_tab()
     tab.set_time_zone("Pacific/Honolulu")
     tab.visit("/people/{our.gil.id}")
     sign_in_by_form(tab, "Ann", "a-password")
     expect tab.texts(css(".notice"))
       == ["Cora gave notice on Feb 28, 2027, 11:00 PM. Notice ends Mar 7, 2027, 11:00 PM."]
+    expect tab.has_text(css(".verdict"), "every concern is withdrawn, and the notice has ended")
+      == is_held
     expect not tab.is_visible("Cancel notice")
     tab.visit("/")
     expect tab.texts(css(".guest .notice")) == ["Notice ends Mar 7, 2027, 11:00 PM"]

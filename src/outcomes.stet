@@ -20,6 +20,11 @@ pub fn ready_guests_are_admitted(edit db: State, edit tx: Tx, staff: Staff, gues
     return true
   }
 
+  // A screen isn't fresh between the end of a notice and the job that marks it.
+  if db.notices.get(guest.id) is some(notice) and notice.has_ended != (notice.ends_at <= tx.now) {
+    return true
+  }
+
   shown = admissions.readiness(coordinator, db, guest.id) catch _ { return false }
   admissions.admit(staff, edit db, edit tx, guest.id, Seen.of(shown.counted)) catch _ {
     return shown.stage is not :ready

@@ -99,7 +99,7 @@ test "bringing back someone who is already back, and a coordinator again, change
 test "after the first admission, the form only invites guests" {
   play(() => {
     our = studio()
-    our.give_three_vouches()
+    our.make_ready()
     coordinator().send(admitting(our.gil))
     tab = coordinator().open_tab("/people")
     tab.click("Invite someone")

@@ -42,6 +42,7 @@ pub fn add(edit router: backend.Router) {
   vouches.add_routes(edit router)
   backend.add_sign_out(edit router, database)
   router.background(() => account_mail.send_links(database))
+  router.background(() => notices.mark_ends())
   router.background(() => welcome_mail.send_all())
 }
 

@@ -56,6 +56,12 @@ pub data Concern { author_id: Text, text: ConcernText, raised_at: Moment }
 // This keeps the project's title, so that it still makes sense if the project is deleted.
 pub data CountedVouch { link: Link, project_title: Text }
 
-pub data Notice { id: Text, given_by: Text, given_at: Moment, ends_at: Moment }
+pub data Notice {
+  id: Text,
+  given_by: Text,
+  given_at: Moment,
+  ends_at: Moment,
+  has_ended: Bool = false,  // Screens go by this, which a job sets. An admission goes by the clock.
+}
 
 pub data Admission { vouches: List<CountedVouch>, admitted_by: Text, admitted_at: Moment }

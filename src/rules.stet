@@ -3,7 +3,7 @@ import server/members { Members, NewRole }
 import server/private_rows { Reader }
 import ./matching { Link }
 import ./roles
-import ./rows
+import ./rows { Notice }
 import ./state { State }
 import ./tally
 
@@ -105,14 +105,19 @@ pub fn coordinator_gives_notice(before: State, after: State, caller: Caller, at:
     caller.is_coordinator
       and notice.given_by == caller.id
       and notice.given_at == at
+      and not notice.has_ended
       and 72h <= notice.ends_at - at <= 720h
       and is_guest_with_three(after, guest_id)
       and after.concerns.count_under(guest_id) == 0
   })
 }
 
-pub fn notices_are_fixed(before: State, after: State) -> Bool {
-  after.notices.all_changes(before.notices, (_, was, now) => was is none or now is none)
+// The only edit is to mark that the end has come.
+pub fn notices_are_fixed(before: State, after: State, at: Moment) -> Bool {
+  after.notices.all_changes(before.notices, (_, was, now) => {
+    earlier = was else return true
+    now is none or (earlier.ends_at <= at and now == Notice { ..earlier, has_ended: true })
+  })
 }
 
 pub fn coordinator_cancels_notice(before: State, after: State, caller: Caller) -> Bool {
@@ -140,6 +145,12 @@ pub fn admission_takes_three(before: State, after: State, caller: Caller) -> Boo
 pub fn concerns_stop_admission(before: State, after: State) -> Bool {
   after.admissions.all_changes(before.admissions, (guest_id, _, _) => {
     after.concerns.count_under(guest_id) == 0
+  })
+}
+
+pub fn admission_waits_for_notice(before: State, after: State, at: Moment) -> Bool {
+  after.admissions.all_changes(before.admissions, (guest_id, _, _) => {
+    before.notices.get(guest_id) is some(notice) and notice.ends_at <= at
   })
 }
 

@@ -47,10 +47,14 @@ fn with_anns_concern() -> State {
 fn admit_gil(edit db: State, pairs: Str = "ann:atlas bo:birch cy:coral") {
   vouches = matching.links_in(pairs).map(link => CountedVouch { link, project_title: "" })
   db.admissions.put("gil", Admission { vouches, admitted_by: "cora", admitted_at: Moment.epoch() })
+  db.notices.remove("gil")
 }
 
+// Gil's notice ends just now.
+fn ready() -> State { with_notice(notice_for(72h, age: 72h)) }
+
 fn with_gil_admitted() -> State {
-  var db = sample()
+  var db = ready()
   admit_gil(edit db)
   db
 }
@@ -156,6 +160,7 @@ test "a notice is in its giver's name, and runs for 3 to 30 days from when it's 
     notice_for(720h + 1s),
     notice_for(168h, age: 1s),
     notice_for(168h, given_by: "ann"),
+    Notice { ..notice_for(168h), has_ended: true },
   )
   expect not is_allowed("cora", db => db.notices.put("gil", unfair))
 }
@@ -186,9 +191,16 @@ test "a notice is never replaced, and nothing moves its end" {
   expect not is_allowed("cora", with_notice(notice), db => db.notices.put("gil", changed))
 }
 
+test "a notice is only marked as ended once it has" {
+  age = each(72h - 1s, 72h)
+  notice = notice_for(72h, age: age)
+  marked = Notice { ..notice, has_ended: true }
+  expect is_allowed("", with_notice(notice), db => db.notices.put("gil", marked)) == (age == 72h)
+}
+
 test "only a coordinator admits a guest" {
   caller = each("cora", "ann", "gil")
-  expect is_allowed(caller, db => admit_gil(edit db)) == (caller == "cora")
+  expect is_allowed(caller, ready(), db => admit_gil(edit db)) == (caller == "cora")
 }
 
 test "an admission takes three real vouches, with no member or project in it twice" {
@@ -199,17 +211,26 @@ test "an admission takes three real vouches, with no member or project in it twi
     "ann:dune bo:birch cy:coral",
     "cora:atlas bo:birch cy:coral",
   )
-  expect not is_allowed("cora", db => admit_gil(edit db, pairs))
+  expect not is_allowed("cora", ready(), db => admit_gil(edit db, pairs))
 }
 
 test "an admission can't be of someone who has left, or rest on their vouch" {
-  var before = sample()
+  var before = ready()
   mark_as_left(edit before, each("gil", "bo"))
   expect not is_allowed("cora", before, db => admit_gil(edit db))
 }
 
 test "nobody is admitted while a concern about them is open" {
-  expect not is_allowed("cora", with_anns_concern(), db => admit_gil(edit db))
+  var before = ready()
+  put_concern(edit before, "gil", "ann")
+  expect not is_allowed("cora", before, db => admit_gil(edit db))
+}
+
+test "nobody is admitted before the end of a notice, even one that's marked as ended" {
+  running = Notice { ..notice_for(72h, age: 72h - 1s), has_ended: each(false, true) }
+  for before in [sample(), with_notice(running)] {
+    expect not is_allowed("cora", before, db => admit_gil(edit db))
+  }
 }
 
 test "the record of an admission is never changed, and nor are its vouches" {

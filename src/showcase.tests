@@ -4,10 +4,18 @@ import calls { Edit }
 import server/scenarios { TestClient }
 import ./account { Profile }
 import ./concerns
-import ./helpers { Actor, coordinator, founder, guest }
+import ./helpers { Actor, coordinator, founder, guest, serve_notice }
+import ./notices
 import ./projects { Details }
 
-pub data Showcase { amara: Actor, noor: Actor, mateo: Actor, felix: Actor }
+pub data Showcase {
+  amara: Actor,
+  noor: Actor,
+  mateo: Actor,
+  felix: Actor,
+  ines: Actor,
+  tomas: Actor,
+}
 
 pub fn showcase() -> Showcase {
   introduce(coordinator(), "Cora Lindqvist", "Design operations", "Malmö")
@@ -39,9 +47,18 @@ pub fn showcase() -> Showcase {
     member.vouch(felix, [cited])
   }
 
+  ines = known(guest("Ines"), "Inês Carvalho", "Lettering", "Porto")
+  tomas = known(guest("Tomas"), "Tomas Novak", "Exhibitions", "Brno")
+  for (member, title) in [(amara, "Tram tickets"), (mei, "Opera titles"), (ravi, "Clinic forms")] {
+    cited = project(title, "City of Brno", 2026, [member, ines, tomas])
+    for candidate in [ines, tomas] { member.vouch(candidate, [cited]) }
+  }
+
+  for candidate in [ines, felix] { coordinator().send(Server.notices.give(candidate.id, 7)) }
+  serve_notice(noor)
   worry = "The posters are in his portfolio with no credit to the team. I've asked him about it."
   _ = ravi.send(Server.concerns.raise(felix.id, worry))
-  Showcase { amara, noor, mateo, felix }
+  Showcase { amara, noor, mateo, felix, ines, tomas }
 }
 
 fn known(actor: Actor, name: Str, craft: Str, place: Str) -> Actor {

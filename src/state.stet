@@ -18,7 +18,7 @@ pub type State {
   pub concerns: store.Table<(Text, Text), Private<Concern>> = store.Table(),
 
   // The notices that stand, by guest.
-  pub notices: store.Table<Text, Notice> = store.Table(),
+  pub notices: store.Table<Text, Notice, store.InMemory, NoticeIndexes> = store.Table(),
 }
 
 pub State is store.Tables
@@ -38,6 +38,14 @@ pub ProjectIndexes is store.Indexes<Text, Project> {
     // titles an earlier release took to be different.
     @title.add(rows.title_key(project.title))
     for person_id in project.team { @worker.add(person_id) }
+  }
+}
+
+pub data NoticeIndexes { ends: store.Due }
+
+pub NoticeIndexes is store.Indexes<Text, Notice> {
+  fn add_keys(edit self, _guest_id: Text, notice: Notice) {
+    if not notice.has_ended { @ends.add(notice.ends_at) }
   }
 }
 
@@ -120,7 +128,7 @@ pub State is saved_state.Stored {
 
     kept_notices_fixed = tx.keeps_rule(
       "a notice is never replaced, and nothing moves its end",
-      rules.notices_are_fixed(before, after),
+      rules.notices_are_fixed(before, after, tx.now),
     )
     proved require kept_notices_fixed
 
@@ -141,6 +149,12 @@ pub State is saved_state.Stored {
       rules.concerns_stop_admission(before, after),
     )
     proved require kept_holds
+
+    kept_wait = tx.keeps_rule(
+      "nobody is admitted before the end of a notice",
+      rules.admission_waits_for_notice(before, after, tx.now),
+    )
+    proved require kept_wait
 
     kept_admissions = tx.keeps_rule(
       "the record of an admission is never changed",

@@ -9,7 +9,7 @@ test "a guest is mailed when they're admitted, and not when that's refused" with
     wait(30s)
     expect since.outgoing_calls("MAIL gil@example.com").is_empty()
 
-    our.give_three_vouches()
+    our.make_ready()
     coordinator().send(admitting(our.gil))
     expect mail_to("Gil", since).contains("https://app.example/people/{our.gil.id}")
   })

@@ -36,9 +36,11 @@ fn summary(cards: [Card]) -> Text {
 
 // Each column's heading, and what it says when it's empty.
 table wording(stage: Stage) -> (Str, Str) {
-  :ready     => ("Ready to admit", "Nobody is ready just now.")
-  :gathering => ("Gathering vouches", "Nobody is gathering vouches.")
-  :on_hold   => ("On hold", "No concerns are open.")
+  :ready        => ("Ready to admit", "Nobody is ready just now.")
+  :on_notice    => ("On notice", "No notice is running.")
+  :needs_notice => ("Needs notice", "Nobody is waiting for one.")
+  :gathering    => ("Gathering vouches", "Nobody is gathering vouches.")
+  :on_hold      => ("On hold", "No concerns are open.")
 }
 
 view StageColumn(stage: Stage, cards: [Card]) {

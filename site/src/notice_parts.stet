@@ -5,7 +5,9 @@ import widgets/toasts
 import ../../src/names { Named }
 import ../../src/notices { Shown }
 
-pub fn ending(notice: Shown) -> Text { "Notice ends {locale.date_time(notice.ends_at)}" }
+pub fn ending(notice: Shown) -> Text {
+  "Notice {if notice.has_ended { "ended" } else { "ends" }} {locale.date_time(notice.ends_at)}"
+}
 
 pub fn account_of(notice: Shown) -> Text {
   "{notice.given_by} gave notice on {locale.date_time(notice.given_at)}. {ending(notice)}."
@@ -29,14 +31,20 @@ pub view NoticeForm(guest: Named) {
 }
 
 pub view CancelButton(guest: Named, notice: Shown) {
-  <button on.click={await cancel(guest, notice)}>"Cancel notice"</button>
+  <button class="cancel" on.click={await cancel(guest, notice)}>"Cancel notice"</button>
 }
 
 // This keeps the notice that it asked about, even if another is given before the answer.
 fn cancel(guest: Named, take notice: Shown) {
   question = "Cancel the notice about {guest.name}?"
   detail = "{account_of(notice)} Once it's cancelled, they'll need a new one, with a full wait."
-  if await dialog.confirm(question, detail, accept: "Cancel it", decline: "Keep it", is_destructive: true) {
+  if await dialog.confirm(
+    question,
+    detail,
+    accept: "Cancel it",
+    decline: "Keep it",
+    is_destructive: true,
+  ) {
     await Server.notices.cancel(guest.id, notice.id)
   }
 }

@@ -1,3 +1,3 @@
 .verdict { display: flex; flex-wrap: wrap; align-items: center; gap: 0.75rem }
-.verdict > p { flex: 1 1 16rem; max-width: none }
-.notice { display: block; margin-top: 0.25rem }
+.words { display: grid; flex: 1 1 16rem; gap: 0.25rem }
+.words > p { max-width: none; margin: 0 }

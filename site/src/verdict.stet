@@ -11,14 +11,15 @@ pub view Verdict(guest: Named, readiness: Readiness, may_admit: Bool) {
   live is_ready = readiness.stage is :ready
 
   <div class="verdict alert" class.success={@is_ready} class.warning={readiness.stage is :on_hold}>
-    <p role="status">
-      <strong>"{readiness.counted.size} of 3 vouches."</strong>" {explanation(readiness)}"
+    <div class="words" role="status">
+      <p><strong>"{readiness.counted.size} of 3 vouches."</strong>" {explanation(readiness)}"</p>
       if readiness.notice is some(notice) {
-        <span class="notice">{notice_parts.account_of(notice)}</span>
+        <p class="notice">{notice_parts.account_of(notice)}</p>
+        if readiness.stage is :on_hold { <p>{after_hold(notice.has_ended)}</p> }
       }
-    </p>
+    </div>
     if may_admit {
-      if @is_ready and readiness.notice is none { <NoticeForm guest={guest}/> }
+      if readiness.stage is :needs_notice { <NoticeForm guest={guest}/> }
       if readiness.notice is some(notice) { <CancelButton guest={guest} notice={notice}/> }
       <AdmitButton guest={guest} readiness={readiness}/>
     }
@@ -28,10 +29,17 @@ pub view Verdict(guest: Named, readiness: Readiness, may_admit: Bool) {
 fn explanation(readiness: Readiness) -> Text {
   match readiness.stage {
     :ready => "No concern is open, so a coordinator can admit them."
+    :on_notice => "A coordinator can admit them once the notice ends, if no concern is open."
+    :needs_notice => "Next, a coordinator has to give members notice, by email."
     :gathering => "They can be admitted once they have all three."
     :on_hold if readiness.open_concerns == 1 => "Admission is on hold while a concern is open."
     :on_hold => "Admission is on hold while {readiness.open_concerns} concerns are open."
   }
+}
+
+table after_hold(has_notice_ended: Bool) -> Str {
+  true  => "A coordinator can admit them once every concern is withdrawn."
+  false => "A coordinator can admit them once every concern is withdrawn, and the notice has ended."
 }
 
 // This stays drawn when a concern comes in, so that a coordinator who was already being asked to
