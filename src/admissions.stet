@@ -5,7 +5,7 @@ import ./access
 import ./matching { Link, needed }
 import ./names { Named }
 import ./notices
-import ./rows { Admission, CountedVouch }
+import ./rows { Admission, CountedVouch, Notice }
 import ./rules
 import ./state { State }
 import ./tally
@@ -36,7 +36,7 @@ export query readiness(user: User, db: State, guest_id: Text) -> Readiness {
 
   member = access.as_member(db, user)
   open_concerns = access.concern_count(db, member, guest_id)
-  notice = notices.shown(db, member, guest_id)
+  notice = access.notice(db, member, guest_id).map(it => notices.Shown(db, it))
   counted = pairings(db, tally.counted(db, guest_id))
   stage = stage_of(open_concerns, counted.size, notice?.has_ended)
   Readiness { stage, counted, open_concerns, notice }
@@ -65,8 +65,8 @@ export mutation admit(
       and old db.concerns.count_under(guest_id) == 0
       and tally.has_three(old db, guest_id)
       and seen.value == pairings(old db, tally.counted(old db, guest_id))
-      and (old db).notices.get(guest_id) is some(notice)
-      and notice.ends_at <= old tx.now)
+      and (old db).notices.get(guest_id) is some(given)
+      and given.ends_at <= old tx.now)
 
   // This guest and nobody else becomes a member, on the three that the coordinator saw.
   claim if succeeds { db.standing(guest_id) is :member }
@@ -81,9 +81,10 @@ export mutation admit(
   _ = access.candidacy(db, User.of_staff(staff), guest_id)
   links = grounds(db, guest_id)
   seen.check_unchanged(pairings(db, links))
-  close_notice(edit db, edit tx, guest_id)
+  notice = close_notice(edit db, edit tx, guest_id)
   vouches = links.map(link => CountedVouch { link, project_title: db.title_of(link.project_id) })
-  db.admissions.insert(guest_id, Admission { vouches, admitted_by: staff.id, admitted_at: tx.now })
+  admission = Admission { vouches, admitted_by: staff.id, admitted_at: tx.now, notice }
+  db.admissions.insert(guest_id, admission)
   welcome_mail.add(edit tx, guest_id)
 }
 
@@ -107,7 +108,8 @@ fn grounds(db: State, guest_id: Str) -> List<Link> {
   links
 }
 
-fn close_notice(edit db: State, edit tx: Tx, guest_id: Str) {
+// Removes a guest's notice and returns it for the record, or says why they have to wait.
+fn close_notice(edit db: State, edit tx: Tx, guest_id: Str) -> Notice {
   name = db.name_of(guest_id)
   notice = db.notices.get(guest_id)
     else fail calls.invalid("{name} wasn't admitted, because members haven't been given notice.")
@@ -116,6 +118,7 @@ fn close_notice(edit db: State, edit tx: Tx, guest_id: Str) {
   }
 
   db.notices.remove(guest_id)
+  Notice { ..notice, has_ended: true }
 }
 
 // ## What the claims mean

@@ -1,7 +1,8 @@
 // Scenes on data that today's rules wouldn't let anyone save. The files in test/earlier_data are
 // from the built server at commit 090046c. Cora is its coordinator, Ann left while she was one too,
 // and Bo has seven concerns open about the guest Gil, from "Worry 1" to "Worry 7".
-import server/scenarios { anonymous, checkpoint }
+import test_tabs { css }
+import server/scenarios { anonymous, checkpoint, start, wait }
 import ./helpers { coordinator, mailed_code }
 import ./main
 import ./people
@@ -34,4 +35,32 @@ pub fn renew_password(name: Str) {
 pub fn id_of(name: Str) -> Text {
   everyone = coordinator().send(Server.people.list())
   everyone.first_where(it => it.profile.name == name)?.id else panic("the data has no such person")
+}
+
+// The files in test/before_notices are from the built server at commit f84f802. Cora had admitted
+// Yuki, and Gil was ready.
+const noticeless_0: [u8] = embed "../test/before_notices/state.0"
+const noticeless_1: [u8] = embed "../test/before_notices/state.1"
+const noticeless_end: [u8] = embed "../test/before_notices/state.end"
+
+test "an admission from before notices stands, and a guest who was ready needs notice"
+    with scenarios, test_tabs {
+  files: [(Str, [u8])] = [
+    ("data/state.0", noticeless_0),
+    ("data/state.1", noticeless_1),
+    ("data/state.end", noticeless_end),
+  ]
+  main.play_on(files, autostart: false, () => {
+    since = checkpoint()
+    start([])
+    wait(1h)
+    expect since.outgoing_calls("MAIL").is_empty()
+
+    renew_password("Cora")
+    tab = coordinator().open_tab("/")
+    expect tab.texts(css(".guest h3")) == ["Gil"] and tab.texts(css(".needs_notice h3")) == ["Gil"]
+    tab.visit("/people/{id_of("Yuki")}")
+    expect tab.is_visible("Admitted by Coordinator on Jan 8, 2027")
+    expect not tab.screen().lower_ascii().contains("notice")
+  })
 }

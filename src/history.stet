@@ -5,6 +5,7 @@ import ./admissions { Pairing }
 import ./concerns { OpenConcern }
 import ./evidence { GivenVouch }
 import ./names { Named }
+import ./notices
 import ./projects { Listing }
 import ./state { State }
 
@@ -13,6 +14,7 @@ pub data Joining {
   vouches: List<GivenVouch>,
   admitted_by: Text,
   admitted_at: Moment,
+  notice: notices.Shown?,
 }
 
 // What was said of a guest who then left. It all applies again if they come back.
@@ -48,7 +50,8 @@ fn joining_of(db: State, reader: Member, id: Str) -> Joining? {
 
   vouches = what_was_said(db, reader, id)
   admitted_by = db.name_of(admission.admitted_by)
-  Joining { counted, vouches, admitted_by, admitted_at: admission.admitted_at }
+  notice = admission.notice.map(it => notices.Shown(db, it))
+  Joining { counted, vouches, admitted_by, admitted_at: admission.admitted_at, notice }
 }
 
 fn shelved_case(db: State, user: User, id: Str) -> ShelvedCase {

@@ -6,7 +6,7 @@ import ./helpers { coordinator, founder, guest }  // so that stet eval has them
 pub fn play(scene: fn()) { play_on([], scene) }
 
 // The same, on a disk that starts with these files.
-pub fn play_on(files: [(Str, [u8])], scene: fn()) {
+pub fn play_on(files: [(Str, [u8])], autostart: Bool = true, scene: fn()) {
   settings: [Str] = [
     "ADMIN_EMAIL=cora@example.com",
     "ADMIN_PASSWORD=a-password",
@@ -15,7 +15,7 @@ pub fn play_on(files: [(Str, [u8])], scene: fn()) {
     "SITE_URL=https://app.example",
   ]
 
-  scenarios.run(main, settings: settings, files: files, scene)
+  scenarios.run(main, autostart: autostart, settings: settings, files: files, scene)
 }
 
 pub fn play_without_settings(scene: fn()) { scenarios.run(main, scene) }

@@ -2,7 +2,7 @@
 import calls
 import server/backend { Staff, Tx, User }
 import server/jobs
-import ./access { Member }
+import ./access
 import ./matching { needed }
 import ./rows { Notice }
 import ./state { database, State }
@@ -13,9 +13,10 @@ pub type Days = Int where 3 <= it <= 30, "Choose from 3 to 30 days."
 // A notice as members see it. `given_by` is a name.
 pub data Shown { id: Text, given_by: Text, given_at: Moment, ends_at: Moment, has_ended: Bool }
 
-pub fn shown(db: State, reader: Member, guest_id: Str) -> Shown? {
-  Notice { id, given_by, given_at, ends_at, has_ended } = try access.notice(db, reader, guest_id)
-  Shown { id, given_by: db.name_of(given_by), given_at, ends_at, has_ended }
+pub fn Shown.new(db: State, notice: Notice) -> Shown {
+  given_by = db.name_of(notice.given_by)
+  Notice { id, given_at, ends_at, has_ended, .. } = notice
+  Shown { id, given_by, given_at, ends_at, has_ended }
 }
 
 export mutation give(staff: Staff, edit db: State, edit tx: Tx, guest_id: Text, days: Days) {

@@ -207,6 +207,8 @@ test "a guest can be admitted from the end on, when open screens move on by them
     office.click("Admit Gil")
     office.click("Admit")
     expect office.is_visible("Gil is now a member.")
+    expect office.texts(css(".notice"))
+      == ["Cora gave notice on Mar 1, 2027, 9:00 AM. Notice ended Mar 8, 2027, 9:00 AM."]
   })
 }
 

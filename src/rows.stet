@@ -64,4 +64,9 @@ pub data Notice {
   has_ended: Bool = false,  // Screens go by this, which a job sets. An admission goes by the clock.
 }
 
-pub data Admission { vouches: List<CountedVouch>, admitted_by: Text, admitted_at: Moment }
+pub data Admission {
+  vouches: List<CountedVouch>,
+  admitted_by: Text,
+  admitted_at: Moment,
+  notice: Notice? = none,  // none if it's from before there were notices
+}

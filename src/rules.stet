@@ -149,8 +149,9 @@ pub fn concerns_stop_admission(before: State, after: State) -> Bool {
 }
 
 pub fn admission_waits_for_notice(before: State, after: State, at: Moment) -> Bool {
-  after.admissions.all_changes(before.admissions, (guest_id, _, _) => {
-    before.notices.get(guest_id) is some(notice) and notice.ends_at <= at
+  after.admissions.all_changes(before.admissions, (guest_id, _, now) => {
+    notice = before.notices.get(guest_id) else return false
+    notice.ends_at <= at and now?.notice == Notice { ..notice, has_ended: true }
   })
 }
 

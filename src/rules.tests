@@ -46,7 +46,9 @@ fn with_anns_concern() -> State {
 // `pairs` is as in "ann:atlas bo:birch cy:coral".
 fn admit_gil(edit db: State, pairs: Str = "ann:atlas bo:birch cy:coral") {
   vouches = matching.links_in(pairs).map(link => CountedVouch { link, project_title: "" })
-  db.admissions.put("gil", Admission { vouches, admitted_by: "cora", admitted_at: Moment.epoch() })
+  notice = db.notices.get("gil").map(it => Notice { ..it, has_ended: true })
+  admission = Admission { vouches, admitted_by: "cora", admitted_at: Moment.epoch(), notice }
+  db.admissions.put("gil", admission)
   db.notices.remove("gil")
 }
 
@@ -231,6 +233,14 @@ test "nobody is admitted before the end of a notice, even one that's marked as e
   for before in [sample(), with_notice(running)] {
     expect not is_allowed("cora", before, db => admit_gil(edit db))
   }
+}
+
+test "an admission's record has the notice that was given" {
+  recorded = each(none, some(Notice { ..notice_for(96h, age: 96h), has_ended: true }))
+  expect not is_allowed("cora", ready(), db => {
+    admit_gil(edit db)
+    _ = db.admissions.update("gil", admission => { admission.notice = recorded })
+  })
 }
 
 test "the record of an admission is never changed, and nor are its vouches" {

@@ -151,7 +151,7 @@ pub State is saved_state.Stored {
     proved require kept_holds
 
     kept_wait = tx.keeps_rule(
-      "nobody is admitted before the end of a notice",
+      "nobody is admitted before the end of a notice, which goes in their record",
       rules.admission_waits_for_notice(before, after, tx.now),
     )
     proved require kept_wait

@@ -4,6 +4,7 @@ import ../../src/history { Joining, ShelvedCase }
 import ../../src/names { Named }
 import ../../src/projects { Listing }
 import ./concerns_panel { ConcernCard }
+import ./notice_parts
 import ./parts { byline }
 import ./seats { Seats }
 import ./vouch_list { VouchList }
@@ -13,6 +14,7 @@ pub view HowTheyJoined(joining: Joining) {
     <hgroup>
       <h2>"Vouched in"</h2>
       <p>"Admitted by {joining.admitted_by} on {locale.moment_date(joining.admitted_at)}"</p>
+      if joining.notice is some(notice) { <p class="notice">{notice_parts.account_of(notice)}</p> }
     </hgroup>
     <Seats counted={joining.counted}/>
     <VouchList vouches={joining.vouches}/>
