@@ -5,7 +5,7 @@ import ./access
 import ./matching { Link, needed }
 import ./names { Named }
 import ./notices
-import ./rows { Admission, CountedVouch, Notice }
+import ./rows { Admission, Notice }
 import ./rules
 import ./state { State }
 import ./tally
@@ -82,7 +82,7 @@ export mutation admit(
   links = grounds(db, guest_id)
   seen.check_unchanged(pairings(db, links))
   notice = close_notice(edit db, edit tx, guest_id)
-  vouches = links.map(link => CountedVouch { link, project_title: db.title_of(link.project_id) })
+  vouches = tally.with_titles(db, links)
   admission = Admission { vouches, admitted_by: staff.id, admitted_at: tx.now, notice }
   db.admissions.insert(guest_id, admission)
   welcome_mail.add(edit tx, guest_id)
@@ -117,6 +117,7 @@ fn close_notice(edit db: State, edit tx: Tx, guest_id: Str) -> Notice {
     fail calls.invalid("{name} wasn't admitted, because the notice hasn't ended.")
   }
 
+  notices.mark_end(edit db, edit tx, guest_id)  // in case the job hasn't yet
   db.notices.remove(guest_id)
   Notice { ..notice, has_ended: true }
 }

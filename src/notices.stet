@@ -4,6 +4,7 @@ import server/backend { Staff, Tx, User }
 import server/jobs
 import ./access
 import ./matching { needed }
+import ./notice_mail
 import ./rows { Notice }
 import ./state { database, State }
 import ./tally
@@ -39,12 +40,14 @@ export mutation give(staff: Staff, edit db: State, edit tx: Tx, guest_id: Text, 
 
   notice = Notice {
     id: tx.new_id(),
+    vouches: tally.with_titles(db, links),
     given_by: staff.id,
     given_at: tx.now,
     ends_at: tx.now + 24h * days,
   }
 
   db.notices.insert(guest_id, notice)
+  notice_mail.add(db, edit tx, :given, guest_id, notice.id)
 }
 
 // No two notices have one id, and no end ever moves, so its id says what the coordinator saw.
@@ -65,10 +68,11 @@ pub fn mark_ends() {
   jobs.when_due(database, db => db.notices.times(it => it.ends), mark_end)
 }
 
-fn mark_end(edit db: State, edit tx: Tx, guest_id: Str) {
+pub fn mark_end(edit db: State, edit tx: Tx, guest_id: Str) {
   notice = db.notices.get(guest_id) else panic("a row that's due is there")
-  if tx.now < notice.ends_at { return }  // The clock has just been put back.
+  if notice.has_ended or tx.now < notice.ends_at { return }
   db.notices.put(guest_id, Notice { ..notice, has_ended: true })
+  notice_mail.add(db, edit tx, :ended, guest_id, notice.id)
 }
 
 // Removes each notice whose guest has left, or no longer has three. The store calls this in every

@@ -29,7 +29,7 @@ fn stage_of(our: Collective) -> Stage {
 
 test "notice is for 3 to 30 days, by a coordinator, of a guest with three vouches and no concern" {
   play(() => {
-    our = collective()
+    (our, since) = (collective(), checkpoint())
     for days in [2, 31] {
       body = "\{\"guest_id\": \"{our.gil.id}\", \"days\": {days}}"
       reply = our.cora.client.post("/_calls/notices/give", body)
@@ -48,6 +48,8 @@ test "notice is for 3 to 30 days, by a coordinator, of a guest with three vouche
     expect our.cora.send(Server.notices.give(our.gil.id, 7)) fails e
       and e.message == "Notice wasn't given, because a member has an open concern about Gil."
     our.bo.send(Server.concerns.withdraw(our.gil.id, concern_id))
+    wait(30s)
+    expect since.outgoing_calls("MAIL").is_empty()
 
     for (days, length) in [(3, 72h), (30, 720h)] {
       expect notice_of(our.gil) is none
@@ -61,7 +63,7 @@ test "notice is for 3 to 30 days, by a coordinator, of a guest with three vouche
 test "when two coordinators give notice at once, exactly one is saved" {
   play(() => {
     our = collective()
-    dev = our.dev_as_coordinator()
+    (dev, since) = (our.dev_as_coordinator(), checkpoint())
     simulate(only: [], () => {
       replies = tasks.map_index(2, i => {
         giver = if i == 0 { our.cora } else { dev }
@@ -74,6 +76,9 @@ test "when two coordinators give notice at once, exactly one is saved" {
         and notice.given_by == (if is_coras { "Cora" } else { "Dev" })
         and notice.ends_at - notice.given_at == (if is_coras { 168h } else { 72h })
     })
+
+    wait(30s)
+    expect since.outgoing_calls("MAIL").size == 5
   })
 }
 

@@ -8,6 +8,7 @@ import ./board
 import ./concerns
 import ./guests
 import ./history
+import ./notice_mail
 import ./notices
 import ./people
 import ./progress
@@ -42,6 +43,7 @@ pub fn add(edit router: backend.Router) {
   vouches.add_routes(edit router)
   backend.add_sign_out(edit router, database)
   router.background(() => account_mail.send_links(database))
+  router.background(() => notice_mail.send_all())
   router.background(() => notices.mark_ends())
   router.background(() => welcome_mail.send_all())
 }

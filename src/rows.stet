@@ -58,6 +58,7 @@ pub data CountedVouch { link: Link, project_title: Text }
 
 pub data Notice {
   id: Text,
+  vouches: List<CountedVouch>,  // the three that counted when it was given, for its mail
   given_by: Text,
   given_at: Moment,
   ends_at: Moment,

@@ -139,7 +139,7 @@ test "a concern is from a member, and about a guest" {
 // Changes are made at the epoch, so this begins just then unless it has an age.
 fn notice_for(length: Duration, given_by: Str = "cora", age: Duration = 0s) -> Notice {
   given_at = Moment.epoch() - age
-  Notice { id: "1", given_by, given_at, ends_at: given_at + length }
+  Notice { id: "1", vouches: [], given_by, given_at, ends_at: given_at + length }
 }
 
 fn with_notice(notice: Notice) -> State {

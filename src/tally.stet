@@ -1,6 +1,7 @@
 // Counts a guest's vouches. Nothing is stored, so the count follows every change to a vouch, a team
 // or the roll.
 import ./matching { Link }
+import ./rows { CountedVouch }
 import ./rules
 import ./state { State }
 
@@ -54,6 +55,11 @@ pub fn counted(db: State, guest_id: Str) -> List<Link> {
   set = matching.best_set(sound)
   prove if set.size == 3 { rules.are_enough(db, guest_id, set[0], set[1], set[2]) }
   set
+}
+
+// Links as they're kept in a notice or an admission.
+pub fn with_titles(db: State, set: [Link]) -> List<CountedVouch> {
+  set.map(link => CountedVouch { link, project_title: db.title_of(link.project_id) })
 }
 
 // ## What the claims mean

@@ -1,6 +1,4 @@
 // Tells a guest that they've been admitted, since they may not open the app for weeks.
-import error
-import smtp
 import server/backend { Tx }
 import server/jobs
 import server/mail
@@ -22,16 +20,9 @@ pub fn send_all() {
 
 fn send(member_id: Str) {
   member = database.members().get(member_id) else return
-  address =
-    smtp.Address.parse_international(member.name) else fail jobs.give_up(error.other("bad address"))
   mailer = mail_settings.mailer()
   link: Href = "{mail_settings.site_url()}/people/{member_id}"
-  message = smtp.Mail {
-    sender: smtp.Mailbox { name: "", address: mailer.sender },
-    to: [smtp.Mailbox { name: "", address }],
-    subject: "Welcome to the collective",
-    text: "You're now a member of the collective. See who vouched for you:\n\n{link}\n",
-  }
-
+  text = "You're now a member of the collective. See who vouched for you:\n\n{link}\n"
+  message = mailer.message(member.name, "Welcome to the collective", text)
   with mail.Transport = mailer.relay { jobs.require_sent(mail.try_send("", message)) }
 }

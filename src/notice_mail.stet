@@ -1,0 +1,108 @@
+// Tells members that notice has been given, and coordinators that it has ended.
+import json { Json }
+import time
+import server/backend { Tx }
+import server/jobs
+import server/mail
+import ./mail_settings
+import ./roles
+import ./rows { Notice }
+import ./state { database, State }
+
+pub type News = given | ended
+
+pub data Letter { news: News, reader_id: Text, guest_id: Text, notice_id: Text }
+
+Letter is Json { is_saved = true }
+
+data Letters {}
+
+Letters is jobs.Queue {
+  name = "notices"
+  Value = Letter
+}
+
+// The jobs are saved with the change that they tell of, so there's never one without the other.
+pub fn add(db: State, edit tx: Tx, news: News, guest_id: Str, notice_id: Str) {
+  for reader_id in member_ids(db) {
+    if news is :given or tx.members.get(reader_id)?.role == roles.coordinator {
+      Letters {}.add(edit tx, notice_id, Letter { news, reader_id, guest_id, notice_id })
+    }
+  }
+}
+
+fn member_ids(db: State) -> List<Text> {
+  db.people.all().keys().filter(id => db.standing(id) is :member)
+}
+
+// Runs until the server stops. A mail that can't be sent is tried for as long as it's wanted.
+pub fn send_all() {
+  Letters {}.run_calls(database, :one_peer, send, options: jobs.Options { give_up: :not_ever })
+}
+
+fn send(job: jobs.Job<Letter>) {
+  letter = job.value
+  (subject, text) = wording(database.state(), letter) else return
+  reader = database.members().get(letter.reader_id) else return
+  mailer = mail_settings.mailer()
+  link: Href = "{mail_settings.site_url()}/people/{letter.guest_id}"
+  message = mailer.message(reader.name, subject, "{text}\n\n{link}\n")
+
+  // A relay can be slow, so this looks again just before the mail's last line.
+  verdict = mail.try_send_smtp_if(
+    mailer.relay,
+    job.idempotency_key,
+    message,
+    confirm: () => notice_for(database.state(), letter) is not none,
+  )
+  jobs.require_sent(verdict)
+}
+
+// The notice that a letter is about, or none if that's no longer to be sent. An admission doesn't
+// stop it, so the notice may be in the record by now.
+pub fn notice_for(db: State, letter: Letter) -> Notice? {
+  if db.standing(letter.reader_id) is not :member { return none }
+  notice = db.notices.get(letter.guest_id) else try db.admissions.get(letter.guest_id)?.notice
+  if notice.id == letter.notice_id { notice } else { none }
+}
+
+// A letter's subject, and the text that comes before its link.
+pub fn wording(db: State, letter: Letter) -> (Text, Text)? {
+  notice = try notice_for(db, letter)
+  (guest, end) = (one_line(db.name_of(letter.guest_id)), in_utc(notice.ends_at))
+  if letter.news is :ended {
+    return (
+      "The notice about {guest} has ended",
+      "The notice about {guest} ended on {end}. See where things stand:",
+    )
+  }
+
+  vouches =
+    notice.vouches.map(it => one_line("- {db.name_of(it.link.member_id)}, on {it.project_title}"))
+  text = """
+    {guest} has three separate vouches:
+
+    {vouches.join("\n")}
+
+    This notice ends on {end}. From then on, a coordinator can admit them to the collective.
+
+    To read the vouches, or to raise a concern before then:
+    """
+  ("Notice: {guest} may be admitted", text)
+}
+
+// Guests choose their own names, and a line break in a subject would stop the mail from being sent.
+fn one_line(text: Str) -> Text {
+  var line = ""
+  for char in text.chars {
+    line.push_char(if char.is_unsafe_to_print() { ' ' } else { char })
+  }
+
+  line
+}
+
+fn in_utc(at: Moment) -> Text {
+  (date, clock) = (time.date(at), time.time_of_day(at))
+  day = "{date.day} {time.month_names[date.month - 1]} {date.year}"
+  "{day} at {clock.hour.zero_pad(2)}:{clock.minute.zero_pad(2)} UTC"
+}

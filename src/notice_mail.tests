@@ -1,0 +1,206 @@
+import server/scenarios {
+  Checkpoint, checkpoint, day, kill, move_clock, send_sigterm, set_peer, start, wait,
+}
+import ./admissions
+import ./concerns
+import ./helpers { Setback, admitting, collective, founder, mail_to, project_of }
+import ./main { play }
+import ./notices
+import ./roll
+
+with scenarios
+
+const members: List<Text> = ["amara", "ann", "bo", "cora", "dev"]
+
+// Who has been mailed, by name, once for each mail.
+fn readers(since: Checkpoint) -> List<Text> {
+  wait(30s)
+  since.outgoing_calls("MAIL").map(it => Text(it.text["MAIL ".size..].cut('@').0)).sorted()
+}
+
+test "each member is mailed when notice is given, and each coordinator when it ends" {
+  play(() => {
+    (our, giving) = (collective(), checkpoint())
+    _ = our.give_notice(7)
+    expect readers(giving) == members
+    for sent in giving.outgoing_calls("MAIL") {
+      expect sent.header("subject") == "Notice: Gil may be admitted"
+      expect members.count(name => sent.contains("{name}@example.com")) == 1
+    }
+
+    expect mail_to("Dev", giving).lines() == [
+      "Gil has three separate vouches:",
+      "",
+      "- Ann, on Atlas",
+      "- Bo, on Ferry",
+      "- Amara, on Solo",
+      "",
+      "This notice ends on 8 March 2027 at 09:00 UTC. From then on, a coordinator can admit them to the collective.",
+      "",
+      "To read the vouches, or to raise a concern before then:",
+      "",
+      "https://app.example/people/{our.gil.id}",
+    ]
+
+    ending = checkpoint()
+    wait(day * 2)
+    if each(false, true) { _ = our.bo.send(Server.concerns.raise(our.gil.id, "Late.")) }
+    wait(day * 5 - 5m)
+    expect readers(ending).is_empty()
+    wait(day)
+    expect readers(ending) == ["cora"]
+    expect mail_to("Cora", ending).lines() == [
+      "The notice about Gil ended on 8 March 2027 at 09:00 UTC. See where things stand:",
+      "",
+      "https://app.example/people/{our.gil.id}",
+    ]
+  })
+}
+
+test "the end is told to those who are coordinators by then" {
+  play(() => {
+    our = collective()
+    (dev, giving) = (our.dev_as_coordinator(), checkpoint())
+    dev.send(Server.notices.give(our.gil.id, 3))
+    expect readers(giving) == members
+    our.cora.send(Server.roll.set_left(dev.id, true))
+    our.cora.send(Server.roll.set_coordinator(our.bo.id, true))
+    ending = checkpoint()
+    wait(day * 3)
+    expect readers(ending) == ["bo", "cora"]
+  })
+}
+
+test "a notice that has lapsed sends no more mail, and the next sends its own" {
+  play(() => {
+    our = collective()
+    _ = our.give_notice(7)
+    wait(day * 6)
+    since = checkpoint()
+    our.lose_and_regain(each(Setback.all))
+    wait(day * 2)
+    expect readers(since).is_empty()
+    _ = our.give_notice(3)
+    expect readers(since) == members
+  })
+}
+
+test "a change to a different three sends no mail, and late mail names the first three" {
+  play(() => {
+    our = collective()
+    posters = project_of("Posters", [our.cora.id, our.gil.id])
+    since = checkpoint()
+    if each(false, true) { set_peer("smtp", :down) }
+    _ = our.give_notice(7)
+    our.cora.vouch(our.gil, [posters])
+    wait(day * 3)
+    our.withdraw_amaras_vouch()
+    set_peer("smtp", :ok)
+    wait(1h)
+    expect readers(since) == members and mail_to("Ann", since).contains("- Amara, on Solo")
+  })
+}
+
+test "mail outlasts a relay that's down and a restart, unless its reader has left" {
+  play(() => {
+    our = collective()
+    (dev, giving) = (our.dev_accepts(), checkpoint())
+    set_peer("smtp", :down)
+    _ = our.give_notice(3)
+    our.cora.send(Server.roll.set_left(dev.id, true))
+    kill()
+    start([])
+    wait(1h)
+    set_peer("smtp", :ok)
+    wait(1h)
+    expect readers(giving) == ["amara", "ann", "bo", "cora"]
+    expect giving.outgoing_calls("MAIL").all(it => it.body.contains("4 March 2027 at 09:00 UTC"))
+
+    wait(day * 2)
+    ending = checkpoint()
+    send_sigterm()
+    wait(day * 2)
+    for _ in 0..2 {
+      start([])
+      expect our.cora.send(Server.admissions.readiness(our.gil.id)).stage is :ready
+      expect readers(ending) == ["cora"]
+    }
+  })
+}
+
+test "mail that's waiting is dropped if its notice is cancelled or lapses, even if there's a new one" {
+  play(() => {
+    (our, since) = (collective(), checkpoint())
+    set_peer("smtp", :down)
+    first = our.give_notice(3)
+    wait(each(1m, day * 4))
+    if each(false, true) {
+      our.cora.send(Server.notices.cancel(our.gil.id, first.id))
+    } else {
+      our.lose_and_regain(:vouch_withdrawn)
+    }
+
+    _ = our.give_notice(20)
+    set_peer("smtp", :ok)
+    wait(1h)
+    expect readers(since) == members
+  })
+}
+
+test "mail is never given up, and still goes out after the admission, to those who were members" {
+  play(() => {
+    (our, since) = (collective(), checkpoint())
+    set_peer("smtp", :down)
+    _ = our.give_notice(7)
+    wait(day * 8)
+    our.cora.send(admitting(our.gil))
+    set_peer("smtp", :ok)
+    wait(1h)
+    expect readers(since) == ["amara", "ann", "bo", "cora", "cora", "dev", "gil"]
+    expect mail_to("Gil", since).starts_with("You're now a member")
+  })
+}
+
+test "the end is told once, even if the admission comes before it has been marked" {
+  play(() => {
+    our = collective()
+    _ = our.give_notice(3)
+    wait(1m)
+    (call, since) = (admitting(our.gil), checkpoint())
+    move_clock(day * 3)
+    wait(each(0s, 5s))
+    our.cora.send(call)
+    expect readers(since) == ["cora", "gil"]
+  })
+}
+
+test "no name that a guest chooses stops the mail, or adds a line to it" {
+  play(() => {
+    our = collective()
+    (name, shown) = each(
+      ("Gil\r\nBcc: eve@example.com", "Gil  Bcc: eve@example.com"),
+      ("Gil\u{0}\u{7f}\u{85}.", "Gil   ."),
+      ("🦊".repeat(80), "🦊".repeat(80)),
+    )
+    our.gil.rename(name)
+    since = checkpoint()
+    _ = our.give_notice(3)
+    expect readers(since) == members
+    expect mail_to("Ann", since).lines()[0] == "{shown} has three separate vouches:"
+  })
+}
+
+test "members are mailed just if the notice was saved, whatever befalls the server" {
+  play(() => {
+    (our, since) = (collective(), checkpoint())
+    reply = simulate(() => our.cora.client.post_call(Server.notices.give(our.gil.id, 7)))
+    wait(20m, jumps: 10)
+    is_saved = our.cora.send(Server.admissions.readiness(our.gil.id)).notice is not none
+    expect is_saved or reply.end is not :status(200)
+
+    // A mail is sent again if the relay's answer is lost, but it has the same id.
+    ids = Set.of(since.outgoing_calls("MAIL").map(it => it.header("message-id")))
+    expect ids.size == (if is_saved { 5 } else { 0 })
+    expect Set.of(readers(since)).size == ids.size
+  })
+}
