@@ -1,6 +1,6 @@
 import calls { Edit }
 import server/access_test { Customer }
-import server/scenarios { anonymous }
+import server/scenarios { anonymous, wait }
 import server/two_worlds
 import ./helpers {
   Actor, admitting, coordinator, founder, guest, invitation, project_of, serve_notice, signed_in,
@@ -109,6 +109,27 @@ test "no guest can tell that a concern has been raised" {
     )
     for outsider in [our.gil, hana] { _ = outsider.client.post_call(admitting(our.gil)) }
     _ = project_of("Dune", [our.gil.id, founder("Di").id])
+  })
+}
+
+test "no guest can tell that notice has been given, or that it has ended" {
+  set_time_limit(5m)
+  has_ended = each(false, true)
+  two_worlds.run(play, worlds => {
+    (our, cora, hana) = (studio(), coordinator(), guest("Hana"))
+    our.give_three_vouches()
+    giving = Server.notices.give(our.gil.id, 3)
+    _ = worlds.secretly(
+      owner: cora,
+      outsiders: [our.gil.client, hana.client, anonymous()],
+      () => cora.post_call(giving),
+    )
+    if has_ended { wait(73h, jumps: 3) }
+    (cancelling, deleting) =
+      (Server.notices.cancel(our.gil.id, "1"), Server.roll.delete_invitation(our.gil.id))
+    for call in [giving, cancelling, deleting, admitting(our.gil)] {
+      for outsider in [our.gil, hana] { _ = outsider.client.post_call(call) }
+    }
   })
 }
 

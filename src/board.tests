@@ -57,3 +57,18 @@ test "a guest isn't sent the board, and is off it once they've left" {
     expect cora.open_tab("/").is_visible("There are no guests right now")
   })
 }
+
+test "the board and a guest's screen fit a phone, and a laptop has the groups in two rows" {
+  play(() => {
+    our = showcase()
+    tab = coordinator().open_tab("/")
+    tab.resize(1280, 800)
+    expect Set.of(tab.bounding_boxes(css(".stage")).map(box => box.y.to_fixed(0))).size == 2
+
+    tab.resize(320, 800)
+    for path in ["/", "/people/{our.tomas.id}", "/people/{our.ines.id}", "/people/{our.felix.id}"] {
+      tab.visit(path)
+      expect not tab.overflows_horizontally(css("html, .guest, .verdict"))
+    }
+  })
+}

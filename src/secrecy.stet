@@ -1,5 +1,5 @@
-// Proofs that a guest learns nothing about concerns, or about who vouched. Nothing calls these
-// functions, but `stet prove` shows that each returns true, whatever it's given.
+// Proofs that a guest learns nothing about concerns or notices, or about who vouched. Nothing calls
+// these functions, but `stet prove` shows that each returns true, whatever it's given.
 import calls { CallError }
 import error
 import server/backend { Tx, User }
@@ -15,7 +15,7 @@ import ./state { State }
 import ./rows
 import ./vouches
 
-// The exports that show or change concerns give a guest the same answer, whatever is saved.
+// The exports that show notices, or show or change concerns, give a guest the same answer, whatever is saved.
 pub fn guests_are_turned_away(
   edit db: State,
   edit tx: Tx,
@@ -52,23 +52,25 @@ fn is_refused(call: fn() fails CallError | error.Error) -> Bool {
   false
 }
 
-// A guest's own screen is the same if the concerns are swapped for any others, or for none.
-pub fn progress_ignores_concerns(edit db: State, user: User, other: State) -> Bool fails nothing {
+// A guest's own screen is the same if the concerns and notices are swapped for any others, or none.
+pub fn progress_ignores_concerns_and_notices(edit db: State, user: User, other: State) -> Bool fails nothing {
   claim result
 
   before = progress.mine(user, db) catch _ { return false }
   db.concerns = copy other.concerns
+  db.notices = copy other.notices
   after = progress.mine(user, db) catch _ { return false }
   before == after
 }
 
-// The same screen shows their account, which owes nothing to concerns or to vouches.
-pub fn account_ignores_concerns_and_vouches(edit db: State, user: User, other: State) -> Bool
+// The same screen shows their account, which owes nothing to concerns, notices or vouches.
+pub fn account_ignores_concerns_notices_and_vouches(edit db: State, user: User, other: State) -> Bool
     fails nothing {
   claim result
 
   before = own_account(db, user)
   db.concerns = copy other.concerns
+  db.notices = copy other.notices
   db.vouches = copy other.vouches
   own_account(db, user) == before
 }

@@ -52,6 +52,7 @@ view HowJoiningWorks() {
       <li>
         "You need three different members on three different projects. A whole team on one project counts once."
       </li>
+      <li>"Once you have three, members get some days' notice before you can be admitted."</li>
       <li>
         "A coordinator then admits you, unless a member has an open concern. Concerns stay among members, and this page looks the same with or without one."
       </li>
