@@ -60,7 +60,14 @@ fn send(job: jobs.Job<Letter>) {
 
 // The notice that a letter is about, or none if that's no longer to be sent. An admission doesn't
 // stop it, so the notice may be in the record by now.
-pub fn notice_for(db: State, letter: Letter) -> Notice? {
+fn notice_for(db: State, letter: Letter) -> Notice? {
+  claim if result is some(found) {
+    db.standing(letter.reader_id) is :member
+      and found.id == letter.notice_id
+      and (db.notices.row(letter.guest_id) == found
+        or db.admissions.row(letter.guest_id)?.notice == found)
+  }
+
   if db.standing(letter.reader_id) is not :member { return none }
   notice = db.notices.get(letter.guest_id) else try db.admissions.get(letter.guest_id)?.notice
   if notice.id == letter.notice_id { notice } else { none }
@@ -68,6 +75,8 @@ pub fn notice_for(db: State, letter: Letter) -> Notice? {
 
 // A letter's subject, and the text that comes before its link.
 pub fn wording(db: State, letter: Letter) -> (Text, Text)? {
+  claim (result is none) == (notice_for(db, letter) is none)
+
   notice = try notice_for(db, letter)
   (guest, end) = (one_line(db.name_of(letter.guest_id)), in_utc(notice.ends_at))
   if letter.news is :ended {

@@ -6,6 +6,7 @@ import ./access
 import ./matching { needed }
 import ./notice_mail
 import ./rows { Notice }
+import ./rules
 import ./state { database, State }
 import ./tally
 
@@ -21,6 +22,15 @@ pub fn Shown.new(db: State, notice: Notice) -> Shown {
 }
 
 export mutation give(staff: Staff, edit db: State, edit tx: Tx, guest_id: Text, days: Days) {
+  claim succeeds
+    == (old db.standing(User.of_staff(staff).id) is :member
+      and rules.deserves_notice(old db, guest_id)
+      and old db.concerns.count_under(guest_id) == 0
+      and not old db.notices.has(guest_id))
+  claim if succeeds {
+    db.notices.row(guest_id) is some(given) and given.ends_at - given.given_at == 24h * days
+  }
+
   _ = access.candidacy(db, User.of_staff(staff), guest_id)
   name = db.name_of(guest_id)
   if db.notices.has(guest_id) {
@@ -41,7 +51,7 @@ export mutation give(staff: Staff, edit db: State, edit tx: Tx, guest_id: Text, 
   notice = Notice {
     id: tx.new_id(),
     vouches: tally.with_titles(db, links),
-    given_by: staff.id,
+    given_by: tx.user_id,
     given_at: tx.now,
     ends_at: tx.now + 24h * days,
   }
@@ -52,6 +62,14 @@ export mutation give(staff: Staff, edit db: State, edit tx: Tx, guest_id: Text, 
 
 // No two notices have one id, and no end ever moves, so its id says what the coordinator saw.
 export mutation cancel(staff: Staff, edit db: State, guest_id: Text, id: Text) {
+  claim succeeds
+    == (old db.standing(User.of_staff(staff).id) is :member
+      and old db.standing(guest_id) is :guest
+      and (old db).notices.row(guest_id)?.id == id)
+  claim if succeeds {
+    db.notices.row(guest_id) is none and db.notices.differs_only_at(old db.notices, guest_id)
+  }
+
   _ = access.candidacy(db, User.of_staff(staff), guest_id)
   notice = db.notices.get(guest_id)
     else fail calls.invalid("That notice has already been cancelled, or has lapsed.")
@@ -75,22 +93,29 @@ pub fn mark_end(edit db: State, edit tx: Tx, guest_id: Str) {
   notice_mail.add(db, edit tx, :ended, guest_id, notice.id)
 }
 
-// Removes each notice whose guest has left, or no longer has three. The store calls this in every
-// change, so a count can't dip unnoticed, whichever mutation lowers it.
-pub fn remove_lapsed(before: State, edit db: State) {
-  if loses_nothing(before, db) { return }
-  for guest_id in db.notices.all().keys() {
-    if db.standing(guest_id) is not :guest or tally.counted(db, guest_id).size < needed {
-      db.notices.remove(guest_id)
+// Removes each notice whose guest has left, or no longer has three. Call this in any change that
+// could lower a count. `State.rules` proves that none is missed.
+pub fn remove_lapsed(edit db: State) {
+  claim identical(db, State { ..old db, notices: db.notices })
+  claim every id: Text {
+    db.notices.row(id)
+      == if rules.deserves_notice(old db, id) { (old db).notices.row(id) } else { none }
+  }
+
+  claim every id: Text { db.notices.row(id) is none or rules.deserves_notice(db, id) }
+
+  lapsed = db.notices.all().keys().filter(id => has_lapsed(db, id))
+  for done, guest_id in lapsed {
+    invariant every id: Text {
+      db.notices.row(id) == if lapsed[..done].has(id) { none } else { (old db).notices.row(id) }
     }
+
+    db.notices.remove(guest_id)
   }
 }
 
-// A change that only adds rows, or edits a profile, can't lower a count, so it needs no recount.
-fn loses_nothing(before: State, after: State) -> Bool {
-  after.vouches.all_old_rows(before.vouches, _ => false)
-    and after.projects.all_old_rows(before.projects, _ => false)
-    and after.people.all_changes(before.people, (_, was, now) => {
-      was is none or (was?.has_left == now?.has_left and was?.invited_as == now?.invited_as)
-    })
+fn has_lapsed(db: State, guest_id: Str) -> Bool {
+  claim result != rules.deserves_notice(db, guest_id)
+
+  db.standing(guest_id) is not :guest or tally.counted(db, guest_id).size < needed
 }

@@ -3,6 +3,7 @@ import calls { Edit, Seen }
 import server/backend { Staff, Tx, User }
 import ./access
 import ./names { Named }
+import ./notices
 import ./rows { Project }
 import ./state { database, State }
 
@@ -64,6 +65,7 @@ export mutation delete(staff: Staff, edit db: State, id: Text, seen: Seen<Detail
   saved = access.project(db, access.as_coordinator(db, staff), id)
   seen.check_unchanged(Details(saved))
   db.projects.remove(id)
+  notices.remove_lapsed(edit db)
 }
 
 fn save(edit db: State, id: Str, details: Details) {
@@ -80,4 +82,5 @@ fn save(edit db: State, id: Str, details: Details) {
   }
 
   db.projects.put(id, Project { title, client, year, summary, team })
+  notices.remove_lapsed(edit db)
 }

@@ -10,6 +10,7 @@ import server/members
 import server/password_reset
 import ./access
 import ./account_mail
+import ./notices
 import ./roles
 import ./rows { Person, Profile }
 import ./state { database, State }
@@ -137,6 +138,7 @@ export mutation set_left(staff: Staff, edit db: State, edit tx: Tx, id: Text, ha
   // A screen that's out of date can offer to bring back someone who has since been appointed.
   if not has_left and not person.has_left { return }
   db.people.put(id, Person { ..person, has_left })
+  notices.remove_lapsed(edit db)
 
   // The role is taken on the way back too, since an earlier release let people leave with it.
   members.set_role(edit tx, id, roles.ordinary, members.as_staff(staff), database)

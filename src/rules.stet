@@ -182,6 +182,43 @@ pub spec fn nobody_slips_in(before: State, after: State, caller: Caller) -> Bool
   }
 }
 
+// A guest only turns into a member once the end of their notice has come.
+pub spec fn nobody_is_rushed_in(before: State, after: State, at: Moment) -> Bool {
+  every id: Text {
+    if is_yet_to_join(before, id) and after.standing(id) is :member {
+      before.notices.row(id) is some(notice) and notice.ends_at <= at
+    }
+  }
+}
+
+// Each notice that stands is for at least three days, and of a guest with three vouches. As every
+// change keeps this, a notice can't outlive even a moment without them.
+pub spec fn notices_are_deserved(db: State) -> Bool {
+  every id: Text {
+    if db.notices.row(id) is some(notice) {
+      notice.ends_at - notice.given_at >= 72h and deserves_notice(db, id)
+    }
+  }
+}
+
+pub proof fn a_new_server_has_no_undeserved_notice() { claim notices_are_deserved(State {}) }
+
+// While its guest keeps three, a notice only goes by a change that does nothing else.
+pub spec fn no_notice_is_lost(before: State, after: State) -> Bool {
+  every id: Text {
+    if before.notices.row(id) is not none
+        and after.notices.row(id) is none
+        and deserves_notice(after, id) {
+      after.notices.differs_only_at(before.notices, id)
+        and identical(after, State { ..before, notices: after.notices })
+    }
+  }
+}
+
+pub spec fn deserves_notice(db: State, id: Str) -> Bool {
+  db.standing(id) is :guest and tally.has_three(db, id)
+}
+
 // Whatever role someone had, the change that brings them back makes it the ordinary one.
 pub spec fn nobody_returns_in_charge(before: State, after: State, given: [NewRole]) -> Bool {
   every id: Text {

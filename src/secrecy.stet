@@ -9,13 +9,15 @@ import ./board
 import ./concerns
 import ./guests
 import ./history
+import ./notice_mail { Letter }
 import ./progress
 import ./rules
 import ./state { State }
 import ./rows
 import ./vouches
 
-// The exports that show notices, or show or change concerns, give a guest the same answer, whatever is saved.
+// The exports that show notices, or show or change concerns, give a guest the same answer, whatever
+// is saved.
 pub fn guests_are_turned_away(
   edit db: State,
   edit tx: Tx,
@@ -53,7 +55,8 @@ fn is_refused(call: fn() fails CallError | error.Error) -> Bool {
 }
 
 // A guest's own screen is the same if the concerns and notices are swapped for any others, or none.
-pub fn progress_ignores_concerns_and_notices(edit db: State, user: User, other: State) -> Bool fails nothing {
+pub fn progress_ignores_concerns_and_notices(edit db: State, user: User, other: State) -> Bool
+    fails nothing {
   claim result
 
   before = progress.mine(user, db) catch _ { return false }
@@ -64,8 +67,11 @@ pub fn progress_ignores_concerns_and_notices(edit db: State, user: User, other: 
 }
 
 // The same screen shows their account, which owes nothing to concerns, notices or vouches.
-pub fn account_ignores_concerns_notices_and_vouches(edit db: State, user: User, other: State) -> Bool
-    fails nothing {
+pub fn account_ignores_concerns_notices_and_vouches(
+  edit db: State,
+  user: User,
+  other: State,
+) -> Bool fails nothing {
   claim result
 
   before = own_account(db, user)
@@ -77,6 +83,16 @@ pub fn account_ignores_concerns_notices_and_vouches(edit db: State, user: User, 
 
 fn own_account(db: State, user: User) -> account.Me? {
   account.me(user, db) catch _ { return none }
+}
+
+// The wording of mail about a notice owes nothing to concerns, and there's none for a guest.
+pub fn mail_keeps_secrets(edit db: State, letter: Letter, other: State) -> Bool fails nothing {
+  claim result
+
+  before = notice_mail.wording(db, letter)
+  db.concerns = copy other.concerns
+  notice_mail.wording(db, letter) == before
+    and (before is none or db.standing(letter.reader_id) is :member)
 }
 
 // Nobody is sent a concern about themselves, even once they're a member. `State.rules` proves that

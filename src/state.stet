@@ -3,7 +3,6 @@ import server/members
 import server/private_rows { Private }
 import server/saved_state
 import server/store
-import ./notices
 import ./roles
 import ./rows { Admission, Concern, Notice, Person, Project, Vouch }
 import ./rules
@@ -64,10 +63,6 @@ pub State is saved_state.Stored {
   keeps_members = true
   keeps_jobs = true
   staff_role = roles.coordinator
-
-  fn add_to_change(before: State, edit after: State, edit _tx: saved_state.Tx) {
-    notices.remove_lapsed(before, edit after)
-  }
 
   // These run after every change, and nothing is saved if one is broken. Each `proved require` also
   // has the prover show that no mutation ever breaks that rule.
@@ -184,6 +179,9 @@ pub State is saved_state.Stored {
     // These are only proved, and never run. The `if` leaves out the tests that break rules.
     if not tx.skips_proof {
       proved require rules.nobody_slips_in(before, after, caller)
+      proved require rules.nobody_is_rushed_in(before, after, tx.now)
+      proved require rules.no_notice_is_lost(before, after)
+      proved require if rules.notices_are_deserved(before) { rules.notices_are_deserved(after) }
       proved require rules.nobody_returns_in_charge(before, after, tx.members.new_roles())
       proved require rules.nobody_is_buried(before, after, caller)
       proved require rules.concerns_only_go_by_withdrawal(before, after)

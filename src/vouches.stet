@@ -3,6 +3,7 @@ import calls { Edit, Seen }
 import server/backend { Tx, User }
 import ./access { Candidacy }
 import ./names { Named }
+import ./notices
 import ./rows { Citations, Vouch }
 import ./state { State }
 
@@ -38,12 +39,14 @@ export mutation give(
   project_ids = Citations.of(backing.project_ids)
     else fail calls.invalid("Choose at least one project, and each only once.")
   db.vouches.put((guest_id, user.id), Vouch { project_ids, note: backing.note, given_at: tx.now })
+  notices.remove_lapsed(edit db)
   backing
 }
 
 export mutation withdraw(user: User, edit db: State, guest_id: Text, seen: Seen<Backing>) {
   seen.check_unchanged(own_backing(db, access.candidacy(db, user, guest_id)))
   db.vouches.remove((guest_id, user.id))
+  notices.remove_lapsed(edit db)
 }
 
 // This leaves out a citation that has lapsed, since the form has no box with which to untick it.
