@@ -1,7 +1,7 @@
 # Notes
 
 ## Open questions
-None.
+- **Should mail about a notice ever be given up?** Only leaving, cancelling and lapsing stop it. So if a member's address is refused for good and the guest is admitted, that mail is tried every ten minutes or so until the member is marked as having left.
 
 ## Rules that always hold
 Who may see and do what:
@@ -69,7 +69,7 @@ People and projects:
 - A coordinator who gives notice is offered 7 days. Any coordinator can cancel it, after confirming. A new notice has a full wait and new mail.
 - Everyone who is a member when notice is given gets one email, including coordinators, and founders who haven't yet accepted. It names the guest and the three members and projects that counted then, gives the end in UTC, and links to the guest's screen.
 - Everyone who is a coordinator when a notice ends gets one email saying so, even if the guest is on hold. Nobody is mailed when a notice is cancelled or lapses.
-- Mail about a notice is tried until it's sent, unless its reader has left, or the notice has been cancelled or has lapsed. So it still goes out after the admission.
+- Mail about a notice is tried until it's sent, unless its reader has left, or the notice has been cancelled or has lapsed. So it still goes out after the admission, and to a reader who left and was brought back between two tries.
 - On the board, a guest with three vouches and no open concern is under "Needs notice", "On notice" or "Ready to admit". While a notice stands, their card and screen show its end in the reader's own time, even on hold. The screen also says who gave it, and what has to happen next. Open screens move on when the end comes.
 - If an admission is refused for want of a notice, or because it hasn't ended, that's only said when there's no other reason.
 - An admission's record shows who gave notice, when, and when it ended. One from before there were notices says nothing of them.
