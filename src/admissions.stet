@@ -76,6 +76,7 @@ export mutation admit(
       and record.vouches.map(it => it.link) == seen.value.map(link_of)
   }
 
+  claim if fails { identical(db, old db) }
   claim every id: Text { id == guest_id or db.standing(id) == (old db).standing(id) }
 
   _ = access.candidacy(db, User.of_staff(staff), guest_id)
