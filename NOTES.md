@@ -1,7 +1,7 @@
 # Notes
 
 ## Open questions
-- **Should mail about a notice ever be given up?** Only leaving, cancelling and lapsing stop it. So if a member's address is refused for good and the guest is admitted, that mail is tried every ten minutes or so until the member is marked as having left.
+- **Is it right that a guest is told that they asked someone who had already cited the project?** The ticket says not to bother such a member, to name who was asked, and to have no button if there's nobody to ask. Together those would tell a guest who vouched, which they must never see. So that member gets no mail, but is still named and still counts as someone to ask. If everyone on a project has cited it, the guest can ask, and no mail is sent.
 
 ## Rules that always hold
 Who may see and do what:
@@ -17,6 +17,12 @@ Vouches:
 - Nobody can give, change or withdraw a vouch in someone else's name.
 - No member and no project counts twice toward the three.
 - If three separate vouches can be picked from what's been cited, the app finds them.
+
+Asking for a vouch:
+- Only a guest with fewer than three vouches can ask, only about a project that they worked on, and only once for each. That holds if its title or its team changes, and if they ask twice at the same moment.
+- Only members who worked on that project are emailed. The mail shows nobody else's address.
+- Asking changes no vouch and no count.
+- Neither the button, nor the names, nor a refusal tells a guest who vouched.
 
 What a guest still needs:
 - The number of projects that a guest is said to need could be enough, and no smaller number could.
@@ -57,6 +63,10 @@ People and projects:
 ## Other rules
 - A member has one vouch for each guest. It may cite several projects, and the app picks the one that helps most.
 - A citation counts only while its author is still a member, and both people are on that project's team. If a team is corrected, a project is deleted or the author leaves, the count can drop. An admission that has been made stands.
+- While a guest has fewer than three, each project that they haven't asked about has "Ask for a vouch", if a member is on its team. That includes coordinators, and founders who haven't yet accepted. An ask about any other project is refused.
+- An ask is of the members who are on the team at that moment. Each gets one email, which names the guest and the project and links to the guest's screen, unless they've cited that project for the guest by the time that it would be sent.
+- The project's row then says who was asked, and the date in the reader's own time, even at 3 of 3. The names are in the order of its teammates. Anyone who has since been taken off the team comes last, under the name that they had when asked. The row fits a phone's screen.
+- Mail about an ask stops if its reader has left or been taken off the team, if the guest has left or been admitted, or if the project has been deleted. It still goes out if that was undone between two tries, if the guest has reached three, or if the guest has been taken off the team.
 - While a guest has fewer than three, "Who could add the next vouch" lists the members who could, and what they'd cite. If there are none but the work so far could give three, it says that no single vouch would help yet. Otherwise that heading is left out.
 - When a guest's work so far couldn't give three vouches, "Work still needed" comes next. It tells members how many it could give, how many more projects they need, and who the next project can be with. Members who would be no help are named in the directory's order, which ignores capitals and accents.
 - Only today's members count in that advice. That includes coordinators, and founders who haven't yet accepted their invitation. With fewer than three, it says instead that nobody can be admitted until there are three.
@@ -69,7 +79,8 @@ People and projects:
 - A coordinator who gives notice is offered 7 days. Any coordinator can cancel it, after confirming. A new notice has a full wait and new mail.
 - Everyone who is a member when notice is given gets one email, including coordinators, and founders who haven't yet accepted. It names the guest and the three members and projects that counted then, gives the end in UTC, and links to the guest's screen.
 - Everyone who is a coordinator when a notice ends gets one email saying so, even if the guest is on hold. Nobody is mailed when a notice is cancelled or lapses.
-- Mail about a notice is tried until it's sent, unless its reader has left, or the notice has been cancelled or has lapsed. So it still goes out after the admission, and to a reader who left and was brought back between two tries.
+- Mail about a notice stops if its reader has left, or the notice has been cancelled or has lapsed. So it still goes out after the admission, and to a reader who left and was brought back between two tries.
+- Mail about a notice or an ask that can't be sent is tried again, even if the relay refuses its address. It's given up 30 days after it was first due to be sent.
 - On the board, a guest with three vouches and no open concern is under "Needs notice", "On notice" or "Ready to admit". While a notice stands, their card and screen show its end in the reader's own time, even on hold. The screen also says who gave it, and what has to happen next. Open screens move on when the end comes.
 - If an admission is refused for want of a notice, or because it hasn't ended, that's only said when there's no other reason.
 - An admission's record shows who gave notice, when, and when it ended. One from before there were notices says nothing of them.
