@@ -2,7 +2,7 @@
 import calls { Edit, ExportCall, Seen }
 import test_tabs { BrowserTab, css }
 import server/scenarios {
-  Checkpoint, TestClient, anonymous, as_user, becomes_true, checkpoint, last_as_reply, wait,
+  Behavior, Checkpoint, TestClient, anonymous, as_user, becomes_true, checkpoint, last_as_reply, set_peer_behavior, wait,
 }
 import ./account { Profile }
 import ./admissions
@@ -65,6 +65,17 @@ pub fn mail_to(name: Str, since: Checkpoint) -> Text {
   to_them: Text = "MAIL {address_of(name)}"
   expect becomes_true(20s, () => not since.outgoing_calls(to_them).is_empty())
   copy last_as_reply(since.outgoing_calls(to_them)).body
+}
+
+// Who has been mailed, by name, once for each mail.
+pub fn readers(since: Checkpoint) -> List<Text> {
+  wait(30s)
+  since.outgoing_calls("MAIL").map(it => Text(it.text["MAIL ".size..].cut('@').0)).sorted()
+}
+
+// The relay says that there's no such mailbox, and takes everyone else's mail.
+pub fn refuse_mail_to(name: Str) {
+  set_peer_behavior("smtp", Behavior { response: :status(550), path: address_of(name) })
 }
 
 // An invitation or a reset begins with a link that ends in its code.

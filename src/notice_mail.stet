@@ -3,8 +3,7 @@ import json { Json }
 import time
 import server/backend { Tx }
 import server/jobs
-import server/mail
-import ./mail_settings
+import ./member_mail { Message, one_line }
 import ./roles
 import ./rows { Notice }
 import ./state { database, State }
@@ -35,27 +34,16 @@ fn member_ids(db: State) -> List<Text> {
   db.people.all().keys().filter(id => db.standing(id) is :member)
 }
 
-// Runs until the server stops. A mail that can't be sent is tried for as long as it's wanted.
+// Runs until the server stops.
 pub fn send_all() {
-  Letters {}.run_calls(database, :one_peer, send, options: jobs.Options { give_up: :not_ever })
+  Letters {}.run_calls(database, :one_peer, send, options: member_mail.queue_options)
 }
 
 fn send(job: jobs.Job<Letter>) {
   letter = job.value
   (subject, text) = wording(database.state(), letter) else return
-  reader = database.members().get(letter.reader_id) else return
-  mailer = mail_settings.mailer()
-  link: Href = "{mail_settings.site_url()}/people/{letter.guest_id}"
-  message = mailer.message(reader.name, subject, "{text}\n\n{link}\n")
-
-  // A relay can be slow, so this looks again just before the mail's last line.
-  verdict = mail.try_send_smtp_if(
-    mailer.relay,
-    job.idempotency_key,
-    message,
-    confirm: () => notice_for(database.state(), letter) is not none,
-  )
-  jobs.require_sent(verdict)
+  message = Message { reader_id: letter.reader_id, guest_id: letter.guest_id, subject, text }
+  member_mail.send(job, message, () => notice_for(database.state(), letter) is not none)
 }
 
 // The notice that a letter is about, or none if that's no longer to be sent. An admission doesn't
@@ -98,16 +86,6 @@ pub fn wording(db: State, letter: Letter) -> (Text, Text)? {
     To read the vouches, or to raise a concern before then:
     """
   ("Notice: {guest} may be admitted", text)
-}
-
-// Guests choose their own names, and a line break in a subject would stop the mail from being sent.
-fn one_line(text: Str) -> Text {
-  var line = ""
-  for char in text.chars {
-    line.push_char(if char.is_unsafe_to_print() { ' ' } else { char })
-  }
-
-  line
 }
 
 fn in_utc(at: Moment) -> Text {

@@ -1,9 +1,9 @@
-import server/scenarios {
-  Checkpoint, checkpoint, day, kill, move_clock, send_sigterm, set_peer, start, wait,
-}
+import server/scenarios { checkpoint, day, kill, move_clock, send_sigterm, set_peer, start, wait }
 import ./admissions
 import ./concerns
-import ./helpers { Setback, admitting, collective, founder, mail_to, project_of }
+import ./helpers {
+  Setback, admitting, collective, founder, mail_to, project_of, readers, refuse_mail_to,
+}
 import ./main { play }
 import ./notices
 import ./roll
@@ -11,12 +11,6 @@ import ./roll
 with scenarios
 
 const members: List<Text> = ["amara", "ann", "bo", "cora", "dev"]
-
-// Who has been mailed, by name, once for each mail.
-fn readers(since: Checkpoint) -> List<Text> {
-  wait(30s)
-  since.outgoing_calls("MAIL").map(it => Text(it.text["MAIL ".size..].cut('@').0)).sorted()
-}
 
 test "each member is mailed when notice is given, and each coordinator when it ends" {
   play(() => {
@@ -147,7 +141,7 @@ test "mail that's waiting is dropped if its notice is cancelled or lapses, even 
   })
 }
 
-test "mail is never given up, and still goes out after the admission, to those who were members" {
+test "late mail still goes out after the admission, to those who were members" {
   play(() => {
     (our, since) = (collective(), checkpoint())
     set_peer("smtp", :down)
@@ -158,6 +152,27 @@ test "mail is never given up, and still goes out after the admission, to those w
     wait(1h)
     expect readers(since) == ["amara", "ann", "bo", "cora", "cora", "dev", "gil"]
     expect mail_to("Gil", since).starts_with("You're now a member")
+  })
+}
+
+test "mail is tried for 30 days and no longer, whether its address is refused or the relay is down" {
+  play(() => {
+    (our, since, is_refused) = (collective(), checkpoint(), each(false, true))
+    if is_refused { refuse_mail_to("Dev") } else { set_peer("smtp", :down) }
+    _ = our.give_notice(3)
+    wait(day * 15)
+    kill()
+    start([])
+    is_in_time = each(false, true)
+    wait(if is_in_time { day * 15 - 1h } else { day * 15 + 1h })
+    expect readers(since).size == (if is_refused { 5 } else { 0 })
+    set_peer("smtp", :ok)
+    wait(day)
+    expect readers(since).has("dev") == is_in_time
+
+    // The mail about the notice's end has 30 days of its own.
+    expect readers(since).count(it => it == "cora")
+      == (if is_refused or is_in_time { 2 } else { 1 })
   })
 }
 
