@@ -1,6 +1,8 @@
 // Who may see and do what. Queries and mutations get their rows from these functions, and don't
 // test the caller themselves. An export that's only for coordinators says so by taking `Staff`.
 import calls
+import codec
+import sha256
 import extra/text_order
 import server/backend { Staff, User }
 import server/private_rows { Private }
@@ -59,12 +61,25 @@ pub fn project(db: State, _: Member, id: Str) -> Project {
     else fail calls.not_found("We can't find that project. It may have been deleted.")
 }
 
-pub fn own_projects(db: State, user: User) -> List<Project> {
-  claim every own in result {
-    own.team.has(user.id) and any id: Text { db.projects.row(id) == own }
+pub fn own_projects(db: State, user: User) -> List<(Text, Project)> {
+  claim every own in result { own.1.team.has(user.id) and db.projects.row(own.0) == own.1 }
+
+  all_projects(db).filter(((_, it)) => it.team.has(user.id))
+}
+
+// What a guest's page knows a project by. An id begins with a counter, which this hides.
+pub fn handle_of(project_id: Str) -> Text { codec.hex(sha256.sha256(project_id)) }
+
+// The project that a guest asks about, with its id. Someone else's is refused as if it didn't
+// exist.
+pub fn guests_project(db: State, user: User, handle: Str) -> (Text, Project) {
+  if db.standing(user.id) is not :guest {
+    fail calls.forbidden("Only a guest can ask for a vouch.")
   }
 
-  all_projects(db).map(row => row.1).filter(it => it.team.has(user.id))
+  id = db.projects_of(user.id).first_where(it => handle_of(it) == handle)
+    else fail calls.not_found("That isn't one of your projects.")
+  (id, db.projects.get(id) else panic("each key has a row"))
 }
 
 // ## Guests and their vouches

@@ -8,6 +8,7 @@ import ./helpers {
 }
 import ./main { play }
 import ./roll { Invitation }
+import ./asks
 import ./concerns
 import ./notices
 import ./people
@@ -26,7 +27,7 @@ test "each export refuses those that it isn't for" {
 // Each role is refused everything but what's listed after `except`.
 const not_for_guests = """
   /_calls/* except /_calls/account/* /_calls/reset/* /_calls/session /_calls/sign_out
-  /_calls/progress/mine /_calls/board/cards
+  /_calls/progress/mine /_calls/board/cards /_calls/asks/ask
   """
 
 const founders: [Str] = ["Ann", "Bo", "Cy"]
@@ -109,6 +110,7 @@ test "no guest can tell that a concern has been raised" {
     )
     for outsider in [our.gil, hana] { _ = outsider.client.post_call(admitting(our.gil)) }
     _ = project_of("Dune", [our.gil.id, founder("Di").id])
+    ask_for_vouches([our.gil, hana], our.ann)
   })
 }
 
@@ -130,7 +132,17 @@ test "no guest can tell that notice has been given, or that it has ended" {
     for call in [giving, cancelling, deleting, admitting(our.gil)] {
       for outsider in [our.gil, hana] { _ = outsider.client.post_call(call) }
     }
+
+    ask_for_vouches([our.gil, hana], our.ann)
   })
+}
+
+// The test can't make up a project's handle.
+fn ask_for_vouches(guests: [Actor], member: Actor) {
+  _ = project_of("Fern", guests.map(it => it.id) + [member.id])
+  for it in guests {
+    _ = it.client.post_call(Server.asks.ask(it.own_project("Fern").handle))
+  }
 }
 
 // A new member can read far more than a guest, including ids, which are made in order. So this adds

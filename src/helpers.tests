@@ -6,8 +6,10 @@ import server/scenarios {
 }
 import ./account { Profile }
 import ./admissions
+import ./asks
 import ./notices
 import ./people
+import ./progress { OwnProject }
 import ./projects { Details }
 import ./reset
 import ./roll { Invitation, InvitedAs }
@@ -127,6 +129,11 @@ pub fn set_team(project_id: Str, team: List<Text>) {
   _ = cora.send(Server.projects.correct(project_id, Edit.of(saved, Details { ..saved, team })))
 }
 
+pub fn delete_project(id: Str) {
+  cora = coordinator()
+  cora.send(Server.projects.delete(id, Seen.of(cora.send(Server.projects.one(id)).details)))
+}
+
 // The call that gives someone's first vouch.
 pub fn vouching(candidate: Actor, project_ids: List<Text>) -> ExportCall<Backing> {
   Server.vouches.give(candidate.id, Edit.of(Backing {}, Backing { project_ids }))
@@ -137,6 +144,56 @@ pub fn Actor.vouch(self, candidate: Actor, project_ids: List<Text>, note: Str = 
   saved = @send(Server.vouches.mine(candidate.id)).backing
   _ = @send(Server.vouches.give(candidate.id, Edit.of(saved, Backing { project_ids, note })))
 }
+
+pub fn Actor.withdraw_vouch(self, candidate: Actor) {
+  saved = @send(Server.vouches.mine(candidate.id)).backing
+  @send(Server.vouches.withdraw(candidate.id, Seen.of(saved)))
+}
+
+// ## Asks
+
+// Cora coordinates. Ann, Bo, Amara and Dev are founders, though Dev hasn't accepted, and Lee has
+// left. Gil and Hana are guests with no vouches.
+pub data Crew {
+  cora: Actor,
+  ann: Actor,
+  bo: Actor,
+  amara: Actor,
+  gil: Actor,
+  hana: Actor,
+  dev_id: Text,
+  ferry: Text,
+  atlas: Text,
+}
+
+pub fn crew() -> Crew {
+  (cora, since) = (working_coordinator(), checkpoint())
+  cora.rename("Cora")
+  dev_id = cora.send(Server.roll.invite(invitation("Dev", :founder)))
+  _ = mail_to("Dev", since)
+  (ann, bo, amara, lee) = (founder("Ann"), founder("Bo"), founder("Amara"), founder("Lee"))
+  (gil, hana) = (guest("Gil"), guest("Hana"))
+  cora.send(Server.roll.set_left(lee.id, true))
+  ferry = project_of("Ferry", [ann.id, bo.id, gil.id, hana.id, lee.id])
+  atlas = project_of("Atlas", [cora.id, dev_id, gil.id])
+  _ = project_of("Zine", [gil.id, hana.id, lee.id])
+  _ = project_of("Solo", [amara.id, hana.id])
+  Crew { cora, ann, bo, amara, gil, hana, dev_id, ferry, atlas }
+}
+
+// Ann, Bo and Amara each vouch for Gil on a new project.
+pub fn Crew.give_three_vouches(self) {
+  for (member, title) in [(@ann, "Birch"), (@bo, "Coral"), (@amara, "Dune")] {
+    member.vouch(@gil, [project_of(title, [member.id, @gil.id])])
+  }
+}
+
+pub fn Actor.own_project(self, title: Str) -> OwnProject {
+  @send(Server.progress.mine()).projects.first_where(it => it.title == title)
+    else panic("they aren't on that project")
+}
+
+pub fn Actor.ask(self, title: Str) { @send(Server.asks.ask(@own_project(title).handle)) }
 
 // ## Notices and admission
 
@@ -228,8 +285,7 @@ pub fn Collective.lose_and_regain(self, setback: Setback) {
     :member_off_team => set_team(@solo, [@gil.id])
     :guest_off_team => set_team(@solo, [@amara.id])
     :project_deleted => {
-      seen = Seen.of(@cora.send(Server.projects.one(@solo)).details)
-      @cora.send(Server.projects.delete(@solo, seen))
+      delete_project(@solo)
       cited = project_of("Solo", team)
     }
     :member_leaves => @cora.send(Server.roll.set_left(@amara.id, true))

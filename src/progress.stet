@@ -2,29 +2,43 @@
 // been saved.
 import server/backend { User }
 import ./access
+import ./asks
 import ./rows { Project }
 import ./state { State }
 import ./tally
 
-pub data OwnProject { key title: Text, client: Text, year: Int, teammates: List<Text> }
+pub data OwnProject {
+  key handle: Text,
+  title: Text,
+  client: Text,
+  year: Int,
+  teammates: List<Text>,
+  can_ask: Bool,
+  ask: asks.Shown?,
+}
+
 pub data Progress { count: Int, projects: List<OwnProject> }
 
 export query mine(user: User, db: State) -> Progress {
   claim succeeds and result.count == tally.true_count(db, user.id)
   claim succeeds and every shown in result.projects { is_own(db, user.id, shown) }
 
-  projects = access.own_projects(db, user).map(project => OwnProject(db, user.id, project))
-  Progress { count: tally.counted(db, user.id).size, projects }
+  count = tally.counted(db, user.id).size
+  projects = access.own_projects(db, user).map(((id, it)) => OwnProject(db, user.id, count, id, it))
+  Progress { count, projects }
 }
 
-fn OwnProject.new(db: State, own_id: Str, project: Project) -> OwnProject {
+fn OwnProject.new(db: State, own_id: Str, count: Int, id: Str, project: Project) -> OwnProject {
   claim describes(db, project, result)
 
   OwnProject {
+    handle: access.handle_of(id),
     title: project.title,
     client: project.client,
     year: project.year,
-    teammates: project.team.filter(id => id != own_id).map(id => db.name_of(id)),
+    teammates: project.team.filter(it => it != own_id).map(it => db.name_of(it)),
+    can_ask: asks.is_offered(db, own_id, count, id, project),
+    ask: db.asks.get((id, own_id)).map(it => asks.Shown(db, project, it)),
   }
 }
 

@@ -65,6 +65,7 @@ export mutation delete(staff: Staff, edit db: State, id: Text, seen: Seen<Detail
   saved = access.project(db, access.as_coordinator(db, staff), id)
   seen.check_unchanged(Details(saved))
   db.projects.remove(id)
+  _ = db.asks.remove_range(:under(id))
   notices.remove_lapsed(edit db)
 }
 

@@ -4,6 +4,7 @@ import server/http
 import ./account
 import ./account_mail
 import ./admissions
+import ./asks
 import ./board
 import ./concerns
 import ./guests
@@ -30,6 +31,7 @@ pub fn config() -> http.Config {
 pub fn add(edit router: backend.Router) {
   account.add_routes(edit router)
   admissions.add_routes(edit router)
+  asks.add_routes(edit router)
   board.add_routes(edit router)
   concerns.add_routes(edit router)
   guests.add_routes(edit router)

@@ -48,6 +48,12 @@ pub type Citations = List<Text> where 1 <= it.size and Set.of(it).size == it.siz
 
 pub data Vouch { project_ids: Citations, note: Paragraph, given_at: Moment }
 
+// This keeps the name, for when they're no longer on the team or their invitation is deleted.
+pub data AskedMember { id: Text, name: Text }
+
+// `members` has all that were on the team, including any who were spared the mail.
+pub data Ask { members: List<AskedMember>, asked_at: Moment }
+
 pub type ConcernText = Text
   where not it.is_blank() and it.char_count() <= 2_000, "Explain it in up to 2,000 characters."
 

@@ -80,6 +80,28 @@ pub fn are_enough(db: State, guest_id: Str, a: Link, b: Link, c: Link) -> Bool {
 
 fn all_differ(a: Str, b: Str, c: Str) -> Bool { a != b and a != c and b != c }
 
+// ## Asks
+
+pub fn guests_ask_their_teammates(before: State, after: State, caller: Caller, at: Moment) -> Bool {
+  after.asks.all_changes(before.asks, ((project_id, guest_id), _, now) => {
+    ask = now else return true
+    project = before.projects.get(project_id) else return false
+    guest_id == caller.id
+      and before.standing(guest_id) is :guest
+      and project.team.has(guest_id)
+      and tally.counted(before, guest_id).size < 3
+      and ask.asked_at == at
+      and not ask.members.is_empty()
+      and ask.members.map(it => it.id) == project.team.filter(id => before.standing(id) is :member)
+  })
+}
+
+pub fn asks_are_final(before: State, after: State) -> Bool {
+  after.asks.all_changes(before.asks, ((project_id, _), was, now) => {
+    was is none or (now is none and not after.projects.has(project_id))
+  })
+}
+
 // ## Concerns
 
 pub fn concerns_are_personal(before: State, after: State, caller: Caller, reader: Reader) -> Bool {

@@ -5,7 +5,8 @@ import server/private_rows { Private }
 import server/saved_state
 import ./roles
 import ./rows {
-  Admission, Concern, CountedVouch, InvitedAs, Notice, Person, Profile, Project, Vouch,
+  Admission, Ask, AskedMember, Concern, CountedVouch, InvitedAs, Notice, Person, Profile, Project,
+  Vouch,
 }
 
 // Cora is the coordinator, and Gil is a guest. Ann, Bo and Cy are members who worked with Gil on
@@ -122,6 +123,59 @@ test "a member vouches for a guest, by citing projects that they shared" {
   expect not is_allowed("cora", db => put_vouch(edit db, "gil", "cora", ["atlas"]))
   expect not is_allowed("gil", db => put_vouch(edit db, "gil", "gil", ["atlas"]))
   expect not is_allowed("ann", db => put_vouch(edit db, "bo", "ann", ["atlas"]))
+}
+
+// Gil has two vouches.
+fn gathering() -> State {
+  var db = sample()
+  db.vouches.remove(("gil", "cy"))
+  db
+}
+
+fn put_ask(
+  edit db: State,
+  project_id: Str = "atlas",
+  guest_id: Str = "gil",
+  ids: Str = "ann bo cy",
+  age: Duration = 0s,
+) {
+  members = ids.words().list().map(id => AskedMember { id, name: "Someone" })
+  db.asks.put((project_id, guest_id), Ask { members, asked_at: Moment.epoch() - age })
+}
+
+test "only a guest asks, in their own name" {
+  (caller, asker) = (each("cora", "ann", "gil"), each("ann", "gil"))
+  expect is_allowed(caller, gathering(), db => put_ask(edit db, guest_id: asker))
+    == (caller == "gil" and asker == "gil")
+}
+
+test "an ask is dated now, from a guest with fewer than three, about a project of theirs" {
+  expect not is_allowed("gil", gathering(), db => put_ask(edit db, age: 1s))
+  expect not is_allowed("gil", db => put_ask(edit db))
+  expect not is_allowed("gil", gathering(), db => put_ask(edit db, "dune", ids: "ann"))
+  expect not is_allowed("gil", gathering(), db => put_ask(edit db, "none", ids: "ann"))
+}
+
+test "an ask is of just the members on the team, and there has to be one" {
+  var before = gathering()
+  mark_as_left(edit before, "cy")
+  ids = each("ann bo", "ann", "ann bo cy", "ann bo gil", "ann bo cora")
+  expect is_allowed("gil", before, db => put_ask(edit db, ids: ids)) == (ids == "ann bo")
+  put_project(edit before, "atlas", ["cy", "gil"])
+  expect not is_allowed("gil", before, db => put_ask(edit db, ids: ""))
+}
+
+test "an ask is never changed, and only goes with its project" {
+  var before = gathering()
+  put_ask(edit before, age: 1h)
+  expect not is_allowed("gil", before, db => put_ask(edit db))
+  is_deleted = each(false, true)
+  is_saved = is_allowed("cora", before, db => {
+    db.asks.remove(("atlas", "gil"))
+    if is_deleted { db.projects.remove("atlas") }
+  })
+
+  expect is_saved == is_deleted
 }
 
 test "only its author raises or withdraws a concern" {

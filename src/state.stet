@@ -4,7 +4,7 @@ import server/private_rows { Private }
 import server/saved_state
 import server/store
 import ./roles
-import ./rows { Admission, Concern, Notice, Person, Project, Vouch }
+import ./rows { Admission, Ask, Concern, Notice, Person, Project, Vouch }
 import ./rules
 
 pub type State {
@@ -18,6 +18,8 @@ pub type State {
 
   // The notices that stand, by guest.
   pub notices: store.Table<Text, Notice, store.InMemory, NoticeIndexes> = store.Table(),
+
+  pub asks: store.Table<(Text, Text), Ask> = store.Table(),  // by project and guest
 }
 
 pub State is store.Tables
@@ -68,7 +70,7 @@ pub State is saved_state.Stored {
   // has the prover show that no mutation ever breaks that rule.
   fn rules(before: State, after: State, edit tx: saved_state.Tx) {
     // A new table won't compile until it's listed here, as a reminder to give it a rule.
-    State { people: _, projects: _, vouches: _, admissions: _, concerns: _, notices: _ } = after
+    State { people: _, projects: _, vouches: _, admissions: _, concerns: _, notices: _, asks: _ } = after
     caller = rules.Caller { id: tx.user_id, is_coordinator: tx.role >= roles.coordinator }
 
     kept_roll = tx.keeps_rule(
@@ -102,6 +104,18 @@ pub State is saved_state.Stored {
       rules.vouches_cite_shared_work(before, after),
     )
     proved require kept_citations
+
+    kept_fair_asks = tx.keeps_rule(
+      "a guest with fewer than three asks the members of a project that they worked on",
+      rules.guests_ask_their_teammates(before, after, caller, tx.now),
+    )
+    proved require kept_fair_asks
+
+    kept_asks = tx.keeps_rule(
+      "an ask is never changed, and only goes with its project",
+      rules.asks_are_final(before, after),
+    )
+    proved require kept_asks
 
     kept_own_concerns = tx.keeps_rule(
       "only its author raises or withdraws a concern",
