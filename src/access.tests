@@ -186,5 +186,22 @@ test "a guest can't tell who vouched for them, on which project, or what was sai
   })
 }
 
+// Gil only shares Dune with Di, so in one world nobody is left to mail about it.
+test "a guest can't tell by asking whether a member has cited the project" {
+  set_time_limit(5m)
+  two_worlds.run(play, worlds => {
+    (our, di) = (studio(), founder("Di"))
+    dune = project_of("Dune", [di.id, our.gil.id])
+    _ = worlds.secretly_either(
+      owner: our.cy.client,
+      outsiders: [our.gil.client, anonymous()],
+      () => our.ann.client.post_call(vouching(our.gil, [our.atlas])),
+      () => di.client.post_call(vouching(our.gil, [dune])),
+    )
+    for title in ["Atlas", "Dune"] { our.gil.ask(title) }
+    _ = our.gil.client.post_call(admitting(our.gil))
+  })
+}
+
 // For tests that read a State without starting a server.
 pub fn some_member() -> Member { Member { id: "reader", is_coordinator: false } }

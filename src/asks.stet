@@ -1,10 +1,11 @@
 // A guest asks the members who worked on one of their projects for a vouch.
 //
 // A guest must never learn who vouched. So nothing here looks at who has cited the project, and a
-// member who has is asked like any other.
+// member who has is asked like any other. Only their mail is left out, by ask_mail.stet.
 import calls
 import server/backend { Tx, User }
 import ./access
+import ./ask_mail
 import ./matching { needed }
 import ./rows { Ask, AskedMember, Project }
 import ./state { State }
@@ -27,6 +28,7 @@ export mutation ask(user: User, edit db: State, edit tx: Tx, handle: Text) {
     fail calls.invalid("There's no member to ask about {project.title}.")
   }
 
+  ask_mail.add(db, edit tx, user.id, project_id, members)
   db.asks.insert((project_id, user.id), Ask { members, asked_at: tx.now })
 }
 

@@ -1,7 +1,7 @@
 import calls { Edit }
 import tasks
-import server/scenarios { TestClient, anonymous, kill, start, stored_rows }
-import ./helpers { Actor, crew, delete_project, project_of, set_team }
+import server/scenarios { TestClient, anonymous, checkpoint, kill, start, stored_rows }
+import ./helpers { Actor, crew, delete_project, project_of, readers, set_team }
 import ./main { play }
 import ./progress
 import ./projects { Details }
@@ -36,21 +36,22 @@ test "each guest can ask once about each project that has a member" {
   })
 }
 
-test "of two asks at the same moment, just one is saved" {
+test "of two asks at the same moment, just one is saved and mailed" {
   play(() => {
-    our = crew()
+    (our, since) = (crew(), checkpoint())
     call = Server.asks.ask(our.gil.own_project("Ferry").handle)
     simulate(only: [], () => {
       replies = tasks.map_index(2, _ => our.gil.client.post_call(call))
       expect replies.count(it => it.status() == 200) == 1
       expect replies.count(it => it.contains("You've already asked about Ferry.")) == 1
+      expect readers(since) == ["ann", "bo"]
     })
   })
 }
 
 test "an ask outlasts changes to the title and the team, and doesn't take in newcomers" {
   play(() => {
-    our = crew()
+    (our, since) = (crew(), checkpoint())
     handle = our.gil.own_project("Ferry").handle
     our.gil.ask("Ferry")
     saved = our.cora.send(Server.projects.one(our.ferry)).details
@@ -60,6 +61,7 @@ test "an ask outlasts changes to the title and the team, and doesn't take in new
     set_team(our.ferry, renamed.team)
     expect offered(our.gil) == ["Atlas"] and asked(our.gil, "Ferry signs") == ["Ann", "Bo"]
     expect refusal(our.gil.client, handle) == "You've already asked about Ferry signs."
+    expect readers(since) == ["ann", "bo"]
   })
 }
 
@@ -95,7 +97,7 @@ test "the names follow the team's order, and keep those who have left it" {
 
 test "only a guest can ask, about a project of their own that has a member" {
   play(() => {
-    our = crew()
+    (our, since) = (crew(), checkpoint())
     (ferry, zine) = (our.gil.own_project("Ferry").handle, our.gil.own_project("Zine").handle)
     for handle in [our.hana.own_project("Solo").handle, "", our.ferry] {
       expect refusal(our.gil.client, handle) == "That isn't one of your projects."
@@ -104,7 +106,7 @@ test "only a guest can ask, about a project of their own that has a member" {
     expect refusal(our.gil.client, zine) == "There's no member to ask about Zine."
     expect refusal(our.ann.client, ferry) == "Only a guest can ask for a vouch."
     expect anonymous().post_call(Server.asks.ask(ferry)).status() == 401
-    expect stored_rows("asks").is_empty()
+    expect stored_rows("asks").is_empty() and readers(since).is_empty()
   })
 }
 

@@ -69,10 +69,11 @@ pub fn mail_to(name: Str, since: Checkpoint) -> Text {
   copy last_as_reply(since.outgoing_calls(to_them)).body
 }
 
-// Who has been mailed, by name, once for each mail.
-pub fn readers(since: Checkpoint) -> List<Text> {
+// Who has been mailed, by name, once for each mail whose subject has that text.
+pub fn readers(since: Checkpoint, about: Str = "") -> List<Text> {
   wait(30s)
-  since.outgoing_calls("MAIL").map(it => Text(it.text["MAIL ".size..].cut('@').0)).sorted()
+  mails = since.outgoing_calls("MAIL").filter(it => it.header("subject").contains(about))
+  mails.map(it => Text(it.text["MAIL ".size..].cut('@').0)).sorted()
 }
 
 // The relay says that there's no such mailbox, and takes everyone else's mail.

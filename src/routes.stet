@@ -4,6 +4,7 @@ import server/http
 import ./account
 import ./account_mail
 import ./admissions
+import ./ask_mail
 import ./asks
 import ./board
 import ./concerns
@@ -45,6 +46,7 @@ pub fn add(edit router: backend.Router) {
   vouches.add_routes(edit router)
   backend.add_sign_out(edit router, database)
   router.background(() => account_mail.send_links(database))
+  router.background(() => ask_mail.send_all())
   router.background(() => notice_mail.send_all())
   router.background(() => notices.mark_ends())
   router.background(() => welcome_mail.send_all())
