@@ -1,8 +1,11 @@
 import test_tabs { css }
-import server/scenarios { becomes_true, checkpoint, day, move_clock, wait }
+import server/scenarios { becomes_true, checkpoint, day, kill, move_clock, start, wait }
 import ./concerns
-import ./helpers { admitting, collective, guest, mail_to, project_of, studio }
+import ./helpers {
+  admitting, collective, crew, guest, mail_to, project_of, readers, sign_in_by_form, studio,
+}
 import ./main { play }
+import ./projects { Details }
 
 with scenarios, test_tabs
 
@@ -61,5 +64,90 @@ test "a guest's screen is the same all through a notice, and their only mail is 
     our.cora.send(admitting(our.gil))
     expect mail_to("Gil", since).starts_with("You're now a member")
     expect since.outgoing_calls("MAIL gil@example.com").size == 1
+  })
+}
+
+test "a guest asks from their page, and a member follows the link and vouches" {
+  play(() => {
+    (our, since) = (crew(), checkpoint())
+    tab = our.gil.open_tab("/")
+    expect tab.texts(css(".list strong")) == ["Zine", "Atlas", "Ferry"]
+    expect tab.texts(css(".asking")) == ["Ask for a vouch", "Ask for a vouch"]
+    expect not tab.is_visible("Ask for a vouch on Zine")
+    tab.click("Ask for a vouch on Ferry")
+    rows: List<Text> = ["Ask for a vouch", "You asked Ann and Bo on Mar 1, 2027."]
+    expect tab.texts(css(".asking")) == rows and readers(since) == ["ann", "bo"]
+    wait(day * 2)
+    kill()
+    start([])
+    tab.reload()
+    expect tab.texts(css(".asking")) == rows and tab.is_visible("You have 0 of 3 vouches")
+
+    link = mail_to("Ann", since).lines()[4]
+    anns = our.ann.open_tab(link["https://app.example".size..])
+    anns.click(css("fieldset input"))
+    anns.click("Vouch")
+    expect becomes_true(20s, () => tab.is_visible("You have 1 of 3 vouches"))
+    expect tab.texts(css(".asking")) == rows
+  })
+}
+
+test "the buttons go at 3 of 3, when an out-of-date one is refused, and come back at 2" {
+  play(() => {
+    our = crew()
+    our.gil.ask("Ferry")
+    tab = our.gil.open_tab("/")
+    tab.set_network(:offline)
+    our.give_three_vouches()
+    tab.click("Ask for a vouch on Atlas")
+    tab.set_network(:ok)
+    expect becomes_true(20s, () => tab.has_text(css("body"), "You already have all three vouches."))
+    expect becomes_true(30s, () => tab.is_visible("You have 3 of 3 vouches"))
+    expect tab.texts(css(".asking")) == ["You asked Ann and Bo on Mar 1, 2027."]
+    our.amara.withdraw_vouch(our.gil)
+    expect becomes_true(5s, () => tab.is_visible("Ask for a vouch on Atlas"))
+  })
+}
+
+test "an ask whose reply is lost is saved once, and isn't shown as refused" {
+  play(() => {
+    (our, since) = (crew(), checkpoint())
+    tab = our.gil.open_tab("/")
+    tab.set_network(:lost_reply(1))
+    tab.click("Ask for a vouch on Atlas")
+    expect readers(since) == ["cora", "dev"] and not tab.has_text(css("body"), "already asked")
+    expect tab.is_visible("You asked Cora and Dev on Mar 1, 2027.")
+  })
+}
+
+test "an ask's date is in the reader's own time" {
+  play(() => {
+    crew().gil.ask("Ferry")
+    tab = test_tabs.open_blank_tab()
+    tab.set_time_zone("Pacific/Honolulu")
+    tab.visit("/")
+    sign_in_by_form(tab, "Gil", "a-password")
+    expect tab.is_visible("You asked Ann and Bo on Feb 28, 2027.")
+  })
+}
+
+test "a project's row fits a phone, before and after an ask, with the longest names" {
+  play(() => {
+    (our, long) = (crew(), "W".repeat(80))
+    our.ann.rename(long)
+    team: List<Text> = [our.ann.id, our.bo.id, our.gil.id]
+    _ = our.cora.send(Server.projects.record(Details {
+      title: long,
+      client: long,
+      year: 2027,
+      team,
+    }))
+
+    tab = our.gil.open_tab("/")
+    tab.resize(320, 800)
+    expect not tab.overflows_horizontally(css("html, .own-project, .own-project > *"))
+    tab.click("Ask for a vouch on {long}")
+    expect tab.is_visible("You asked {long} and Bo on Mar 1, 2027.")
+    expect not tab.overflows_horizontally(css("html, .own-project, .own-project > *"))
   })
 }

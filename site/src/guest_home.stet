@@ -1,5 +1,6 @@
 // What a guest sees: how many vouches they have, and the work that they've done.
 import locale
+import ../../src/asks
 import ../../src/progress { OwnProject, Progress }
 import ./marks { Marks }
 import ./parts { byline }
@@ -34,13 +35,27 @@ table next_step(count: Int) -> Str {
   else => "That's all the vouches you need. The decision is now with the collective."
 }
 
+// The row takes the focus when its button goes.
 view ProjectRow(project: OwnProject) {
-  <li>
+  <li class="own-project" tabindex="-1">
     <div>
       <strong>{project.title}</strong>
       if not project.teammates.is_empty() { <small>"With {locale.list(project.teammates)}"</small> }
     </div>
     <span class="muted">{byline([project.client, "{project.year}"])}</span>
+    if project.ask is some(ask) {
+      <p class="asking">"You asked {locale.list(ask.names)} on {locale.moment_date(ask.asked_at)}."</p>
+    } else if project.can_ask {
+      <p class="asking">
+        <button
+          class="small"
+          aria-label="Ask for a vouch on {project.title}"
+          on.click={await Server.asks.ask(project.handle)}
+        >
+          "Ask for a vouch"
+        </button>
+      </p>
+    }
   </li>
 }
 
