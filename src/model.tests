@@ -3,19 +3,21 @@
 import calls { Seen }
 import random
 import test_tabs
-import server/scenarios { TestClient, kill, move_clock, start, wait }
+import server/scenarios { TestClient, checkpoint, kill, move_clock, start, wait }
+import ./access
 import ./account
 import ./admissions { Stage }
+import ./asks
 import ./board { OwnPart }
 import ./concerns
 import ./guests { Case }
 import ./helpers {
-  Actor, admitting, coordinator, founder, guest, hints_on, notice_of, project_of, set_team,
+  Actor, admitting, coordinator, founder, guest, hints_on, notice_of, project_of, readers, set_team,
   signed_in, working_coordinator,
 }
 import ./main { play }
 import ./notices
-import ./progress
+import ./progress { Progress }
 import ./roll
 import ./vouches
 
@@ -38,7 +40,8 @@ data Model {
   worked: List<Pair> = [],
   cited: List<(Text, Pair)> = [],  // with the guest that each is for
   worries: List<Worry> = [],
-  days_left: Map<Text, Int> = Map(),  // of each notice that stands
+  days_left: Map<Text, Int> = Map(),             // of each notice that stands
+  asked: Map<(Text, Text), List<Text>> = Map(),  // by guest and title
 }
 
 fn Model.is_member(self, name: Str) -> Bool { @joined.has(name) and not @away.has(name) }
@@ -54,6 +57,23 @@ fn Model.cited_for(self, name: Str) -> List<Pair> {
 
 fn Model.sound(self, name: Str) -> List<Pair> {
   @cited_for(name).filter(it => @citable(name).has(it))
+}
+
+fn Model.team(self, title: Str) -> List<Text> {
+  @worked.filter(it => it.title == title).map(it => it.member)
+}
+
+fn Model.can_ask(self, name: Str, title: Str) -> Bool {
+  @is_guest(name)
+    and count_of(@sound(name)) < 3
+    and @citable(name).any(it => it.title == title)
+    and not @asked.has((name, title))
+}
+
+// Those who were asked, with today's team first.
+fn Model.asked_names(self, name: Str, title: Str) -> List<Text> {
+  team = @team(title)
+  (@asked.get((name, title)) else []).sorted_by(it => team.find(it) else team.size)
 }
 
 fn Model.stage(self, name: Str) -> Stage {
@@ -215,6 +235,16 @@ fn Trial.vouch(edit self, member: Str, name: Str, chosen: List<Text>) {
   for pair in pairs { @model.cited.push((name, pair)) }
 }
 
+fn Trial.ask(edit self, name: Str, title: Str) {
+  (call, since) = (Server.asks.ask(access.handle_of(@project_id(title))), checkpoint())
+  status = @actor(name).client.post_call(call).status()
+  expect status < 500 and (status == 200) == @model.can_ask(name, title)
+  members = if status == 200 { @model.team(title).filter(it => @model.is_member(it)) } else { [] }
+  mailed = members.filter(member => not @model.cited_for(name).has(Pair { member, title }))
+  expect readers(since, about: title) == mailed.map(it => it.lower_ascii()).sorted()
+  if status == 200 { @model.asked[(name, title)] = members }
+}
+
 fn Trial.raise(edit self, author: Str, about: Str) {
   is_allowed = @model.is_member(author)
     and @model.is_guest(about)
@@ -290,7 +320,7 @@ fn pick_team(edit rng: random.Rng) -> List<Text> {
 fn Trial.take_any_step(edit self, edit rng: random.Rng) {
   (caller, name) = (pick(edit rng, everyone), pick(edit rng, invited))
   (title, other_title) = (pick(edit rng, titles), pick(edit rng, titles))
-  match rng.below(34) {
+  match rng.below(37) {
     0 => @staff_project(title, pick_team(edit rng))
     1 | 2 => @leave_or_return(Text(@model.away.first() else caller))
     3 | 4 => @raise(caller, name)
@@ -307,6 +337,8 @@ fn Trial.take_any_step(edit self, edit rng: random.Rng) {
     13..=17 => @give_notice(name, pick(edit rng, [3, 4]))
     18 => @cancel_notice(name)
     19..=22 => @pass_days(pick(edit rng, [1, 3]))
+    23 => @ask(caller, title)
+    24 | 25 => @ask(name, title)
     else => @vouch(caller, name, titles.filter(it => it == title or it == other_title))
   }
 
@@ -322,7 +354,7 @@ fn Trial.compare(self, reader_name: Str) {
     case = @cora.send(Server.guests.case_for(@actor(name).id))
     expect (case is not none) == @model.is_guest(name)
     if case is some(shown) {
-      expect @actor(name).send(Server.progress.mine()).count == count_of(@model.sound(name))
+      @model.compare_progress(name, @actor(name).send(Server.progress.mine()))
       @model.compare_case(name, shown)
     }
   }
@@ -338,6 +370,14 @@ fn Trial.compare(self, reader_name: Str) {
     expect card.own_part == @model.own_part(reader_name, name)
     expect card.has_own_concern
       == @model.worries.any(it => it.about == name and it.author == reader_name)
+  }
+}
+
+fn Model.compare_progress(self, name: Str, shown: Progress) {
+  expect shown.count == count_of(@sound(name))
+  for project in shown.projects {
+    expect project.can_ask == @can_ask(name, project.title)
+    expect (project.ask?.names else []) == @asked_names(name, project.title)
   }
 }
 
