@@ -73,6 +73,15 @@ pub fn handle_of(project_id: Str) -> Text { codec.hex(sha256.sha256(project_id))
 // The project that a guest asks about, with its id. Someone else's is refused as if it didn't
 // exist.
 pub fn guests_project(db: State, user: User, handle: Str) -> (Text, Project) {
+  claim succeeds
+    == (db.standing(user.id) is :guest
+      and any id: Text { db.is_on_team(user.id, id) and handle_of(id) == handle })
+  claim if succeeds {
+    handle_of(result.0) == handle
+      and db.projects.row(result.0) == result.1
+      and result.1.team.has(user.id)
+  }
+
   if db.standing(user.id) is not :guest {
     fail calls.forbidden("Only a guest can ask for a vouch.")
   }

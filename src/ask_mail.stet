@@ -38,6 +38,16 @@ fn send(job: jobs.Job<Letter>) {
 
 // Returns none if the letter is no longer to be sent.
 pub fn message_for(db: State, letter: Letter) -> Message? {
+  claim (result is not none)
+    == (db.standing(letter.reader_id) is :member
+      and db.is_on_team(letter.reader_id, letter.project_id)
+      and db.standing(letter.guest_id) is :guest
+      and db.vouches.row((letter.guest_id, letter.reader_id))?.project_ids.has(letter.project_id)
+        != true)
+  claim if result is some(message) {
+    message.reader_id == letter.reader_id and message.guest_id == letter.guest_id
+  }
+
   if not is_wanted(db, letter) { return none }
   Letter { reader_id, guest_id, project_id } = letter
   (guest, title) = (one_line(db.name_of(guest_id)), one_line(db.title_of(project_id)))

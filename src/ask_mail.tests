@@ -6,8 +6,6 @@ import ./helpers {
   set_team,
 }
 import ./main { play }
-import ./notices
-import ./projects { Details }
 import ./roll
 
 with scenarios

@@ -8,10 +8,43 @@ import ./access
 import ./ask_mail
 import ./matching { needed }
 import ./rows { Ask, AskedMember, Project }
+import ./rules
 import ./state { State }
 import ./tally
 
 export mutation ask(user: User, edit db: State, edit tx: Tx, handle: Text) {
+  claim succeeds == (decide(old db, user, handle, old tx.now) returns _)
+  claim if decide(old db, user, handle, old tx.now) returns decided {
+    db.asks.row((decided.0, user.id)) == decided.1
+  }
+
+  claim every id: Text { tally.has_three(db, id) == tally.has_three(old db, id) }
+  claim every id: Text { tally.true_count(db, id) == tally.true_count(old db, id) }
+
+  (project_id, made) = decide(db, user, handle, tx.now)
+  ask_mail.add(db, edit tx, user.id, project_id, made.members)
+  db.asks.insert((project_id, user.id), made)
+  prove every id: Text { tally.true_count(db, id) == tally.true_count(old db, id) } by {
+    matching.same_links_same_most(
+      link => rules.stands(db, id, link),
+      link => rules.stands(old db, id, link),
+    )
+  }
+}
+
+// Returns the project's id and the ask to save, or says why there can't be one.
+pub fn decide(db: State, user: User, handle: Str, now: Moment) -> (Text, Ask) {
+  claim succeeds
+    == (access.guests_project(db, user, handle) returns found and may_ask(db, user.id, found.0))
+  claim if succeeds { access.handle_of(result.0) == handle }
+  claim if succeeds {
+    db.projects.row(result.0) is some(chosen)
+      and result.1.members
+        == chosen.team
+          .filter(id => db.standing(id) is :member)
+          .map(id => AskedMember { id, name: db.name_of(id) })
+  }
+
   (project_id, project) = access.guests_project(db, user, handle)
   if db.asks.has((project_id, user.id)) {
     fail calls.invalid("You've already asked about {project.title}.")
@@ -21,15 +54,14 @@ export mutation ask(user: User, edit db: State, edit tx: Tx, handle: Text) {
     fail calls.invalid("You already have all three vouches.")
   }
 
-  members = project.team
-    .filter(id => db.standing(id) is :member)
-    .map(id => AskedMember { id, name: db.name_of(id) })
-  if members.is_empty() {
+  ids = project.team.filter(id => db.standing(id) is :member)
+  if ids.is_empty() {
     fail calls.invalid("There's no member to ask about {project.title}.")
   }
 
-  ask_mail.add(db, edit tx, user.id, project_id, members)
-  db.asks.insert((project_id, user.id), Ask { members, asked_at: tx.now })
+  prove db.standing(ids[0]) is :member and db.is_on_team(ids[0], project_id)
+  members = ids.map(id => AskedMember { id, name: db.name_of(id) })
+  (project_id, Ask { members, asked_at: now })
 }
 
 // Whether someone who has `count` vouches is offered the button on this project of theirs.
@@ -45,8 +77,27 @@ pub data Shown { names: List<Text>, asked_at: Moment }
 
 // The names are in the team's order, and then come those who have since been taken off it.
 pub fn Shown.new(db: State, project: Project, saved: Ask) -> Shown {
+  claim tells_of(db, saved, result)
+
   (asked, team) = (Set.of(saved.members.map(it => it.id)), Set.of(project.team))
   teammates = project.team.filter(id => asked.has(id)).map(id => db.name_of(id))
   others = saved.members.filter(it => not team.has(it.id)).map(it => it.name)
   Shown { names: teammates + others, asked_at: saved.asked_at }
+}
+
+// ## What the claims mean
+
+pub spec fn may_ask(db: State, guest_id: Str, project_id: Str) -> Bool {
+  db.standing(guest_id) is :guest
+    and tally.true_count(db, guest_id) < 3
+    and db.is_on_team(guest_id, project_id)
+    and db.asks.row((project_id, guest_id)) is none
+    and any id: Text { db.standing(id) is :member and db.is_on_team(id, project_id) }
+}
+
+// Whether this has the ask's own date, and names only those who were asked.
+pub spec fn tells_of(db: State, saved: Ask, shown: Shown) -> Bool {
+  shown.asked_at == saved.asked_at and every name in shown.names {
+    any member in saved.members { name == member.name or name == db.name_of(member.id) }
+  }
 }

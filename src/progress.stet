@@ -29,7 +29,9 @@ export query mine(user: User, db: State) -> Progress {
 }
 
 fn OwnProject.new(db: State, own_id: Str, count: Int, id: Str, project: Project) -> OwnProject {
-  claim describes(db, project, result)
+  proved require count == tally.true_count(db, own_id)
+  proved require db.projects.row(id) == project and project.team.has(own_id)
+  claim describes(db, project, result) and describes_asking(db, own_id, id, result)
 
   OwnProject {
     handle: access.handle_of(id),
@@ -49,6 +51,7 @@ spec fn is_own(db: State, person_id: Str, shown: OwnProject) -> Bool {
     db.projects.row(id) is some(project)
       and project.team.has(person_id)
       and describes(db, project, shown)
+      and describes_asking(db, person_id, id, shown)
   }
 }
 
@@ -59,5 +62,18 @@ spec fn describes(db: State, project: Project, shown: OwnProject) -> Bool {
   (project.title, project.client, project.year) == (shown.title, shown.client, shown.year)
     and every name in shown.teammates {
       any id in project.team { name == db.name_of(id) }
+    }
+}
+
+// Whether this offers an ask just when one is allowed, and shows this person's own if they made
+// one.
+spec fn describes_asking(db: State, person_id: Str, project_id: Str, shown: OwnProject) -> Bool {
+  opaque
+
+  shown.handle == access.handle_of(project_id)
+    and shown.can_ask == asks.may_ask(db, person_id, project_id)
+    and match db.asks.row((project_id, person_id)) {
+      some(saved) => shown.ask is some(ask) and asks.tells_of(db, saved, ask)
+      none => shown.ask is none
     }
 }

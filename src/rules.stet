@@ -241,6 +241,16 @@ pub spec fn deserves_notice(db: State, id: Str) -> Bool {
   db.standing(id) is :guest and tally.has_three(db, id)
 }
 
+// The change that saves an ask saves no other, and touches no other table. So no count moves.
+pub spec fn asking_does_nothing_else(before: State, after: State) -> Bool {
+  every key: (Text, Text) {
+    if before.asks.row(key) is none and after.asks.row(key) is not none {
+      after.asks.differs_only_at(before.asks, key)
+        and identical(after, State { ..before, asks: after.asks })
+    }
+  }
+}
+
 // Whatever role someone had, the change that brings them back makes it the ordinary one.
 pub spec fn nobody_returns_in_charge(before: State, after: State, given: [NewRole]) -> Bool {
   every id: Text {

@@ -5,6 +5,7 @@ import error
 import server/backend { Tx, User }
 import ./account
 import ./admissions
+import ./asks
 import ./board
 import ./concerns
 import ./guests
@@ -14,6 +15,7 @@ import ./progress
 import ./rules
 import ./state { State }
 import ./rows
+import ./tally
 import ./vouches
 
 // The exports that show notices, or show or change concerns, give a guest the same answer, whatever
@@ -109,6 +111,42 @@ pub fn progress_hides_who_vouched(edit db: State, user: User, other: State) -> B
   before = progress.mine(user, db) catch _ { return false }
   db.vouches = copy other.vouches
   after = progress.mine(user, db) catch _ { return false }
-  prove before.projects == after.projects
+  prove if before.count == after.count { before.projects == after.projects }
   before.count != after.count or before == after
+}
+
+// An ask is refused in the same words, or saved with the same names, whatever the concerns and the
+// notices, and for any two sets of vouches that come to the same count.
+pub fn asking_tells_nothing(
+  edit db: State,
+  user: User,
+  handle: Text,
+  now: Moment,
+  other: State,
+) -> Bool fails nothing {
+  claim result
+
+  spec earlier = db
+  (count, before) = (tally.counted(db, user.id).size, answer_to_ask(db, user, handle, now))
+  db.concerns = copy other.concerns
+  db.notices = copy other.notices
+  db.vouches = copy other.vouches
+  if tally.counted(db, user.id).size != count { return true }
+  after = answer_to_ask(db, user, handle, now)
+  if before is :accepted(project_id, _) and db.projects.get(project_id) is some(project) {
+    proof filter_same(
+      project.team,
+      id => earlier.standing(id) is :member,
+      id => db.standing(id) is :member,
+    )
+  }
+
+  before == after
+}
+
+type Answer = accepted(project_id: Text, ask: rows.Ask) | refused(CallError)
+
+fn answer_to_ask(db: State, user: User, handle: Str, now: Moment) -> Answer {
+  (project_id, ask) = asks.decide(db, user, handle, now) catch refusal { return :refused(refusal) }
+  :accepted(project_id, ask)
 }

@@ -70,7 +70,8 @@ pub State is saved_state.Stored {
   // has the prover show that no mutation ever breaks that rule.
   fn rules(before: State, after: State, edit tx: saved_state.Tx) {
     // A new table won't compile until it's listed here, as a reminder to give it a rule.
-    State { people: _, projects: _, vouches: _, admissions: _, concerns: _, notices: _, asks: _ } = after
+    State { people: _, projects: _, vouches: _, admissions: _, concerns: _, notices: _, asks: _ } =
+      after
     caller = rules.Caller { id: tx.user_id, is_coordinator: tx.role >= roles.coordinator }
 
     kept_roll = tx.keeps_rule(
@@ -196,6 +197,7 @@ pub State is saved_state.Stored {
       proved require rules.nobody_is_rushed_in(before, after, tx.now)
       proved require rules.no_notice_is_lost(before, after)
       proved require if rules.notices_are_deserved(before) { rules.notices_are_deserved(after) }
+      proved require rules.asking_does_nothing_else(before, after)
       proved require rules.nobody_returns_in_charge(before, after, tx.members.new_roles())
       proved require rules.nobody_is_buried(before, after, caller)
       proved require rules.concerns_only_go_by_withdrawal(before, after)

@@ -44,7 +44,9 @@ view ProjectRow(project: OwnProject) {
     </div>
     <span class="muted">{byline([project.client, "{project.year}"])}</span>
     if project.ask is some(ask) {
-      <p class="asking">"You asked {locale.list(ask.names)} on {locale.moment_date(ask.asked_at)}."</p>
+      <p class="asking">
+        "You asked {locale.list(ask.names)} on {locale.moment_date(ask.asked_at)}."
+      </p>
     } else if project.can_ask {
       <p class="asking">
         <button
