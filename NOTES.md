@@ -6,7 +6,7 @@
 ## Rules that always hold
 Who may see and do what:
 - A **visitor** can only sign in or reset a password. Everyone comes in by invitation.
-- A **guest** sees how many of the three vouches they have, and their own projects and teammates. They don't see who vouched. Nothing that they're shown or sent depends on a notice or a concern, until they're admitted.
+- A **guest** sees how many of the three vouches they have, their own projects and teammates, and whom they've asked for a vouch. They don't see who vouched. Nothing that they're shown or sent depends on a notice or a concern, until they're admitted.
 - A **member** sees every person, project, vouch, notice and open concern. They vouch and raise concerns.
 - A **coordinator** is a member who also invites people, records projects, gives notice, admits guests and marks who has left. Only coordinators see email addresses.
 - **Someone who has left** can't sign in.
@@ -64,7 +64,7 @@ People and projects:
 - A member has one vouch for each guest. It may cite several projects, and the app picks the one that helps most.
 - A citation counts only while its author is still a member, and both people are on that project's team. If a team is corrected, a project is deleted or the author leaves, the count can drop. An admission that has been made stands.
 - While a guest has fewer than three, each project that they haven't asked about has "Ask for a vouch", if a member is on its team. That includes coordinators, and founders who haven't yet accepted. An ask about any other project is refused.
-- An ask is of the members who are on the team at that moment. Each gets one email, which names the guest and the project and links to the guest's screen, unless they've cited that project for the guest by the time that it would be sent.
+- An ask is of the members who are on the team at that moment. Each gets one email, which names the guest and the project and links to the guest's screen, unless they've already cited that project for the guest, or do so while the mail is waiting.
 - The project's row then says who was asked, and the date in the reader's own time, even at 3 of 3. The names are in the order of its teammates. Anyone who has since been taken off the team comes last, under the name that they had when asked. The row fits a phone's screen.
 - Mail about an ask stops if its reader has left or been taken off the team, if the guest has left or been admitted, or if the project has been deleted. It still goes out if that was undone between two tries, if the guest has reached three, or if the guest has been taken off the team.
 - While a guest has fewer than three, "Who could add the next vouch" lists the members who could, and what they'd cite. If there are none but the work so far could give three, it says that no single vouch would help yet. Otherwise that heading is left out.
