@@ -124,6 +124,7 @@ test "mail to an address that's refused is tried for 30 days and no longer" {
     set_peer("smtp", :ok)
     wait(day)
     expect readers(since).has("dev") == is_in_time
+    expect since.was_logged("tried for 30 days") != is_in_time
   })
 }
 
