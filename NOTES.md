@@ -1,7 +1,7 @@
 # Notes
 
 ## Open questions
-- **Is it right that a guest is told that they asked someone who had already cited the project?** The ticket says not to bother such a member, to name who was asked, and to have no button if there's nobody to ask. Together those would tell a guest who vouched, which they must never see. So that member gets no mail, but is still named and still counts as someone to ask. If everyone on a project has cited it, the guest can ask, and no mail is sent.
+None.
 
 ## Rules that always hold
 Who may see and do what:
@@ -65,6 +65,7 @@ People and projects:
 - A citation counts only while its author is still a member, and both people are on that project's team. If a team is corrected, a project is deleted or the author leaves, the count can drop. An admission that has been made stands.
 - While a guest has fewer than three, each project that they haven't asked about has "Ask for a vouch", if a member is on its team. That includes coordinators, and founders who haven't yet accepted. An ask about any other project is refused.
 - An ask is of the members who are on the team at that moment. Each gets one email, which names the guest and the project and links to the guest's screen, unless they've already cited that project for the guest, or do so while the mail is waiting.
+- A member who has cited the project is still named as asked, and still counts as someone to ask. So if everyone on a project has cited it, the guest can ask, and no mail is sent.
 - The project's row then says who was asked, and the date in the reader's own time, even at 3 of 3. The names are in the order of its teammates. Anyone who has since been taken off the team comes last, under the name that they had when asked. The row fits a phone's screen.
 - Mail about an ask stops if its reader has left or been taken off the team, if the guest has left or been admitted, or if the project has been deleted. It still goes out if that was undone between two tries, if the guest has reached three, or if the guest has been taken off the team.
 - While a guest has fewer than three, "Who could add the next vouch" lists the members who could, and what they'd cite. If there are none but the work so far could give three, it says that no single vouch would help yet. Otherwise that heading is left out.
