@@ -39,6 +39,36 @@ test "a project can't be recorded again with a no-break space or an invisible ch
   })
 }
 
+test "a title is refused if it only differs in accents, the dot on an i, apostrophes or dashes" {
+  play(() => {
+    (cora, birch) = (coordinator(), project_of("Birch", []))
+    saved = cora.send(Server.projects.one(birch)).details
+    twins = [
+      ("Işık", "IŞIK"),
+      ("İzmir signs", "izmir signs"),
+      ("Οδός", "ΟΔΟΣ"),
+      ("Café menu", "CAFE MENU"),
+      ("Ann's site", "Ann’s site"),
+      ("Ferry - signs", "Ferry – signs"),
+    ]
+    for (first, title) in twins {
+      _ = project_of(first, [])
+      refusal = "There's already a project called {first}."
+      expect project_of(title, []) fails e and e.message == refusal
+      renaming = Server.projects.correct(birch, Edit.of(saved, Details { ..saved, title }))
+      expect cora.send(renaming) fails e and e.message == refusal
+    }
+  })
+}
+
+test "other marks and punctuation tell titles apart" {
+  play(() => {
+    titles = ["C++ guide", "C# guide", "Map 1.5", "Map 15", "かき", "かぎ", "कल", "काल"]
+    for title in titles { _ = project_of(title, []) }
+    expect coordinator().send(Server.projects.list()).size == 8
+  })
+}
+
 test "a project that has changed can't be corrected or deleted from a screen that's behind" {
   play(() => {
     (cora, id) = (coordinator(), project_of("Atlas", []))
