@@ -1,7 +1,7 @@
 # Notes
 
 ## Open questions
-None.
+- **Is the stroke in ø, ł, đ, ħ or ŧ an accent?** Unicode treats those as letters of their own, but the team picker ignores the stroke, and a title that's refused does less harm than a project that counts twice. So "Łódź" and "LODZ" are the same title.
 
 ## Rules that always hold
 Who may see and do what:
@@ -71,7 +71,8 @@ People and projects:
 - While a guest has fewer than three, "Who could add the next vouch" lists the members who could, and what they'd cite. If there are none but the work so far could give three, it says that no single vouch would help yet. Otherwise that heading is left out.
 - When a guest's work so far couldn't give three vouches, "Work still needed" comes next. It tells members how many it could give, how many more projects they need, and who the next project can be with. Members who would be no help are named in the directory's order, which ignores capitals and accents.
 - Only today's members count in that advice. That includes coordinators, and founders who haven't yet accepted their invitation. With fewer than three, it says instead that nobody can be admitted until there are three.
-- A project can't be saved with another's title, so that one isn't recorded twice by mistake. Capitals, invisible characters, and the kind or number of spaces between words make no difference. If an earlier release let two such titles in, both count until a coordinator renames or deletes one.
+- A project can't be saved with another's title, so that one isn't recorded twice by mistake. Capitals, invisible characters, and the kind or number of spaces between words make no difference. Nor do accents on Latin and Greek letters, the dot on an i, straight or curly apostrophes and quotation marks, or the length of a dash.
+- If an earlier release let two such titles in, both count until a coordinator renames or deletes one. Until then, an edit to either is only saved if it changes the title.
 - People may share a name. In the team picker, both the choices and those already chosen show the person's email address after their name, and typing part of either finds them. It fits a phone's screen, even with a long address.
 - A vouch and a concern are independent. A member may have both, and raising a concern never changes the guest's count.
 - A concern can't be edited, and a withdrawn one is deleted.

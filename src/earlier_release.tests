@@ -1,11 +1,14 @@
 // Scenes on data that today's rules wouldn't let anyone save. The files in test/earlier_data are
 // from the built server at commit 090046c. Cora is its coordinator, Ann left while she was one too,
 // and Bo has seven concerns open about the guest Gil, from "Worry 1" to "Worry 7".
+import calls { Edit }
 import test_tabs { css }
 import server/scenarios { anonymous, checkpoint, start, wait }
-import ./helpers { coordinator, mailed_code }
+import ./admissions
+import ./helpers { coordinator, mailed_code, project_of, set_team }
 import ./main
 import ./people
+import ./projects { Details }
 import ./reset
 
 const state_0: [u8] = embed "../test/earlier_data/state.0"
@@ -62,5 +65,45 @@ test "an admission from before notices stands, and a guest who was ready needs n
     tab.visit("/people/{id_of("Yuki")}")
     expect tab.is_visible("Admitted by Coordinator on Jan 8, 2027")
     expect not tab.screen().lower_ascii().contains("notice")
+  })
+}
+
+// The files in test/twin_titles are from the built server at commit 75be956. For Gil, Ann cites
+// "Işık", Bo cites "IŞIK" and Max cites Atlas, and notice was given while the relay was down. Max
+// is at max@xn--mller-kva.example, as Chromium sent max@müller.example. Jo was invited by a direct
+// call at jo@straße.example, and hasn't accepted.
+const twins_0: [u8] = embed "../test/twin_titles/state.0"
+const twins_1: [u8] = embed "../test/twin_titles/state.1"
+const twins_end: [u8] = embed "../test/twin_titles/state.end"
+
+fn play_with_twins(scene: fn()) {
+  files: [(Str, [u8])] = [
+    ("data/state.0", twins_0),
+    ("data/state.1", twins_1),
+    ("data/state.end", twins_end),
+  ]
+  main.play_on(files, () => {
+    renew_password("Cora")
+    scene()
+  })
+}
+
+test "twin titles that are already saved both count, and a third is refused" with scenarios {
+  play_with_twins(() => {
+    cora = coordinator()
+    counted = cora.send(Server.admissions.readiness(id_of("Gil"))).counted
+    expect counted.map(it => it.project.name) == ["Işık", "IŞIK", "Atlas"]
+    refusal = "There's already a project called Işık."
+    expect project_of("isik", []) fails e and e.message == refusal
+
+    twin = counted[1].project.id
+    expect set_team(twin, []) fails e and e.message == refusal
+    saved = cora.send(Server.projects.one(twin)).details
+    _ = cora.send(Server.projects.correct(twin, Edit.of(saved, Details {
+      ..saved,
+      title: "Işık 2",
+    })))
+
+    expect cora.send(Server.admissions.readiness(id_of("Gil"))).counted.size == 3
   })
 }

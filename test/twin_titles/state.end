@@ -1,0 +1,2 @@
+
+2243321157 15230 11 3 9418
