@@ -1,8 +1,9 @@
 // The people and the steps that scenes share.
 import calls { Edit, ExportCall, Seen }
+import json
 import test_tabs { BrowserTab, css }
 import server/scenarios {
-  Behavior, Checkpoint, TestClient, anonymous, as_user, becomes_true, checkpoint, last_as_reply,
+  Behavior, Checkpoint, Reply, TestClient, anonymous, as_user, becomes_true, checkpoint, last_as_reply,
   set_peer_behavior, wait,
 }
 import ./account { Profile }
@@ -39,6 +40,15 @@ pub fn invitation(name: Str, invited_as: InvitedAs) -> Invitation {
   Invitation { name, email: address_of(name), craft: "", invited_as }
 }
 
+// Invites Jo as a founder with no page in between, so the address can be any text at all.
+pub fn invite_directly(email: Str) -> Reply {
+  body = json.fill(
+    `{"invitation": {"name": "Jo", "email": ?, "craft": "", "invited_as": "founder"}}`,
+    email,
+  )
+  coordinator().post("/_calls/roll/invite", body)
+}
+
 fn accepted(name: Str, invited_as: InvitedAs) -> Actor {
   since = checkpoint()
   id = coordinator().send(Server.roll.invite(invitation(name, invited_as)))
@@ -61,6 +71,18 @@ pub fn sign_in_by_form(tab: BrowserTab, name: Str, password: Str) {
   tab.type("Email", address_of(name))
   tab.type("Password", password)
   tab.click("Sign in")
+}
+
+// Only a real browser rewrites an address that's typed. Asking about layout moves a test to one.
+pub fn in_chromium(tab: BrowserTab) -> BrowserTab {
+  expect not tab.overflows_horizontally(css("html"))
+  tab
+}
+
+// The address that each mail was sent to.
+pub fn recipients(since: Checkpoint) -> List<Text> {
+  wait(30s)
+  since.outgoing_calls("MAIL").map(it => Text(it.text["MAIL ".size..].cut(' ').0))
 }
 
 // Waits for a mail to them, and returns the text of the newest.

@@ -1,6 +1,9 @@
-import test_tabs { css }
+import test_tabs { BrowserTab, css }
 import server/scenarios { checkpoint, wait }
-import ./helpers { admitting, coordinator, founder, guest, mail_to, signed_in, studio }
+import ./helpers {
+  admitting, coordinator, founder, guest, in_chromium, invite_directly, mail_to, recipients,
+  signed_in, studio,
+}
 import ./main { play }
 import ./projects { Details }
 import ./roll
@@ -114,5 +117,34 @@ test "after the first admission, the form only invites guests" {
 test "a guest who opens the directory is told why they can't see it" {
   play(() => {
     expect guest("Gil").open_tab("/people").is_visible("That's only for members.")
+  })
+}
+
+// ## Where an invitation goes
+
+const use_ascii = "Type the address in plain ASCII. For a domain with accents, use its xn-- form."
+
+fn invite_by_form(tab: BrowserTab, address: Str) {
+  if tab.count(css("dialog form")) == 0 { tab.click("Invite someone") }
+  tab.type("Their name", "Jo")
+  tab.type("Their email", address)
+  tab.click("A founding member")
+  tab.click("Send invitation")
+}
+
+test "an address that isn't plain ASCII is refused and stays in the form, but its xn-- form works" {
+  play(() => {
+    (tab, since) = (in_chromium(coordinator().open_tab("/people")), checkpoint())
+    for address in ["jo@straße.example", "max@müller.example", "jörg@example.com"] {
+      invite_by_form(tab, address)
+      expect recipients(since) == []
+      expect tab.is_visible(use_ascii) and tab.value("Their email") == address
+      reply = invite_directly(address)
+      expect reply.status() == 400 and reply.text_at("message") == use_ascii
+    }
+
+    expect coordinator().send(Server.people.list()).size == 1 and recipients(since) == []
+    invite_by_form(tab, "jo@xn--strae-oqa.example")
+    expect recipients(since) == ["jo@xn--strae-oqa.example"]
   })
 }
