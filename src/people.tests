@@ -148,3 +148,42 @@ test "an address that isn't plain ASCII is refused and stays in the form, but it
     expect recipients(since) == ["jo@xn--strae-oqa.example"]
   })
 }
+
+// Browsers rewrite the first row when it's in a domain, and each in their own way. The second row
+// is ASCII that means something to a mail relay or a link.
+const odd_pieces: List<Text> = [
+  "ß", "ς", "ü", "İ", "\u{212a}", "\u{ff4a}", "\u{3002}", "\u{ad}", "\u{200d}", "\u{a0}", "\u{430}",
+  "J", "+", "-", ".", ",", ";", " ", "%", "!", "<", "\"", "(x)", "@", "/", "xn--",
+]
+
+test "whatever is typed, an invitation goes to just that address or to nobody" {
+  set_time_limit(5m)
+  play(() => {
+    (start, end) = each(("jo@ex", "ample.com"), ("j", "o@example.com"), ("jo@example.com", ""))
+    typed = List.filled_by(odd_pieces.size, i => "{i}{start}{odd_pieces[i]}{end}")
+    since = checkpoint()
+    if each(true, false) {
+      tab = in_chromium(coordinator().open_tab("/people"))
+      for address in typed { invite_by_form(tab, address) }
+    } else {
+      for address in typed { _ = invite_directly(address) }
+    }
+
+    sent = recipients(since)
+    expect not sent.is_empty()
+    expect sent.filter(to => not typed.any(address => address.trim() == to)) == []
+  })
+}
+
+test "an address is invited without the spaces around it, and a mistyped one is refused" {
+  play(() => {
+    (tab, since) = (coordinator().open_tab("/people"), checkpoint())
+    for typed in ["jo", "jo@example.com,", "Jo <jo@example.com>"] {
+      invite_by_form(tab, typed)
+      expect tab.count(css("dialog :is(.field-error, .form-error)")) == 1
+    }
+
+    invite_by_form(tab, " Jo@example.com ")
+    expect recipients(since) == ["Jo@example.com"]
+  })
+}
