@@ -55,6 +55,7 @@ People and projects:
 - Only a coordinator records projects and who worked on them.
 - A coordinator is trusted not to invite one person at two addresses, or record one project under two titles.
 - Only a coordinator adds people, or marks them as having left. Only you can edit your profile.
+- An invitation goes to the address that was typed, or to nobody.
 - Only a coordinator makes or demotes a coordinator, and a guest can't be made one.
 - Leaving ends a coordinator's role, and nobody comes back as one, even if they left under an earlier release. Whoever is brought back is an ordinary member, or a guest if they left as one, until a coordinator appoints them.
 - A coordinator can invite founding members, who need no vouches. That ends for good at the first admission.
@@ -89,6 +90,8 @@ People and projects:
 - "How joining works" tells every guest that members get some days' notice first.
 - A guest is emailed when they're admitted. Their vouches can't be changed after that, and they can read them like any member.
 - A guest who has left can't be vouched for or admitted. Members still see their vouches and concerns, and a concern's author can withdraw it. If they come back, those all apply again.
+- An invitation is refused unless its address is plain ASCII as it was typed, and what was typed stays in the form. Spaces around the address are dropped.
+- Someone whom an earlier release invited at any other address signs in as they did before. Their invitation can be sent again, to the address that was saved.
 - An invitation can be deleted only until it's accepted, and only while no project, vouch or concern names that person.
 - A coordinator can demote any other coordinator or mark them as having left, but can't do either to themselves.
 - The question that confirms a coordinator's leaving says that it ends their role.

@@ -5,11 +5,12 @@ import calls { Edit }
 import test_tabs { css }
 import server/scenarios { anonymous, checkpoint, start, wait }
 import ./admissions
-import ./helpers { coordinator, mailed_code, project_of, set_team }
+import ./helpers { coordinator, in_chromium, mailed_code, project_of, recipients, set_team }
 import ./main
 import ./people
 import ./projects { Details }
 import ./reset
+import ./roll
 
 const state_0: [u8] = embed "../test/earlier_data/state.0"
 const state_1: [u8] = embed "../test/earlier_data/state.1"
@@ -105,5 +106,31 @@ test "twin titles that are already saved both count, and a third is refused" wit
     })))
 
     expect cora.send(Server.admissions.readiness(id_of("Gil"))).counted.size == 3
+  })
+}
+
+test "someone who was invited at a domain with an accent still signs in by typing it"
+    with scenarios, test_tabs {
+  play_with_twins(() => {
+    (tab, since) = (in_chromium(anonymous().open_tab("/forgot-password")), checkpoint())
+    tab.type("Email", "max@müller.example")
+    tab.click("Send a link")
+    expect recipients(since) == ["max@xn--mller-kva.example"]
+    code = since.outgoing_calls("MAIL")[0].body.lines()[0].cut('#').1 else panic("it has a code")
+    anonymous().send(Server.reset.set_password(code, "a-password"))
+
+    tab.visit("/")
+    tab.type("Email", "max@müller.example")
+    tab.type("Password", "a-password")
+    tab.click("Sign in")
+    expect tab.has_text(css(".own-account"), "Max")
+  })
+}
+
+test "an earlier invitation that isn't plain ASCII is sent again to its own domain" with scenarios {
+  play_with_twins(() => {
+    since = checkpoint()
+    coordinator().send(Server.roll.invite_again(id_of("Jo")))
+    expect recipients(since) == ["jo@xn--strae-oqa.example"]
   })
 }

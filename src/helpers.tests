@@ -3,8 +3,8 @@ import calls { Edit, ExportCall, Seen }
 import json
 import test_tabs { BrowserTab, css }
 import server/scenarios {
-  Behavior, Checkpoint, Reply, TestClient, anonymous, as_user, becomes_true, checkpoint, last_as_reply,
-  set_peer_behavior, wait,
+  Behavior, Checkpoint, Reply, TestClient, anonymous, as_user, becomes_true, checkpoint,
+  last_as_reply, set_peer_behavior, wait,
 }
 import ./account { Profile }
 import ./admissions

@@ -17,6 +17,12 @@ import ./state { database, State }
 
 pub type InvitedAs = rows.InvitedAs
 
+// Browsers and relays don't agree on how to spell any other address, so its mail could reach a
+// stranger, or its owner be unable to sign in.
+pub type Address = Text
+  where it.bytes.is_ascii(),
+    "Type the address in plain ASCII. For a domain with accents, use its xn-- form."
+
 // The first coordinator comes from the server's settings, so a stranger can't take over a new one.
 // If no coordinator can sign in, a new ADMIN_EMAIL adds another.
 pub fn add_first_coordinator() {
@@ -39,7 +45,7 @@ pub fn add_first_coordinator() {
 
 export query is_founding(_: Staff, db: State) -> Bool { db.is_founding() }
 
-pub data Invitation { name: rows.Name, email: Text, craft: rows.Line, invited_as: InvitedAs }
+pub data Invitation { name: rows.Name, email: Address, craft: rows.Line, invited_as: InvitedAs }
 
 // Checking the mail settings needs a port, which a transaction can't use. So this returns `After`,
 // and Invitation's `save` is the transaction.
@@ -56,7 +62,7 @@ Invitation is backend.Change {
       )
     }
 
-    invitee = password_reset.invite(edit tx, @email, members.as_staff(staff), database)
+    invitee = password_reset.invite(edit tx, @email.trim(), members.as_staff(staff), database)
 
     // A second invitation could otherwise turn a guest into a founding member.
     if db.people.has(invitee.id) {

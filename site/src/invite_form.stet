@@ -31,7 +31,17 @@ view InviteForm(is_founding: Bool, on.close) {
       if is_founding { "Invite a guest or a founder" } else { "Invite a guest" }
     </h2>
     <Field label="Their name" name="name" required autocomplete="off"/>
-    <Field label="Their email" name="email" type="email" required autocomplete="off"/>
+    // With type="email", Chromium would send jo@straße.example as jo@strasse.example.
+    <Field
+      label="Their email"
+      name="email"
+      inputmode="email"
+      required
+      autocomplete="off"
+      autocapitalize="none"
+      autocorrect="off"
+      spellcheck="false"
+    />
     <Field label="Their craft" name="craft" placeholder="Optional" autocomplete="off"/>
     if is_founding {
       <fieldset>

@@ -19,6 +19,7 @@ pub view Welcome() {
 view SignInForm() {
   <h1>"Welcome"</h1>
   <form on.submit={await Server.account.sign_in(form)}>
+    // Some accounts are saved under the xn-- form that this type of field makes of what's typed.
     <Field label="Email" name="email" type="email" required autocomplete="username"/>
     <Field
       label="Password"
