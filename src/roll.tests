@@ -246,3 +246,23 @@ test "the server's settings don't give the role back to a first coordinator who 
     expect returned.is_member and not returned.is_coordinator
   })
 }
+
+test "a new server doesn't start with an ADMIN_EMAIL that isn't plain ASCII, and adds nobody" {
+  main.play_on([], autostart: false, () => {
+    since = checkpoint()
+    scenarios.start(["ADMIN_EMAIL={each("cora@müller.example", "jörg@example.com")}"])
+    wait(5s)
+    expect since.exit_codes() == [2]
+    expect since.was_logged("ADMIN_EMAIL")
+    expect since.was_logged(
+      "Type the address in plain ASCII. For a domain with accents, use its xn-- form."
+    )
+
+    scenarios.start(["ADMIN_EMAIL=cora@xn--mller-kva.example"])
+    wait(5s)
+    signing_in = Server.account.sign_in("cora@xn--mller-kva.example", "a-password")
+    cora = scenarios.as_user("Cora").with_login(anonymous().post_call(signing_in))
+    expect cora.send(Server.people.list()).map(it => it.email else "")
+      == ["cora@xn--mller-kva.example"]
+  })
+}
