@@ -1,5 +1,5 @@
 import test_tabs { BrowserTab, css }
-import server/scenarios { checkpoint, wait }
+import server/scenarios { anonymous, checkpoint, wait }
 import ./helpers {
   admitting, coordinator, founder, guest, in_chromium, invite_directly, mail_to, recipients,
   signed_in, studio,
@@ -120,7 +120,7 @@ test "a guest who opens the directory is told why they can't see it" {
   })
 }
 
-// ## Where an invitation goes
+// ## Addresses
 
 const use_ascii = "Type the address in plain ASCII. For a domain with accents, use its xn-- form."
 
@@ -156,10 +156,15 @@ const odd_pieces: List<Text> = [
   "J", "+", "-", ".", ",", ";", " ", "%", "!", "<", "\"", "(x)", "@", "/", "xn--",
 ]
 
+// What comes before a piece and after it.
+const address_ends: List<(Text, Text)> = [
+  ("jo@ex", "ample.com"), ("j", "o@example.com"), ("jo@example.com", ""),
+]
+
 test "whatever is typed, an invitation goes to just that address or to nobody" {
   set_time_limit(5m)
   play(() => {
-    (start, end) = each(("jo@ex", "ample.com"), ("j", "o@example.com"), ("jo@example.com", ""))
+    (start, end) = each(address_ends)
     typed = List.filled_by(odd_pieces.size, i => "{i}{start}{odd_pieces[i]}{end}")
     since = checkpoint()
     if each(true, false) {
@@ -185,5 +190,25 @@ test "an address is invited without the spaces around it, and a mistyped one is 
 
     invite_by_form(tab, " Jo@example.com ")
     expect recipients(since) == ["Jo@example.com"]
+  })
+}
+
+test "whatever ADMIN_EMAIL is, a new server refuses it or its owner can sign in by typing it" {
+  set_time_limit(5m)
+  main.play_on([], autostart: false, () => {
+    (start, end) = each(address_ends)
+    (address, since) = ("{start}{each(odd_pieces)}{end}", checkpoint())
+    scenarios.start(["ADMIN_EMAIL={address}"])
+    wait(5s)
+    if not since.exit_codes().is_empty() {
+      expect since.was_logged(if address.bytes.is_ascii() { "bad_name" } else { "ADMIN_EMAIL" })
+      return
+    }
+
+    tab = in_chromium(anonymous().open_tab("/"))
+    tab.type("Email", address)
+    tab.type("Password", "a-password")
+    tab.click("Sign in")
+    expect tab.is_visible("People")
   })
 }
