@@ -92,6 +92,8 @@ People and projects:
 - A guest who has left can't be vouched for or admitted. Members still see their vouches and concerns, and a concern's author can withdraw it. If they come back, those all apply again.
 - An invitation is refused unless its address is plain ASCII as it was typed, and what was typed stays in the form. Spaces around the address are dropped.
 - Someone whom an earlier release invited at any other address signs in as they did before. Their invitation can be sent again, to the address that was saved.
+- The server doesn't start with an ADMIN_EMAIL that isn't plain ASCII, even on data that it already has. It names the setting, and adds nobody.
+- An invitation or an ADMIN_EMAIL is also refused if its domain can't exist, such as example-.com.
 - An invitation can be deleted only until it's accepted, and only while no project, vouch or concern names that person.
 - A coordinator can demote any other coordinator or mark them as having left, but can't do either to themselves.
 - The question that confirms a coordinator's leaving says that it ends their role.

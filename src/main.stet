@@ -13,6 +13,7 @@ import server/http
 import server/private_rows
 import server/saved_state
 import ./access
+import ./addresses
 import ./outcomes  // so that it's proved
 import ./roll
 import ./routes
@@ -27,6 +28,7 @@ fn main() {
   host = settings.host("HOST") else "127.0.0.1"
   port = settings.port("PORT") else 8080
   routes.config().validate(host)  // so that a bad setting stops it before it upgrades the data
+  addresses.check_admin_email()
   var page = built_page.load()
   with saved_state.Store = database.open(state.store_options) {
     // After a deploy, a returning visitor then downloads only what has changed in the scripts.

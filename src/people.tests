@@ -183,7 +183,7 @@ test "whatever is typed, an invitation goes to just that address or to nobody" {
 test "an address is invited without the spaces around it, and a mistyped one is refused" {
   play(() => {
     (tab, since) = (coordinator().open_tab("/people"), checkpoint())
-    for typed in ["jo", "jo@example.com,", "Jo <jo@example.com>"] {
+    for typed in ["jo", "jo@example.com,", "jo@example-.com", "Jo <jo@example.com>"] {
       invite_by_form(tab, typed)
       expect tab.count(css("dialog :is(.field-error, .form-error)")) == 1
     }
@@ -201,7 +201,9 @@ test "whatever ADMIN_EMAIL is, a new server refuses it or its owner can sign in 
     scenarios.start(["ADMIN_EMAIL={address}"])
     wait(5s)
     if not since.exit_codes().is_empty() {
-      expect since.was_logged(if address.bytes.is_ascii() { "bad_name" } else { "ADMIN_EMAIL" })
+      // Stet's accounts refuse what isn't an address at all, in their own words.
+      expect since.was_logged("ADMIN_EMAIL")
+        or (address.bytes.is_ascii() and since.was_logged("bad_name"))
       return
     }
 

@@ -10,18 +10,13 @@ import server/members
 import server/password_reset
 import ./access
 import ./account_mail
+import ./addresses { Address }
 import ./notices
 import ./roles
 import ./rows { Person, Profile }
 import ./state { database, State }
 
 pub type InvitedAs = rows.InvitedAs
-
-// Browsers and relays don't agree on how to spell any other address, so its mail could reach a
-// stranger, or its owner be unable to sign in.
-pub type Address = Text
-  where it.bytes.is_ascii(),
-    "Type the address in plain ASCII. For a domain with accents, use its xn-- form."
 
 // The first coordinator comes from the server's settings, so a stranger can't take over a new one.
 // If no coordinator can sign in, a new ADMIN_EMAIL adds another.
@@ -62,7 +57,12 @@ Invitation is backend.Change {
       )
     }
 
-    invitee = password_reset.invite(edit tx, @email.trim(), members.as_staff(staff), database)
+    address = @email.trim()
+    if addresses.has_impossible_domain(address) {
+      fail calls.invalid("That address's domain isn't valid.", field: "email")
+    }
+
+    invitee = password_reset.invite(edit tx, address, members.as_staff(staff), database)
 
     // A second invitation could otherwise turn a guest into a founding member.
     if db.people.has(invitee.id) {

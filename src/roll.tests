@@ -266,3 +266,14 @@ test "a new server doesn't start with an ADMIN_EMAIL that isn't plain ASCII, and
       == ["cora@xn--mller-kva.example"]
   })
 }
+
+test "a server that has data doesn't start with an ADMIN_EMAIL that nobody could sign in with" {
+  play(() => {
+    (ann, since) = (founder("Ann"), checkpoint())
+    scenarios.kill()
+    scenarios.start(["ADMIN_EMAIL={each("di@müller.example", "di@example.com-")}"])
+    expect since.exit_codes() == [2] and since.was_logged("ADMIN_EMAIL: ")
+    scenarios.start(["ADMIN_EMAIL=cora@example.com"])
+    expect ann.send(Server.people.list()).size == 2
+  })
+}
