@@ -1,10 +1,11 @@
 // Scenes on a guest's screen, with a tab for each member.
-import calls { Seen }
+import calls { Edit, Seen }
 import test_tabs { BrowserTab, css, in_row }
 import server/scenarios { becomes_true, wait }
 import ./account
 import ./helpers { Studio, admitting, coordinator, guest, project_of, set_team, studio }
 import ./main { play }
+import ./progress
 import ./projects
 import ./vouches { Backing }
 
@@ -53,6 +54,60 @@ test "a member whose citation has lapsed is told so, and can cite another projec
     tab.click(css("label", text: "Birch"))
     tab.click("Save vouch")
     expect seats(tab) == ["Ann on Birch"]
+  })
+}
+
+const not_shared = "You can only cite a project that you and Gil both worked on."
+const lapsed_coral = "Coral · no longer counts"
+
+fn set_gil_on_coral(our: Studio, is_on: Bool) {
+  members: List<Text> = [our.ann.id, our.bo.id, our.cy.id]
+  set_team(our.coral, if is_on { members + [our.gil.id] } else { members })
+}
+
+fn count_of(our: Studio) -> Int { our.gil.send(Server.progress.mine()).count }
+
+test "a lapsed citation outlasts an edit of the note, and counts again when the team is put right" {
+  play(() => {
+    our = studio()
+    our.rest_three_on_coral()
+    set_gil_on_coral(our, false)
+    expect count_of(our) == 2
+    tab = our.ann.open_tab("/people/{our.gil.id}")
+    tab.click("Change vouch")
+    tab.type("What stood out", "Calm.")
+    tab.click("Save vouch")
+    expect tab.is_visible("“Calm.”") and count_of(our) == 2
+    expect our.bo.vouch(our.gil, [our.birch, our.coral]) fails e and e.message == not_shared
+
+    set_gil_on_coral(our, true)
+    expect count_of(our) == 3
+  })
+}
+
+test "a lapsed citation is shown ticked, and once it's unticked it can't be added again" {
+  play(() => {
+    our = studio()
+    our.rest_three_on_coral()
+    set_gil_on_coral(our, false)
+    tab = our.ann.open_tab("/people/{our.gil.id}")
+    tab.click("Change vouch")
+    expect tab.texts(css("fieldset label")) == ["Atlas", "Birch", lapsed_coral]
+    expect tab.is_checked(lapsed_coral)
+    tab.click(css("label", text: lapsed_coral))
+    expect not tab.is_checked(lapsed_coral)
+    tab.click("Save vouch")
+    expect our.ann.vouch(our.gil, [our.atlas, our.coral]) fails e and e.message == not_shared
+
+    // Nor does it help to say that it was there before.
+    forged = Backing { project_ids: [our.atlas, our.coral] }
+    expect our.ann.send(Server.vouches.give(our.gil.id, Edit.of(forged, Backing {
+      ..forged,
+      note: "Calm.",
+    }))) fails _
+
+    set_gil_on_coral(our, true)
+    expect count_of(our) == 2
   })
 }
 
@@ -168,7 +223,7 @@ test "a member can still vouch when a project that they've ticked stops being sh
     wait(5s)
     tab.click(css("label", text: "Birch"))
     tab.click("Vouch")
-    expect tab.has_text(css("form"), "You can only cite a project that you and Gil both worked on.")
+    expect tab.has_text(css("form"), not_shared)
 
     tab.click(css("label", text: "A project that you no longer share"))
     tab.click("Vouch")

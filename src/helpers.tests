@@ -137,6 +137,13 @@ pub fn Studio.give_three_vouches(self) {
   @cy.vouch(@gil, [@coral])
 }
 
+// Gil has three, but only while Ann's second citation counts.
+pub fn Studio.rest_three_on_coral(self) {
+  @ann.vouch(@gil, [@atlas, @coral])
+  @bo.vouch(@gil, [@birch])
+  @cy.vouch(@gil, [@atlas])
+}
+
 pub fn Studio.make_ready(self) {
   @give_three_vouches()
   serve_notice(@gil)
