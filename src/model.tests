@@ -218,7 +218,7 @@ fn Trial.vouch(edit self, member: Str, name: Str, chosen: List<Text>) {
   pairs = chosen.map(title => Pair { member, title })
   is_allowed = @model.is_member(member)
     and @model.is_guest(name)
-    and pairs.all(it => @model.citable(name).has(it))
+    and pairs.all(it => @model.citable(name).has(it) or @model.cited_for(name).has(it))
   (author, candidate) = (@actor(member), @actor(name))
   is_saved = works(() => {
     if chosen.is_empty() {
@@ -233,6 +233,18 @@ fn Trial.vouch(edit self, member: Str, name: Str, chosen: List<Text>) {
   if not is_saved { return }
   @model.cited.retain(it => it.0 != name or it.1.member != member)
   for pair in pairs { @model.cited.push((name, pair)) }
+}
+
+// Sends back the ticks that the form starts with, and a new note. The model doesn't change.
+fn Trial.edit_note(self, member: Str, name: Str) {
+  (author, candidate) = (@actor(member), @actor(name))
+  is_saved = works(() => {
+    shown = author.send(Server.vouches.mine(candidate.id)).backing
+    author.vouch(candidate, shown.project_ids, note: "{shown.note}!")
+  })
+
+  has_vouched = @model.cited_for(name).any(it => it.member == member)
+  expect is_saved == (has_vouched and @model.is_member(member) and @model.is_guest(name))
 }
 
 fn Trial.ask(edit self, name: Str, title: Str) {
@@ -320,7 +332,7 @@ fn pick_team(edit rng: random.Rng) -> List<Text> {
 fn Trial.take_any_step(edit self, edit rng: random.Rng) {
   (caller, name) = (pick(edit rng, everyone), pick(edit rng, invited))
   (title, other_title) = (pick(edit rng, titles), pick(edit rng, titles))
-  match rng.below(37) {
+  match rng.below(39) {
     0 => @staff_project(title, pick_team(edit rng))
     1 | 2 => @leave_or_return(Text(@model.away.first() else caller))
     3 | 4 => @raise(caller, name)
@@ -339,6 +351,7 @@ fn Trial.take_any_step(edit self, edit rng: random.Rng) {
     19..=22 => @pass_days(pick(edit rng, [1, 3]))
     23 => @ask(caller, title)
     24 | 25 => @ask(name, title)
+    26 | 27 => @edit_note(caller, name)
     else => @vouch(caller, name, titles.filter(it => it == title or it == other_title))
   }
 
@@ -447,6 +460,29 @@ test "the model's notices are the ones that stand, as guests lose and regain the
         3 => trial.pass_days(2)
         4 => if rng.below(2) == 0 { trial.admit(name) }
         else => trial.take_any_step(edit rng)
+      }
+
+      trial.compare("Coordinator")
+    }
+  })
+}
+
+// Teams change often here, so that citations lapse and count again between edits.
+test "the model's citations are the ones that are saved, as teams change and vouches are edited" (
+  seed: u32,
+) {
+  set_time_limit(5m)
+  play(() => {
+    var rng = random.new(seed)
+    var trial = Trial()
+    for title in titles { trial.staff_project(title, everyone) }
+    for _ in 0..50 {
+      (member, title) = (pick(edit rng, founders[..3]), pick(edit rng, titles))
+      cited = trial.model.cited_for("Gil").filter(it => it.member == member).map(it => it.title)
+      match rng.below(6) {
+        0 | 1 => trial.staff_project(title, pick_team(edit rng))
+        2 => trial.edit_note(member, "Gil")
+        else => trial.vouch(member, "Gil", titles.filter(it => cited.has(it) != (it == title)))
       }
 
       trial.compare("Coordinator")

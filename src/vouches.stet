@@ -13,6 +13,11 @@ pub data Backing { project_ids: List<Text> = [], note: rows.Paragraph = "" }
 pub data OwnVouch { is_given: Bool, backing: Backing, shared_projects: List<Named> }
 
 export query mine(user: User, db: State, guest_id: Text) -> OwnVouch {
+  // The form starts from this, so whatever it left out would be lost at the next save.
+  claim if succeeds and db.vouches.row((guest_id, user.id)) is some(saved) {
+    result.backing.project_ids == saved.project_ids and result.backing.note == saved.note
+  }
+
   candidacy = access.candidacy(db, user, guest_id)
   OwnVouch {
     is_given: access.own_vouch(db, candidacy) is not none,
@@ -29,6 +34,19 @@ export mutation give(
   guest_id: Text,
   change: Edit<Backing>,
 ) -> Backing {
+  // What's saved is just what was ticked, and a citation that's already there is never refused.
+  claim succeeds
+    == (mine(user, old db, guest_id) returns own
+      and change.over(own.backing) returns ticked
+      and Citations.of(ticked.project_ids) is not none
+      and every id in ticked.project_ids { may_cite(old db, user.id, guest_id, id) })
+  claim if succeeds and mine(user, old db, guest_id) returns own {
+    change.over(own.backing) returns ticked
+      and db.vouches.row((guest_id, user.id)) is some(given)
+      and given.project_ids == ticked.project_ids
+      and given.note == ticked.note
+  }
+
   backing = change.over(own_backing(db, access.candidacy(db, user, guest_id)))
   if not backing.project_ids.all(id => db.worked_together(user.id, guest_id, id)) {
     fail calls.invalid(
@@ -55,4 +73,11 @@ fn own_backing(db: State, candidacy: Candidacy) -> Backing {
   project_ids =
     vouch.project_ids.filter(id => db.worked_together(candidacy.member_id, candidacy.guest_id, id))
   Backing { project_ids, note: vouch.note }
+}
+
+// ## What the claims mean
+
+spec fn may_cite(db: State, member_id: Str, guest_id: Str, project_id: Str) -> Bool {
+  (db.is_on_team(member_id, project_id) and db.is_on_team(guest_id, project_id))
+    or db.vouches.row((guest_id, member_id))?.project_ids.has(project_id) == true
 }
