@@ -12,7 +12,8 @@ Who may see and do what:
 - **Someone who has left** can't sign in.
 
 Vouches:
-- Only a member can vouch, only for a guest, and only by citing projects that they both worked on.
+- Only a member can vouch, and only for a guest. Nobody can add a citation of a project that they don't share with the guest, and a lapsed one never counts.
+- A saved citation stays until its author unticks it or withdraws the vouch.
 - A coordinator may vouch, and counts as one of the three like any other member.
 - Nobody can give, change or withdraw a vouch in someone else's name.
 - No member and no project counts twice toward the three.
@@ -64,6 +65,7 @@ People and projects:
 ## Other rules
 - A member has one vouch for each guest. It may cite several projects, and the app picks the one that helps most.
 - A citation counts only while its author is still a member, and both people are on that project's team. If a team is corrected, a project is deleted or the author leaves, the count can drop. An admission that has been made stands.
+- The author's form shows a lapsed citation ticked, as "Coral · no longer counts", even if they no longer share any project with the guest. It counts again if the team is put right. One whose project has been deleted stays too, as "A deleted project · no longer counts".
 - While a guest has fewer than three, each project that they haven't asked about has "Ask for a vouch", if a member is on its team. That includes coordinators, and founders who haven't yet accepted. An ask about any other project is refused.
 - An ask is of the members who are on the team at that moment. Each gets one email, which names the guest and the project and links to the guest's screen, unless they've already cited that project for the guest, or do so while the mail is waiting.
 - A member who has cited the project is still named as asked, and still counts as someone to ask. So if everyone on a project has cited it, the guest can ask, and no mail is sent.

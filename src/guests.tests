@@ -275,14 +275,30 @@ test "the vouch form sends just the boxes that show as ticked, whatever changes 
     }
 
     send_with_only_birch(tab, our)
-
-    // If the saved vouch has lost a citation too, the first press stops to ask about that.
-    if tab.is_visible("Keep mine") {
-      tab.click("Keep mine")
-      send_with_only_birch(tab, our)
-    }
-
     expect our.ann.send(Server.vouches.mine(our.gil.id)).backing
       == Backing { project_ids: [our.birch], note: "Calm." }
+  })
+}
+
+test "a vouch can be edited with no shared project left, and keeps its citation however that lapsed" {
+  play(() => {
+    our = studio()
+    for id in [our.birch, our.coral] { set_team(id, []) }
+    our.ann.vouch(our.gil, [our.atlas])
+    tab = our.ann.open_tab("/people/{our.gil.id}")
+    (loss, is_open_first) = (each(Loss.all), each(false, true))
+    if is_open_first { tab.click("Change vouch") }
+    lose_atlas(our, loss)
+    wait(5s)
+    if not is_open_first { tab.click("Change vouch") }
+    label =
+      "{if loss is :project_deleted { "A deleted project" } else { "Atlas" }} · no longer counts"
+    expect tab.texts(css("fieldset label")) == [label] and tab.is_checked(label)
+
+    tab.type("What stood out", "Calm.")
+    tab.click("Save vouch")
+    expect tab.has_text(css("main"), "Your vouch doesn't count") and count_of(our) == 0
+    expect our.ann.send(Server.vouches.mine(our.gil.id)).backing
+      == Backing { project_ids: [our.atlas], note: "Calm." }
   })
 }

@@ -51,11 +51,15 @@ pub fn vouches_are_personal(before: State, after: State, caller: Caller) -> Bool
   after.vouches.all_changes(before.vouches, ((_, member_id), _, _) => member_id == caller.id)
 }
 
+// A citation is tested when it's added. It can stay after it has lapsed, though it doesn't count.
 pub fn vouches_cite_shared_work(before: State, after: State) -> Bool {
-  after.vouches.all_changes(before.vouches, ((guest_id, member_id), _, now) => {
+  after.vouches.all_changes(before.vouches, ((guest_id, member_id), was, now) => {
     if before.standing(guest_id) is not :guest { return false }
     vouch = now else return true
-    vouch.project_ids.all(project_id => stands(after, guest_id, Link { member_id, project_id }))
+    after.standing(member_id) is :member and vouch.project_ids.all(project_id => {
+      stands(after, guest_id, Link { member_id, project_id })
+        or was?.project_ids.has(project_id) == true
+    })
   })
 }
 

@@ -125,6 +125,17 @@ test "a member vouches for a guest, by citing projects that they shared" {
   expect not is_allowed("ann", db => put_vouch(edit db, "bo", "ann", ["atlas"]))
 }
 
+test "a citation that has lapsed can stay in a member's vouch, but can't be added to one" {
+  var before = sample()
+  put_vouch(edit before, "gil", "bo", ["birch"])
+  put_project(edit before, "coral", ["ann", "bo", "cy"])
+  caller = each("ann", "bo")
+  expect is_allowed(caller, before, db => put_vouch(edit db, "gil", caller, ["coral"]))
+    == (caller == "ann")
+  mark_as_left(edit before, "ann")
+  expect not is_allowed("ann", before, db => put_vouch(edit db, "gil", "ann", ["coral"]))
+}
+
 // Gil has two vouches.
 fn gathering() -> State {
   var db = sample()

@@ -101,7 +101,7 @@ pub State is saved_state.Stored {
     proved require kept_own_vouches
 
     kept_citations = tx.keeps_rule(
-      "a member vouches for a guest, by citing projects that they shared",
+      "a member vouches for a guest, and only adds citations of projects that they share",
       rules.vouches_cite_shared_work(before, after),
     )
     proved require kept_citations

@@ -10,7 +10,12 @@ import ./state { State }
 // What a member fills in. It's blank until they've vouched.
 pub data Backing { project_ids: List<Text> = [], note: rows.Paragraph = "" }
 
-pub data OwnVouch { is_given: Bool, backing: Backing, shared_projects: List<Named> }
+pub data OwnVouch {
+  is_given: Bool,
+  backing: Backing,
+  shared_projects: List<Named>,
+  lapsed_projects: List<Named>,  // cited, but no longer shared
+}
 
 export query mine(user: User, db: State, guest_id: Text) -> OwnVouch {
   // The form starts from this, so whatever it left out would be lost at the next save.
@@ -19,10 +24,13 @@ export query mine(user: User, db: State, guest_id: Text) -> OwnVouch {
   }
 
   candidacy = access.candidacy(db, user, guest_id)
+  backing = own_backing(db, candidacy)
+  lapsed = backing.project_ids.filter(id => not db.worked_together(user.id, guest_id, id))
   OwnVouch {
     is_given: access.own_vouch(db, candidacy) is not none,
-    backing: own_backing(db, candidacy),
+    backing,
     shared_projects: db.shared_projects(user.id, guest_id).map(id => names.project(db, id)),
+    lapsed_projects: lapsed.map(id => names.project(db, id)),
   }
 }
 
@@ -47,8 +55,11 @@ export mutation give(
       and given.note == ticked.note
   }
 
-  backing = change.over(own_backing(db, access.candidacy(db, user, guest_id)))
-  if not backing.project_ids.all(id => db.worked_together(user.id, guest_id, id)) {
+  saved = own_backing(db, access.candidacy(db, user, guest_id))
+  backing = change.over(saved)
+  if not backing.project_ids.all(
+    id => db.worked_together(user.id, guest_id, id) or saved.project_ids.has(id)
+  ) {
     fail calls.invalid(
       "You can only cite a project that you and {db.name_of(guest_id)} both worked on."
     )
@@ -67,12 +78,9 @@ export mutation withdraw(user: User, edit db: State, guest_id: Text, seen: Seen<
   notices.remove_lapsed(edit db)
 }
 
-// This leaves out a citation that has lapsed, since the form has no box with which to untick it.
 fn own_backing(db: State, candidacy: Candidacy) -> Backing {
   vouch = access.own_vouch(db, candidacy) else return Backing {}
-  project_ids =
-    vouch.project_ids.filter(id => db.worked_together(candidacy.member_id, candidacy.guest_id, id))
-  Backing { project_ids, note: vouch.note }
+  Backing { project_ids: vouch.project_ids, note: vouch.note }
 }
 
 // ## What the claims mean

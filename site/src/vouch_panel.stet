@@ -20,15 +20,13 @@ pub view VouchPanel(guest: Named, own: OwnVouch) {
 
   <div class="card stack" tabindex="-1">
     <h2>"Your vouch"</h2>
-    if own.is_given and (not @is_editing or own.shared_projects.is_empty()) {
+    if own.is_given and not @is_editing {
       <p>{summary(own)}</p>
       <div class="row">
-        if not own.shared_projects.is_empty() {
-          <button on.click={@is_editing = true}>"Change vouch"</button>
-        }
+        <button on.click={@is_editing = true}>"Change vouch"</button>
         <button class="ghost" on.click={await withdraw()}>"Withdraw vouch"</button>
       </div>
-    } else if own.shared_projects.is_empty() {
+    } else if not own.is_given and own.shared_projects.is_empty() {
       <p class="muted">"You can vouch for {guest.name} once you've shared a project."</p>
     } else {
       <VouchForm guest={guest} own={own} on.close={@is_editing = false}/>
@@ -48,9 +46,12 @@ fn summary(own: OwnVouch) -> Text {
 view VouchForm(guest: Named, own: OwnVouch, on.close) {
   var draft = Draft.of(own.backing)
 
-  // A tick stays in the draft if its project stops being shared, so it needs a box to untick.
-  live lapsed = (@draft.project_ids.value() else [])
-    .filter(id => not own.shared_projects.any(it => it.id == id))
+  live offered = own.shared_projects
+    + own.lapsed_projects.map(it => Named { ..it, name: "{it.name} · no longer counts" })
+
+  // An unsaved tick stays in the draft if its project stops being shared, so it needs a box too.
+  live stranded = (@draft.project_ids.value() else [])
+    .filter(id => not @offered.any(it => it.id == id))
     .map(id => Named { id, name: "A project that you no longer share" })
 
   <form
@@ -63,7 +64,7 @@ view VouchForm(guest: Named, own: OwnVouch, on.close) {
   >
     <fieldset>
       <legend>"Projects that you can speak to"</legend>
-      for project in own.shared_projects + @lapsed {
+      for project in @offered + @stranded {
         <label>
           <input type="checkbox" checked={edit @draft.project_ids} value={project.id}/>
           {project.name}
