@@ -1,8 +1,13 @@
-import server/scenarios { checkpoint, day, kill, move_clock, send_sigterm, set_peer, start, wait }
+import test_tabs { css }
+import server/scenarios {
+  becomes_true, checkpoint, day, kill, move_clock, send_sigterm, set_peer, start, wait,
+}
+import ./account
 import ./admissions
 import ./concerns
 import ./helpers {
-  Setback, admitting, collective, founder, mail_to, project_of, readers, refuse_mail_to,
+  Actor, Setback, Studio, admitting, collective, coordinator, founder, invitation, mail_to,
+  project_of, readers, refuse_mail_to, signed_in, studio,
 }
 import ./main { play }
 import ./notices
@@ -217,5 +222,96 @@ test "members are mailed just if the notice was saved, whatever befalls the serv
     ids = Set.of(since.outgoing_calls("MAIL").map(it => it.header("message-id")))
     expect ids.size == (if is_saved { 5 } else { 0 })
     expect Set.of(readers(since)).size == ids.size
+  })
+}
+
+// ## The warning that mail hasn't gone
+
+const warning = "The notice hasn't yet been emailed to"
+
+// The studio, with Dev as a fifth member who hasn't accepted. Gil needs notice. Returns Dev's id
+// too.
+fn studio_with_dev() -> (Studio, Text) {
+  (our, since) = (studio(), checkpoint())
+  our.rest_three_on_coral()
+  dev_id = coordinator().send(Server.roll.invite(invitation("Dev", :founder)))
+  _ = mail_to("Dev", since)
+  (our, dev_id)
+}
+
+// What someone reads about unsent mail, on a screen that they open now.
+fn warnings_for(name: Str, gil: Actor) -> List<Text> {
+  tab = signed_in(name).open_tab("/people/{gil.id}")
+  found = tab.texts(css(".verdict p")).filter(it => it.contains("emailed"))
+  tab.close()
+  found
+}
+
+test "members and the admission's question say who hasn't been emailed, but it stops nothing"
+    with test_tabs {
+  play(() => {
+    (our, _) = studio_with_dev()
+    gils_tab = our.gil.open_tab("/")
+    gils_screen = gils_tab.screen()
+    set_peer("smtp", :down)
+    coordinator().send(Server.notices.give(our.gil.id, 3))
+    for name in ["Cora", "Ann"] {
+      expect warnings_for(name, our.gil) == ["{warning} 5 members."]
+    }
+
+    kill()
+    start([])
+    _ = coordinator().send(Server.roll.invite(invitation("Eve", :founder)))
+    for name in ["Cora", "Ann"] {
+      expect warnings_for(name, our.gil) == ["{warning} 5 members."]
+    }
+
+    gils_tab.reload()
+    expect gils_tab.screen() == gils_screen
+    gils_tab.close()
+
+    wait(day * 3)
+    office = coordinator().open_tab("/people/{our.gil.id}")
+    office.click("Admit Gil")
+    expect office.has_text(css("dialog"), "Admit Gil?")
+    expect office.has_text(css("dialog"), "{warning} 5 members.")
+    office.click("Admit")
+    expect our.gil.send(Server.account.me()).is_member
+    expect not office.screen().contains("emailed")
+  })
+}
+
+test "the warning leaves an open screen once the mail has gone" with test_tabs {
+  play(() => {
+    ((our, _), since) = (studio_with_dev(), checkpoint())
+    set_peer("smtp", :down)
+    coordinator().send(Server.notices.give(our.gil.id, 3))
+    wait(day + 1h)
+    office = coordinator().open_tab("/people/{our.gil.id}")
+    expect office.is_visible("{warning} 5 members.")
+    set_peer("smtp", :ok)
+    expect becomes_true(15m, () => not office.screen().contains("emailed"))
+    expect readers(since).size == 5
+
+    move_clock(day * 2)
+    wait(5s)
+    office.click("Admit Gil")
+    expect office.has_text(css("dialog"), "Admit Gil?") and not office.screen().contains("emailed")
+  })
+}
+
+test "a member whose mail was given up still counts, for as long as they're a member"
+    with test_tabs {
+  play(() => {
+    (our, dev_id) = studio_with_dev()
+    refuse_mail_to("Dev")
+    coordinator().send(Server.notices.give(our.gil.id, 3))
+    wait(30s)
+    expect warnings_for("Cora", our.gil) == ["{warning} 1 member."]
+    wait(day * 31)
+    office = coordinator().open_tab("/people/{our.gil.id}")
+    expect office.is_visible("{warning} 1 member.")
+    coordinator().send(Server.roll.set_left(dev_id, true))
+    expect becomes_true(5s, () => not office.screen().contains("emailed"))
   })
 }
