@@ -2,8 +2,8 @@
 // the code or its claims, so it would also notice a mistake that those two had in common.
 import calls { Seen }
 import random
-import test_tabs
-import server/scenarios { TestClient, checkpoint, kill, move_clock, start, wait }
+import test_tabs { css }
+import server/scenarios { TestClient, checkpoint, kill, move_clock, set_peer, start, wait }
 import ./access
 import ./account
 import ./admissions { Stage }
@@ -12,8 +12,8 @@ import ./board { OwnPart }
 import ./concerns
 import ./guests { Case }
 import ./helpers {
-  Actor, admitting, coordinator, founder, guest, hints_on, notice_of, project_of, readers, set_team,
-  signed_in, working_coordinator,
+  Actor, admitting, coordinator, founder, guest, hints_on, notice_of, project_of, readers,
+  refuse_mail_to, set_team, signed_in, working_coordinator,
 }
 import ./main { play }
 import ./notices
@@ -463,6 +463,60 @@ test "the model's notices are the ones that stand, as guests lose and regain the
       }
 
       trial.compare("Coordinator")
+    }
+  })
+}
+
+// The relay is down except for short spells, in which it may refuse one address. The answer comes
+// from its own record of what it took.
+test "a guest's screen counts the members whose notice the relay hasn't taken, whatever happens" (
+  seed: u32,
+) {
+  set_time_limit(5m)
+  play(() => {
+    var rng = random.new(seed)
+    var trial = Trial(), due = List<Text>(), since = checkpoint()
+    for title in titles { trial.staff_project(title, everyone) }
+    set_peer("smtp", :down)
+    for _ in 0..25 {
+      if not trial.model.days_left.has("Gil") {
+        for i, member in founders { trial.vouch(member, "Gil", [titles[i]]) }
+        (due, since) = (trial.model.joined.filter(it => trial.model.is_member(it)), checkpoint())
+        trial.give_notice("Gil", 3)
+      }
+
+      match rng.below(11) {
+        0..=3 => trial.leave_or_return(pick(edit rng, founders + trial.model.away))
+        4 | 5 => {
+          if rng.below(3) > 0 {
+            refuse_mail_to(pick(edit rng, founders))
+          } else {
+            set_peer("smtp", :ok)
+          }
+
+          wait(pick(edit rng, [2s, 15m]))
+          set_peer("smtp", :down)
+        }
+        6 => wait(15m)
+        7 => trial.pass_days(pick(edit rng, [3, 31]))
+        8 => trial.cancel_notice("Gil")
+        9 => trial.vouch(pick(edit rng, founders), "Gil", [])
+        else => {
+          kill()
+          start([])
+        }
+      }
+
+      trial.model.forget_lapsed()
+      mailed = readers(since, about: "Notice: Gil")
+        .map(it => if it == "cora" { "coordinator" } else { it })
+      waiting = due.count(it => trial.model.is_member(it) and not mailed.has(it.lower_ascii()))
+      members = if waiting == 1 { "1 member" } else { "{waiting} members" }
+      is_warned = waiting > 0 and trial.model.days_left.has("Gil")
+      tab = trial.cora.open_tab("/people/{trial.actor("Gil").id}")
+      expect tab.texts(css(".verdict p")).filter(it => it.contains("emailed"))
+        == (if is_warned { ["The notice hasn't yet been emailed to {members}."] } else { [] })
+      tab.close()
     }
   })
 }
