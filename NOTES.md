@@ -6,7 +6,7 @@
 ## Rules that always hold
 Who may see and do what:
 - A **visitor** can only sign in or reset a password. Everyone comes in by invitation.
-- A **guest** sees how many of the three vouches they have, their own projects and teammates, and whom they've asked for a vouch. They don't see who vouched. Nothing that they're shown or sent depends on a notice or a concern, until they're admitted.
+- A **guest** sees how many of the three vouches they have, their own projects and teammates, and whom they've asked for a vouch. They don't see who vouched. Nothing that they're shown or sent depends on a notice, its mail or a concern, until they're admitted.
 - A **member** sees every person, project, vouch, notice and open concern. They vouch and raise concerns.
 - A **coordinator** is a member who also invites people, records projects, gives notice, admits guests and marks who has left. Only coordinators see email addresses.
 - **Someone who has left** can't sign in.
@@ -86,6 +86,8 @@ People and projects:
 - Everyone who is a coordinator when a notice ends gets one email saying so, even if the guest is on hold. Nobody is mailed when a notice is cancelled or lapses.
 - Mail about a notice stops if its reader has left, or the notice has been cancelled or has lapsed. So it still goes out after the admission, and to a reader who left and was brought back between two tries.
 - Mail about a notice or an ask that can't be sent is tried again, even if the relay refuses its address. It's given up 30 days after it was first due to be sent.
+- While a notice stands, the guest's screen tells members "The notice hasn't yet been emailed to 5 members." The question that confirms the admission says the same, and both keep up while they're open. With nobody to count, neither says anything. It moves no end and refuses no admission.
+- That warning counts those who were due the notice's first email and are members now, until the relay takes theirs. One that has been given up still counts, and so does one that stopped while its reader had left, if they're brought back. A notice from a release before the warning has none.
 - On the board, a guest with three vouches and no open concern is under "Needs notice", "On notice" or "Ready to admit". While a notice stands, their card and screen show its end in the reader's own time, even on hold. The screen also says who gave it, and what has to happen next. Open screens move on when the end comes.
 - If an admission is refused for want of a notice, or because it hasn't ended, that's only said when there's no other reason.
 - An admission's record shows who gave notice, when, and when it ended. One from before there were notices says nothing of them.

@@ -106,6 +106,15 @@ pub fn admission(db: State, _: Member, id: Str) -> Admission? { db.admissions.ge
 
 pub fn notice(db: State, _: Member, guest_id: Str) -> Notice? { db.notices.get(guest_id) }
 
+// Today's members who were due the first mail about a guest's notice, which the relay hasn't taken.
+pub fn unmailed_members(db: State, _: Member, guest_id: Str) -> List<Text> {
+  db.unmailed.all()
+    .under(guest_id)
+    .keys()
+    .map(key => key.1)
+    .filter(id => db.standing(id) is :member)
+}
+
 // A member's right to weigh in on someone who is still a guest.
 pub check Candidacy { pub readonly member_id: Text, pub readonly guest_id: Text }
 

@@ -1,6 +1,6 @@
 import calls { Edit }
 import server/access_test { Customer }
-import server/scenarios { anonymous, wait }
+import server/scenarios { anonymous, set_peer, wait }
 import server/two_worlds
 import ./helpers {
   Actor, admitting, coordinator, founder, guest, invitation, project_of, serve_notice, signed_in,
@@ -134,6 +134,26 @@ test "no guest can tell that notice has been given, or that it has ended" {
     }
 
     ask_for_vouches([our.gil, hana], our.ann)
+  })
+}
+
+// Signing in is left out. Its reply is a random token, and with mail waiting in only one world, the
+// two no longer draw the same random numbers.
+test "no guest can tell that a notice's mail is stuck" {
+  set_time_limit(5m)
+  two_worlds.run(play, except: ["POST /_calls/account/sign_in"], worlds => {
+    (our, cora) = (studio(), coordinator())
+    our.give_three_vouches()
+    set_peer("smtp", :down, optional: true)  // Only one world has mail to send.
+    giving = Server.notices.give(our.gil.id, 3)
+    _ = worlds.secretly(owner: cora, outsiders: [our.gil.client], () => cora.post_call(giving))
+    (cancelling, deleting) =
+      (Server.notices.cancel(our.gil.id, "1"), Server.roll.delete_invitation(our.gil.id))
+    for call in [giving, cancelling, deleting, admitting(our.gil)] {
+      _ = our.gil.client.post_call(call)
+    }
+
+    ask_for_vouches([our.gil], our.ann)
   })
 }
 

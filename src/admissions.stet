@@ -119,7 +119,7 @@ fn close_notice(edit db: State, edit tx: Tx, guest_id: Str) -> Notice {
   }
 
   notices.mark_end(edit db, edit tx, guest_id)  // in case the job hasn't yet
-  db.notices.remove(guest_id)
+  notices.remove(edit db, guest_id)
   Notice { ..notice, has_ended: true }
 }
 

@@ -33,7 +33,7 @@ pub fn send_all() {
 
 fn send(job: jobs.Job<Letter>) {
   message = message_for(database.state(), job.value) else return
-  member_mail.send(job, message, () => is_wanted(database.state(), job.value))
+  _ = member_mail.send(job, message, () => is_wanted(database.state(), job.value))
 }
 
 // Returns none if the letter is no longer to be sent.

@@ -134,3 +134,14 @@ test "an earlier invitation that isn't plain ASCII is sent again to its own doma
     expect recipients(since) == ["jo@xn--strae-oqa.example"]
   })
 }
+
+test "a notice from before the warning about mail goes without it, and leads to an admission"
+    with scenarios, test_tabs {
+  play_with_twins(() => {
+    office = coordinator().open_tab("/people/{id_of("Gil")}")
+    office.click("Admit Gil")
+    expect not office.screen().contains("emailed")
+    office.click("Admit")
+    expect office.is_visible("Gil is now a member.")
+  })
+}

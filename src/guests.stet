@@ -11,6 +11,7 @@ import ./vouches { OwnVouch }
 
 pub data Case {
   readiness: Readiness,
+  unmailed_count: Int,  // of the members who are still due the first mail about the notice
   own_vouch: OwnVouch,
   concerns: List<OpenConcern>,
   projects: List<Named>,
@@ -35,6 +36,7 @@ export query case_for(user: User, db: State, id: Text) -> Case? {
   if not access.guest_ids(db, member).has(id) { return none }
   Case {
     readiness: admissions.readiness(user, db, id),
+    unmailed_count: access.unmailed_members(db, member, id).size,
     own_vouch: vouches.mine(user, db, id),
     concerns: concerns.about(user, db, id),
     projects: db.projects_of(id).map(project_id => names.project(db, project_id)),

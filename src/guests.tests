@@ -162,6 +162,24 @@ test "a concern that's saved while the coordinator is confirming stops the admis
   })
 }
 
+test "a coordinator who is confirming doesn't admit on a three that changed behind the question" {
+  play(() => {
+    our = studio()
+    our.make_ready()
+    office = coordinator().open_tab("/people/{our.gil.id}")
+    is_asked_first = each(true, false)
+    if is_asked_first { office.click("Admit Gil") }
+    our.ann.vouch(our.gil, [project_of("Dune", [our.ann.id, our.gil.id])])
+    wait(5s)
+    if not is_asked_first { office.click("Admit Gil") }
+    office.click("Admit")
+    expect not our.gil.send(Server.account.me()).is_member
+    office.click("Admit Gil")
+    office.click("Admit")
+    expect office.is_visible("Gil is now a member.")
+  })
+}
+
 test "a member whose concern arrives after the admission is told that it's too late" {
   play(() => {
     our = studio()

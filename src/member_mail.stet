@@ -14,19 +14,21 @@ pub const queue_options = jobs.Options { give_up: :not_ever }
 // A link to the guest's screen follows `text`.
 pub data Message { reader_id: Text, guest_id: Text, subject: Text, text: Text }
 
-// Makes one try. A relay can be slow, so this calls `is_wanted` just before the mail's last line.
-pub fn send<J>(job: jobs.Job<J>, message: Message, is_wanted: fn() -> Bool) {
+// Makes one try, and returns true if the relay took the mail, or false if its reader has no
+// account. A relay can be slow, so this calls `is_wanted` just before the mail's last line.
+pub fn send<J>(job: jobs.Job<J>, message: Message, is_wanted: fn() -> Bool) -> Bool {
   if Clock.now() - job.added_at > patience {
     fail jobs.give_up(error.other("this mail has been tried for 30 days"))
   }
 
-  reader = database.members().get(message.reader_id) else return
+  reader = database.members().get(message.reader_id) else return false
   mailer = mail_settings.mailer()
   link: Href = "{mail_settings.site_url()}/people/{message.guest_id}"
   email = mailer.message(reader.name, message.subject, "{message.text}\n\n{link}\n")
   verdict =
     mail.try_send_smtp_if(mailer.relay, job.idempotency_key, email, confirm: () => is_wanted())
   jobs.require_sent(verdict)
+  true
 }
 
 // Guests choose their own names, and a line break in a subject would stop the mail from being sent.

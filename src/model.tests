@@ -3,7 +3,9 @@
 import calls { Seen }
 import random
 import test_tabs { css }
-import server/scenarios { TestClient, checkpoint, kill, move_clock, set_peer, start, wait }
+import server/scenarios {
+  Checkpoint, TestClient, checkpoint, kill, move_clock, set_peer, start, wait,
+}
 import ./access
 import ./account
 import ./admissions { Stage }
@@ -467,6 +469,11 @@ test "the model's notices are the ones that stand, as guests lose and regain the
   })
 }
 
+fn has_notice(name: Str, since: Checkpoint) -> Bool {
+  to = if name == "Coordinator" { "cora" } else { name.lower_ascii() }
+  since.outgoing_calls("MAIL {to}@").any(it => it.header("subject").starts_with("Notice: "))
+}
+
 // The relay is down except for short spells, in which it may refuse one address. The answer comes
 // from its own record of what it took.
 test "a guest's screen counts the members whose notice the relay hasn't taken, whatever happens" (
@@ -488,13 +495,10 @@ test "a guest's screen counts the members whose notice the relay hasn't taken, w
       match rng.below(11) {
         0..=3 => trial.leave_or_return(pick(edit rng, founders + trial.model.away))
         4 | 5 => {
-          if rng.below(3) > 0 {
-            refuse_mail_to(pick(edit rng, founders))
-          } else {
-            set_peer("smtp", :ok)
-          }
-
-          wait(pick(edit rng, [2s, 15m]))
+          waiting = due.filter(it => trial.model.is_member(it) and not has_notice(it, since))
+          refused = pick(edit rng, founders)
+          if waiting.has(refused) { refuse_mail_to(refused) } else { set_peer("smtp", :ok) }
+          wait(15m)
           set_peer("smtp", :down)
         }
         6 => wait(15m)
@@ -508,9 +512,8 @@ test "a guest's screen counts the members whose notice the relay hasn't taken, w
       }
 
       trial.model.forget_lapsed()
-      mailed = readers(since, about: "Notice: Gil")
-        .map(it => if it == "cora" { "coordinator" } else { it })
-      waiting = due.count(it => trial.model.is_member(it) and not mailed.has(it.lower_ascii()))
+      wait(5s)
+      waiting = due.count(it => trial.model.is_member(it) and not has_notice(it, since))
       members = if waiting == 1 { "1 member" } else { "{waiting} members" }
       is_warned = waiting > 0 and trial.model.days_left.has("Gil")
       tab = trial.cora.open_tab("/people/{trial.actor("Gil").id}")

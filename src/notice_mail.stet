@@ -30,20 +30,35 @@ pub fn add(db: State, edit tx: Tx, news: News, guest_id: Str, notice_id: Str) {
   }
 }
 
+// Counts every member as not yet mailed about a new notice, and adds their mail.
+pub fn announce(edit db: State, edit tx: Tx, guest_id: Str, notice_id: Str) {
+  for reader_id in member_ids(db) { db.unmailed.put((guest_id, reader_id), notice_id) }
+  add(db, edit tx, :given, guest_id, notice_id)
+}
+
 fn member_ids(db: State) -> List<Text> {
   db.people.all().keys().filter(id => db.standing(id) is :member)
 }
 
 // Runs until the server stops.
 pub fn send_all() {
-  Letters {}.run_calls(database, :one_peer, send, options: member_mail.queue_options)
+  Letters {}.run(database, :one_peer, send, mark_sent, options: member_mail.queue_options)
 }
 
-fn send(job: jobs.Job<Letter>) {
+// Returns true if the relay took the letter, or false if it's no longer to be sent.
+fn send(job: jobs.Job<Letter>) -> Bool {
   letter = job.value
-  (subject, text) = wording(database.state(), letter) else return
+  (subject, text) = wording(database.state(), letter) else return false
   message = Message { reader_id: letter.reader_id, guest_id: letter.guest_id, subject, text }
   member_mail.send(job, message, () => notice_for(database.state(), letter) is not none)
+}
+
+// A letter that's dropped or given up leaves its reader as not yet mailed.
+fn mark_sent(edit db: State, edit _tx: Tx, letter: Letter, is_taken: Bool) {
+  key = (letter.guest_id, letter.reader_id)
+  if is_taken and letter.news is :given and db.unmailed.get(key) == letter.notice_id {
+    db.unmailed.remove(key)
+  }
 }
 
 // The notice that a letter is about, or none if that's no longer to be sent. An admission doesn't

@@ -1,10 +1,12 @@
 import test_tabs { css }
+import server/saved_state
 import server/scenarios {
   becomes_true, checkpoint, day, kill, move_clock, send_sigterm, set_peer, start, wait,
 }
 import ./account
 import ./admissions
 import ./concerns
+import ./guests
 import ./helpers {
   Actor, Setback, Studio, admitting, collective, coordinator, founder, invitation, mail_to,
   project_of, readers, refuse_mail_to, signed_in, studio,
@@ -222,6 +224,7 @@ test "members are mailed just if the notice was saved, whatever befalls the serv
     ids = Set.of(since.outgoing_calls("MAIL").map(it => it.header("message-id")))
     expect ids.size == (if is_saved { 5 } else { 0 })
     expect Set.of(readers(since)).size == ids.size
+    expect unmailed_count(our.gil) == 0
   })
 }
 
@@ -237,6 +240,10 @@ fn studio_with_dev() -> (Studio, Text) {
   dev_id = coordinator().send(Server.roll.invite(invitation("Dev", :founder)))
   _ = mail_to("Dev", since)
   (our, dev_id)
+}
+
+fn unmailed_count(gil: Actor) -> Int {
+  coordinator().send(Server.guests.case_for(gil.id))?.unmailed_count else panic("he's a guest")
 }
 
 // What someone reads about unsent mail, on a screen that they open now.
@@ -282,6 +289,7 @@ test "members and the admission's question say who hasn't been emailed, but it s
 }
 
 test "the warning leaves an open screen once the mail has gone" with test_tabs {
+  set_time_limit(2m)
   play(() => {
     ((our, _), since) = (studio_with_dev(), checkpoint())
     set_peer("smtp", :down)
@@ -313,5 +321,70 @@ test "a member whose mail was given up still counts, for as long as they're a me
     expect office.is_visible("{warning} 1 member.")
     coordinator().send(Server.roll.set_left(dev_id, true))
     expect becomes_true(5s, () => not office.screen().contains("emailed"))
+  })
+}
+
+test "the warning in an open question keeps up, and a member who missed their mail counts on return"
+    with test_tabs {
+  play(() => {
+    (our, dev_id) = studio_with_dev()
+    refuse_mail_to("Dev")
+    coordinator().send(Server.notices.give(our.gil.id, 3))
+    wait(1m)
+    coordinator().send(Server.roll.set_left(dev_id, true))
+    wait(day * 3)
+    set_peer("smtp", :ok)
+    office = coordinator().open_tab("/people/{our.gil.id}")
+    office.click("Admit Gil")
+    expect not office.screen().contains("emailed")
+    coordinator().send(Server.roll.set_left(dev_id, false))
+    expect becomes_true(5s, () => office.has_text(css("dialog"), "{warning} 1 member."))
+    coordinator().send(Server.roll.set_left(dev_id, true))
+    expect becomes_true(5s, () => not office.has_text(css("dialog"), "emailed"))
+
+    office.click("Cancel")
+    expect office.count(css("dialog")) == 0 and not our.gil.send(Server.account.me()).is_member
+  })
+}
+
+test "the mail about a notice's end doesn't stand in for the first" {
+  play(() => {
+    ((our, _), since) = (studio_with_dev(), checkpoint())
+    set_peer("smtp", :down)
+    coordinator().send(Server.notices.give(our.gil.id, 3))
+    wait(day * 31)
+    set_peer("smtp", :ok)
+    wait(1h)
+    expect readers(since) == ["cora"] and unmailed_count(our.gil) == 5
+  })
+}
+
+test "mail about an earlier notice doesn't stand in for the next one's" {
+  var db = State {}, tx = saved_state.fake_tx("", Moment.epoch(), roles.ordinary)
+  db.unmailed.put(("gil", "ann"), "second")
+  notice_id = each("first", "second")
+  mark_sent(
+    edit db,
+    edit tx,
+    Letter { news: :given, reader_id: "ann", guest_id: "gil", notice_id },
+    true,
+  )
+  expect db.unmailed.has(("gil", "ann")) == (notice_id == "first")
+}
+
+test "nothing is kept of who wasn't mailed, however the notice goes" {
+  play(() => {
+    our = collective()
+    set_peer("smtp", :down)
+    notice = our.give_notice(3)
+    wait(day * 3 + 5s)
+    expect scenarios.stored_rows("unmailed").size == 5
+    match each(0..3) {
+      0 => our.cora.send(Server.notices.cancel(our.gil.id, notice.id))
+      1 => our.withdraw_amaras_vouch()
+      else => our.cora.send(admitting(our.gil))
+    }
+
+    expect scenarios.stored_rows("unmailed").is_empty()
   })
 }

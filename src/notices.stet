@@ -57,7 +57,7 @@ export mutation give(staff: Staff, edit db: State, edit tx: Tx, guest_id: Text, 
   }
 
   db.notices.insert(guest_id, notice)
-  notice_mail.add(db, edit tx, :given, guest_id, notice.id)
+  notice_mail.announce(edit db, edit tx, guest_id, notice.id)
 }
 
 // No two notices have one id, and no end ever moves, so its id says what the coordinator saw.
@@ -77,7 +77,12 @@ export mutation cancel(staff: Staff, edit db: State, guest_id: Text, id: Text) {
     fail calls.invalid("Nothing was cancelled, because a later notice has taken that one's place.")
   }
 
+  remove(edit db, guest_id)
+}
+
+pub fn remove(edit db: State, guest_id: Str) {
   db.notices.remove(guest_id)
+  _ = db.unmailed.remove_range(:under(guest_id))
 }
 
 // Runs until the server stops. Saving each end is what moves open screens on. A query that took the
@@ -96,7 +101,7 @@ pub fn mark_end(edit db: State, edit tx: Tx, guest_id: Str) {
 // Removes each notice whose guest has left, or no longer has three. Call this in any change that
 // could lower a count. `State.rules` proves that none is missed.
 pub fn remove_lapsed(edit db: State) {
-  claim identical(db, State { ..old db, notices: db.notices })
+  claim identical(db, State { ..old db, notices: db.notices, unmailed: db.unmailed })
   claim every id: Text {
     db.notices.row(id)
       == if rules.deserves_notice(old db, id) { (old db).notices.row(id) } else { none }
@@ -110,7 +115,7 @@ pub fn remove_lapsed(edit db: State) {
       db.notices.row(id) == if lapsed[..done].has(id) { none } else { (old db).notices.row(id) }
     }
 
-    db.notices.remove(guest_id)
+    remove(edit db, guest_id)
   }
 }
 

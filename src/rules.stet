@@ -152,6 +152,16 @@ pub fn coordinator_cancels_notice(before: State, after: State, caller: Caller) -
   })
 }
 
+// The job that sends the mail has no caller.
+pub fn mail_is_due_until_sent(before: State, after: State, caller: Caller) -> Bool {
+  after.unmailed.all_changes(before.unmailed, ((guest_id, reader_id), _, now) => {
+    if now is none { return caller.id == "" or not after.notices.has(guest_id) }
+    not before.notices.has(guest_id)
+      and after.notices.get(guest_id)?.id == now
+      and after.standing(reader_id) is :member
+  })
+}
+
 fn is_guest_with_three(db: State, id: Str) -> Bool {
   db.standing(id) is :guest and tally.counted(db, id).size == 3
 }
@@ -229,14 +239,26 @@ pub spec fn notices_are_deserved(db: State) -> Bool {
 
 pub proof fn a_new_server_has_no_undeserved_notice() { claim notices_are_deserved(State {}) }
 
-// While its guest keeps three, a notice only goes by a change that does nothing else.
+// While its guest keeps three, a notice only goes by a change that does nothing else but forget
+// whom it hadn't reached.
 pub spec fn no_notice_is_lost(before: State, after: State) -> Bool {
   every id: Text {
     if before.notices.row(id) is not none
         and after.notices.row(id) is none
         and deserves_notice(after, id) {
       after.notices.differs_only_at(before.notices, id)
-        and identical(after, State { ..before, notices: after.notices })
+        and identical(after, State { ..before, notices: after.notices, unmailed: after.unmailed })
+    }
+  }
+}
+
+// When notice is given, every member starts out as not yet mailed.
+pub spec fn no_member_is_overlooked(before: State, after: State) -> Bool {
+  every key: (Text, Text) {
+    if before.notices.row(key.0) is none
+        and after.notices.row(key.0) is some(notice)
+        and after.standing(key.1) is :member {
+      after.unmailed.row(key) == notice.id
     }
   }
 }

@@ -265,6 +265,24 @@ test "a notice is only marked as ended once it has" {
   expect is_allowed("", with_notice(notice), db => db.notices.put("gil", marked)) == (age == 72h)
 }
 
+test "only members are due mail, about a notice as it's given" {
+  (reader, notice_id) = (each("ann", "gil"), each("1", "2"))
+  is_saved = is_allowed("cora", db => {
+    db.notices.put("gil", notice_for(72h))
+    db.unmailed.put(("gil", reader), notice_id)
+  })
+
+  expect is_saved == (reader == "ann" and notice_id == "1")
+  expect not is_allowed("cora", ready(), db => db.unmailed.put(("gil", "ann"), "1"))
+}
+
+test "no caller can clear the warning about mail while its notice stands" {
+  var before = ready()
+  before.unmailed.put(("gil", "ann"), "1")
+  caller = each("", "cora", "ann")
+  expect is_allowed(caller, before, db => db.unmailed.remove(("gil", "ann"))) == (caller == "")
+}
+
 test "only a coordinator admits a guest" {
   caller = each("cora", "ann", "gil")
   expect is_allowed(caller, ready(), db => admit_gil(edit db)) == (caller == "cora")

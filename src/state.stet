@@ -19,6 +19,10 @@ pub type State {
   // The notices that stand, by guest.
   pub notices: store.Table<Text, Notice, store.InMemory, NoticeIndexes> = store.Table(),
 
+  // Those who were due the first mail about a notice that stands, until the relay takes theirs.
+  // It's by guest and reader, and each row is that notice's id.
+  pub unmailed: store.Table<(Text, Text), Text> = store.Table(),
+
   pub asks: store.Table<(Text, Text), Ask> = store.Table(),  // by project and guest
 }
 
@@ -70,8 +74,17 @@ pub State is saved_state.Stored {
   // has the prover show that no mutation ever breaks that rule.
   fn rules(before: State, after: State, edit tx: saved_state.Tx) {
     // A new table won't compile until it's listed here, as a reminder to give it a rule.
-    State { people: _, projects: _, vouches: _, admissions: _, concerns: _, notices: _, asks: _ } =
-      after
+    State {
+      people: _,
+      projects: _,
+      vouches: _,
+      admissions: _,
+      concerns: _,
+      notices: _,
+      unmailed: _,
+      asks: _,
+    } = after
+
     caller = rules.Caller { id: tx.user_id, is_coordinator: tx.role >= roles.coordinator }
 
     kept_roll = tx.keeps_rule(
@@ -148,6 +161,12 @@ pub State is saved_state.Stored {
     )
     proved require kept_notices_standing
 
+    kept_unmailed = tx.keeps_rule(
+      "members are due mail as notice is given, and no caller can clear that while it stands",
+      rules.mail_is_due_until_sent(before, after, caller),
+    )
+    proved require kept_unmailed
+
     kept_three_vouches = tx.keeps_rule(
       "only a coordinator admits a guest, and only on three separate vouches",
       rules.admission_takes_three(before, after, caller),
@@ -197,6 +216,7 @@ pub State is saved_state.Stored {
       proved require rules.nobody_is_rushed_in(before, after, tx.now)
       proved require rules.no_notice_is_lost(before, after)
       proved require if rules.notices_are_deserved(before) { rules.notices_are_deserved(after) }
+      proved require rules.no_member_is_overlooked(before, after)
       proved require rules.asking_does_nothing_else(before, after)
       proved require rules.nobody_returns_in_charge(before, after, tx.members.new_roles())
       proved require rules.nobody_is_buried(before, after, caller)

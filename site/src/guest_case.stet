@@ -15,7 +15,12 @@ pub view GuestCase(guest: Named, case: Case, may_admit: Bool) {
   live counted = case.readiness.counted
 
   <Seats counted={@counted}/>
-  <Verdict guest={guest} readiness={case.readiness} may_admit={may_admit}/>
+  <Verdict
+    guest={guest}
+    readiness={case.readiness}
+    unmailed_count={case.unmailed_count}
+    may_admit={may_admit}
+  />
   <div class="case">
     <div class="stack actions">
       <VouchPanel guest={guest} own={case.own_vouch}/>

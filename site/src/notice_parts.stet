@@ -13,6 +13,16 @@ pub fn account_of(notice: Shown) -> Text {
   "{notice.given_by} gave notice on {locale.date_time(notice.given_at)}. {ending(notice)}."
 }
 
+pub view MailWarning(unmailed_count: Int) {
+  if unmailed_count > 0 {
+    <p>
+      <strong>
+        "The notice hasn't yet been emailed to {unmailed_count.with_noun("member", "members")}."
+      </strong>
+    </p>
+  }
+}
+
 pub view NoticeForm(guest: Named) {
   <form
     class="giving"
