@@ -108,6 +108,11 @@ pub fn notice(db: State, _: Member, guest_id: Str) -> Notice? { db.notices.get(g
 
 // Today's members who were due the first mail about a guest's notice, which the relay hasn't taken.
 pub fn unmailed_members(db: State, _: Member, guest_id: Str) -> List<Text> {
+  claim result.all_distinct(id => id)
+  claim every id: Text {
+    result.has(id) == (db.unmailed.row((guest_id, id)) is not none and db.standing(id) is :member)
+  }
+
   db.unmailed.all()
     .under(guest_id)
     .keys()

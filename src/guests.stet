@@ -31,6 +31,9 @@ export query case_for(user: User, db: State, id: Text) -> Case? {
 
   claim if succeeds and result is some(case) { advice.is_sound(db, id, case.outlook.advice) }
   claim if succeeds and result is some(case) { evidence.are_the_openings(db, id, case.openings) }
+  claim if succeeds and result is some(case) and access.as_member(db, user) returns reader {
+    case.unmailed_count == access.unmailed_members(db, reader, id).size
+  }
 
   member = access.as_member(db, user)
   if not access.guest_ids(db, member).has(id) { return none }

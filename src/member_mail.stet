@@ -17,6 +17,8 @@ pub data Message { reader_id: Text, guest_id: Text, subject: Text, text: Text }
 // Makes one try, and returns true if the relay took the mail, or false if its reader has no
 // account. A relay can be slow, so this calls `is_wanted` just before the mail's last line.
 pub fn send<J>(job: jobs.Job<J>, message: Message, is_wanted: fn() -> Bool) -> Bool {
+  claim if succeeds and result { mail.try_send_smtp_if returned :done(_) }
+
   if Clock.now() - job.added_at > patience {
     fail jobs.give_up(error.other("this mail has been tried for 30 days"))
   }

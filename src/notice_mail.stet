@@ -47,6 +47,8 @@ pub fn send_all() {
 
 // Returns true if the relay took the letter, or false if it's no longer to be sent.
 fn send(job: jobs.Job<Letter>) -> Bool {
+  claim if succeeds and result { member_mail.send returned true }
+
   letter = job.value
   (subject, text) = wording(database.state(), letter) else return false
   message = Message { reader_id: letter.reader_id, guest_id: letter.guest_id, subject, text }
@@ -55,9 +57,16 @@ fn send(job: jobs.Job<Letter>) -> Bool {
 
 // A letter that's dropped or given up leaves its reader as not yet mailed.
 fn mark_sent(edit db: State, edit _tx: Tx, letter: Letter, is_taken: Bool) {
-  key = (letter.guest_id, letter.reader_id)
-  if is_taken and letter.news is :given and db.unmailed.get(key) == letter.notice_id {
-    db.unmailed.remove(key)
+  claim every key: (Text, Text) {
+    row = (old db).unmailed.row(key)
+    is_this_one = key == (letter.guest_id, letter.reader_id) and row == letter.notice_id
+    db.unmailed.row(key)
+      == if is_this_one and is_taken and letter.news is :given { none } else { row }
+  }
+
+  due = (letter.guest_id, letter.reader_id)
+  if is_taken and letter.news is :given and db.unmailed.get(due) == letter.notice_id {
+    db.unmailed.remove(due)
   }
 }
 

@@ -1,5 +1,6 @@
-// Proofs that a guest learns nothing about concerns or notices, or about who vouched. Nothing calls
-// these functions, but `stet prove` shows that each returns true, whatever it's given.
+// Proofs that a guest learns nothing about concerns, notices or their mail, or about who vouched.
+// Nothing calls these functions, but `stet prove` shows that each returns true, whatever it's
+// given.
 import calls { CallError }
 import error
 import server/backend { Tx, User }
@@ -64,6 +65,7 @@ pub fn progress_ignores_concerns_and_notices(edit db: State, user: User, other: 
   before = progress.mine(user, db) catch _ { return false }
   db.concerns = copy other.concerns
   db.notices = copy other.notices
+  db.unmailed = copy other.unmailed
   after = progress.mine(user, db) catch _ { return false }
   before == after
 }
@@ -79,6 +81,7 @@ pub fn account_ignores_concerns_notices_and_vouches(
   before = own_account(db, user)
   db.concerns = copy other.concerns
   db.notices = copy other.notices
+  db.unmailed = copy other.unmailed
   db.vouches = copy other.vouches
   own_account(db, user) == before
 }
@@ -130,6 +133,7 @@ pub fn asking_tells_nothing(
   (count, before) = (tally.counted(db, user.id).size, answer_to_ask(db, user, handle, now))
   db.concerns = copy other.concerns
   db.notices = copy other.notices
+  db.unmailed = copy other.unmailed
   db.vouches = copy other.vouches
   if tally.counted(db, user.id).size != count { return true }
   after = answer_to_ask(db, user, handle, now)
