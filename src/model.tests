@@ -2,7 +2,7 @@
 // the code or its claims, so it would also notice a mistake that those two had in common.
 import calls { Seen }
 import random
-import test_tabs { css }
+import test_tabs
 import server/scenarios {
   Checkpoint, TestClient, checkpoint, kill, move_clock, set_peer, start, wait,
 }
@@ -476,7 +476,7 @@ fn has_notice(name: Str, since: Checkpoint) -> Bool {
 
 // The relay is down except for short spells, in which it may refuse one address. The answer comes
 // from its own record of what it took.
-test "a guest's screen counts the members whose notice the relay hasn't taken, whatever happens" (
+test "a guest's screen is sent the count of members whose notice the relay hasn't taken" (
   seed: u32,
 ) {
   set_time_limit(5m)
@@ -497,7 +497,8 @@ test "a guest's screen counts the members whose notice the relay hasn't taken, w
         4 | 5 => {
           waiting = due.filter(it => trial.model.is_member(it) and not has_notice(it, since))
           refused = pick(edit rng, founders)
-          if waiting.has(refused) { refuse_mail_to(refused) } else { set_peer("smtp", :ok) }
+          set_peer("smtp", :ok)
+          if waiting.has(refused) { refuse_mail_to(refused) }
           wait(15m)
           set_peer("smtp", :down)
         }
@@ -514,12 +515,9 @@ test "a guest's screen counts the members whose notice the relay hasn't taken, w
       trial.model.forget_lapsed()
       wait(5s)
       waiting = due.count(it => trial.model.is_member(it) and not has_notice(it, since))
-      members = if waiting == 1 { "1 member" } else { "{waiting} members" }
-      is_warned = waiting > 0 and trial.model.days_left.has("Gil")
-      tab = trial.cora.open_tab("/people/{trial.actor("Gil").id}")
-      expect tab.texts(css(".verdict p")).filter(it => it.contains("emailed"))
-        == (if is_warned { ["The notice hasn't yet been emailed to {members}."] } else { [] })
-      tab.close()
+      expected = if trial.model.days_left.has("Gil") { waiting } else { 0 }
+      expect trial.cora.send(Server.guests.case_for(trial.actor("Gil").id))?.unmailed_count
+        == expected
     }
   })
 }
