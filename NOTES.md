@@ -1,7 +1,7 @@
 # Notes
 
 ## Open questions
-- **Is the stroke in ø, ł, đ, ħ or ŧ an accent?** Unicode treats those as letters of their own, but the team picker ignores the stroke, and a title that's refused does less harm than a project that counts twice. So "Łódź" and "LODZ" are the same title.
+None.
 
 ## Rules that always hold
 Who may see and do what:
