@@ -3,10 +3,14 @@ import calls { Edit, Seen }
 import test_tabs { BrowserTab, css, in_row }
 import server/scenarios { becomes_true, wait }
 import ./account
-import ./helpers { Studio, admitting, coordinator, guest, project_of, set_team, studio }
+import ./helpers {
+  Studio, admitting, coordinator, guest, project_of, serve_notice, set_team, sign_in_by_form,
+  studio,
+}
 import ./main { play }
 import ./progress
 import ./projects
+import ./roll
 import ./vouches { Backing }
 
 with scenarios, test_tabs
@@ -180,6 +184,30 @@ test "a coordinator who is confirming doesn't admit on a three that changed behi
   })
 }
 
+test "only the question about the first admission says that it ends the inviting of founders" {
+  play(() => {
+    (our, hana) = (studio(), guest("Hana"))
+    for (member, title) in [(our.ann, "Dune"), (our.bo, "Ember"), (our.cy, "Fern")] {
+      member.vouch(hana, [project_of(title, [member.id, hana.id])])
+    }
+
+    serve_notice(hana)
+    our.make_ready()
+    last_chance = "After this first admission, no more founding members can be invited."
+    office = coordinator().open_tab("/people/{our.gil.id}")
+    office.click("Admit Gil")
+    expect office.has_text(css("dialog"), "Admit Gil?")
+    expect office.has_text(css("dialog"), last_chance)
+    office.click("Admit")
+
+    office.click("Guests")
+    office.click("Hana")
+    office.click("Admit Hana")
+    expect office.has_text(css("dialog"), "Admit Hana?")
+    expect not office.has_text(css("dialog"), last_chance)
+  })
+}
+
 test "a member whose concern arrives after the admission is told that it's too late" {
   play(() => {
     our = studio()
@@ -246,6 +274,22 @@ test "a member can still vouch when a project that they've ticked stops being sh
     tab.click(css("label", text: "A project that you no longer share"))
     tab.click("Vouch")
     expect seats(tab) == ["Ann on Birch"] and tab.is_visible("“Calm.”")
+  })
+}
+
+test "an unsaved vouch is still in the form when its author is brought back and signs in" {
+  play(() => {
+    (our, cora) = (studio(), coordinator())
+    our.bo.vouch(our.gil, [our.birch])
+    our.cy.vouch(our.gil, [our.coral])
+    tab = our.ann.open_tab("/people/{our.gil.id}")
+    tab.type("What stood out", "Calm.")
+    cora.send(Server.roll.set_left(our.ann.id, true))
+    expect becomes_true(10s, () => tab.is_visible("Your session has ended."))
+
+    cora.send(Server.roll.set_left(our.ann.id, false))
+    sign_in_by_form(tab, "Ann", "a-password")
+    expect not tab.is_visible("Your session has ended.") and tab.value("What stood out") == "Calm."
   })
 }
 

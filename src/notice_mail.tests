@@ -347,6 +347,27 @@ test "the warning in an open question keeps up, and a member who missed their ma
   })
 }
 
+test "a member who leaves and is brought back between two tries is counted again, and mailed once"
+    with test_tabs {
+  play(() => {
+    (our, di, cora) = (studio(), founder("Di"), coordinator())
+    our.give_three_vouches()
+    since = checkpoint()
+    set_peer("smtp", :down)
+    cora.send(Server.notices.give(our.gil.id, 7))
+    wait(1h)
+    cora.send(Server.roll.set_left(di.id, true))
+    expect warnings_for("Cora", our.gil) == ["{warning} 4 members."]
+    cora.send(Server.roll.set_left(di.id, false))
+    expect warnings_for("Cora", our.gil) == ["{warning} 5 members."]
+
+    set_peer("smtp", :ok)
+    wait(1h)
+    expect readers(since) == ["ann", "bo", "cora", "cy", "di"]
+    expect warnings_for("Cora", our.gil).is_empty()
+  })
+}
+
 test "the mail about a notice's end doesn't stand in for the first" {
   play(() => {
     ((our, _), since) = (studio_with_dev(), checkpoint())

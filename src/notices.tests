@@ -3,7 +3,8 @@ import tasks
 import test_tabs { css }
 import server/scenarios { becomes_true, checkpoint, day, move_clock, wait }
 import ./helpers {
-  Collective, Setback, admitting, collective, notice_of, project_of, sign_in_by_form,
+  Collective, Setback, admitting, collective, notice_of, project_of, sign_in_by_form, coordinator,
+  studio,
 }
 import ./account
 import ./admissions { Stage }
@@ -167,6 +168,23 @@ test "every other reason to refuse an admission comes before the notice" {
       and e.code == "changed_elsewhere"
     _ = our.bo.send(Server.concerns.raise(our.gil.id, "Late."))
     expect refusal(our) == held
+  })
+}
+
+test "a notice is refused for one that stands, then for a concern, and only then for the count" {
+  play(() => {
+    (our, cora) = (studio(), coordinator())
+    our.give_three_vouches()
+    giving = Server.notices.give(our.gil.id, 7)
+    cora.send(giving)
+    _ = our.bo.send(Server.concerns.raise(our.gil.id, "Late."))
+    expect cora.send(giving) fails e
+      and e.message == "Members have already been given notice about Gil."
+
+    our.cy.withdraw_vouch(our.gil)
+    expect cora.send(giving) fails e
+      and e.message == "Notice wasn't given, because a member has an open concern about Gil."
+    expect cora.send(admitting(our.gil)) fails e and e.message == held
   })
 }
 

@@ -1,8 +1,8 @@
 import test_tabs { BrowserTab, css }
 import server/scenarios { anonymous, checkpoint, wait }
 import ./helpers {
-  admitting, coordinator, founder, guest, in_chromium, invite_directly, mail_to, recipients,
-  signed_in, studio,
+  admitting, coordinator, founder, guest, in_chromium, invitation, invite_directly, mail_to,
+  recipients, signed_in, studio,
 }
 import ./main { play }
 import ./projects { Details }
@@ -45,6 +45,17 @@ test "a coordinator invites a guest, and then thinks better of it" {
     tab.click("Delete the invitation")
     tab.click("Delete")
     expect tab.is_visible("1 member and 0 guests")
+  })
+}
+
+test "someone whose invitation has been deleted can't be found, or sent a new one" {
+  play(() => {
+    (cora, ann) = (coordinator(), founder("Ann"))
+    id = cora.send(Server.roll.invite(invitation("Dev", :founder)))
+    cora.send(Server.roll.delete_invitation(id))
+    expect ann.open_tab("/people/{id}").is_visible("We can't find that person.")
+    expect cora.send(Server.roll.invite_again(id)) fails e
+      and e.message == "That invitation has been deleted."
   })
 }
 

@@ -1,7 +1,9 @@
 import test_tabs { BrowserTab, css }
 import server/scenarios { becomes_true }
 import ./account { Profile }
-import ./helpers { Actor, coordinator, founder, guest, invitation, project_of }
+import ./helpers {
+  Actor, coordinator, delete_project, founder, guest, invitation, project_of, studio,
+}
 import ./main { play }
 import ./roll { Invitation }
 
@@ -47,6 +49,7 @@ test "a title is refused if it only differs in accents, the dot on an i, apostro
       ("Işık", "IŞIK"),
       ("İzmir signs", "izmir signs"),
       ("Οδός", "ΟΔΟΣ"),
+      ("Łódź", "LODZ"),
       ("Café menu", "CAFE MENU"),
       ("Ann's site", "Ann’s site"),
       ("Ferry - signs", "Ferry – signs"),
@@ -243,5 +246,15 @@ test "a member can read a project, and isn't offered its forms" with test_tabs {
     expect not tab.is_visible("Edit") and not tab.is_visible("Delete")
     tab.visit("/projects/{id}/edit")
     expect not tab.is_visible("Save project")
+  })
+}
+
+test "a link to a deleted project says that it may have been deleted" with test_tabs {
+  play(() => {
+    our = studio()
+    our.give_three_vouches()
+    delete_project(our.atlas)
+    expect our.ann.open_tab("/projects/{our.atlas}")
+      .is_visible("We can't find that project. It may have been deleted.")
   })
 }

@@ -4,8 +4,8 @@ import ./account
 import ./concerns
 import ./earlier_release
 import ./helpers {
-  Actor, admitting, coordinator, founder, guest, invitation, mailed_code, project_of, set_team,
-  signed_in, studio, working_coordinator,
+  Actor, admitting, coordinator, founder, guest, invitation, mailed_code, project_of, readers,
+  set_team, signed_in, studio, working_coordinator,
 }
 import ./main { play }
 import ./people
@@ -67,6 +67,25 @@ test "an invitation runs out after a week, and a new one still works" {
     since = checkpoint()
     coordinator().send(Server.roll.invite_again(id))
     anonymous().send(Server.reset.set_password(mailed_code("Gil", since), "a-password"))
+  })
+}
+
+test "with a relay but no sender, whatever would mail a link is refused" {
+  play(() => {
+    inviting = checkpoint()
+    dev_id = coordinator().send(Server.roll.invite(invitation("Dev", :founder)))
+    expect readers(inviting) == ["dev"]
+
+    since = checkpoint()
+    scenarios.start(["MAIL_FROM="])
+    (cora, no_mail) = (coordinator(), "This site can't send email yet.")
+    expect cora.send(Server.roll.invite(invitation("Jo", :guest))) fails e and e.message == no_mail
+    expect cora.send(Server.roll.invite_again(dev_id)) fails e and e.message == no_mail
+    expect anonymous().send(Server.reset.send_link("cora@example.com")) fails e
+      and e.message == no_mail
+    expect cora.send(Server.people.list()).map(it => Text(it.profile.name))
+      == ["Coordinator", "Dev"]
+    expect readers(since).is_empty()
   })
 }
 
@@ -275,5 +294,20 @@ test "a server that has data doesn't start with an ADMIN_EMAIL that nobody could
     expect since.exit_codes() == [2] and since.was_logged("ADMIN_EMAIL: ")
     scenarios.start(["ADMIN_EMAIL=cora@example.com"])
     expect ann.send(Server.people.list()).size == 2
+  })
+}
+
+test "a domain that can't exist is refused in the same words in an invitation and in ADMIN_EMAIL" {
+  play(() => {
+    (email, bad_domain) = ("jo@example-.com", "That address's domain isn't valid.")
+    expect coordinator()
+        .send(Server.roll.invite(Invitation { ..invitation("Jo", :guest), email })) fails e
+      and e.message == bad_domain
+      and e.field == "email"
+
+    scenarios.kill()
+    since = checkpoint()
+    scenarios.start(["ADMIN_EMAIL={email}"])
+    expect since.exit_codes() == [2] and since.was_logged("ADMIN_EMAIL: {bad_domain}")
   })
 }
