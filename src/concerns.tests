@@ -2,7 +2,7 @@ import tasks
 import test_tabs { css }
 import server/scenarios { anonymous, kill, start }
 import ./account
-import ./earlier_release
+import ./earlier_release { earlier_data }
 import ./helpers { coordinator, founder, guest, invitation, signed_in }
 import ./main { play }
 import ./roll
@@ -93,7 +93,7 @@ test "concerns that are sent at once never take a member past five, or push out 
 
 test "seven concerns from an earlier release stay open, and three have to go before one is added"
     with test_tabs {
-  earlier_release.play(() => {
+  earlier_release.play(earlier_data, () => {
     coordinator().send(Server.roll.set_left(earlier_release.id_of("Ann"), false))
     for name in ["Ann", "Bo"] { earlier_release.renew_password(name) }
     (ann, bo, gil_id) = (signed_in("Ann"), signed_in("Bo"), earlier_release.id_of("Gil"))

@@ -1,6 +1,4 @@
-// Scenes on data that today's rules wouldn't let anyone save. The files in test/earlier_data are
-// from the built server at commit 090046c. Cora is its coordinator, Ann left while she was one too,
-// and Bo has seven concerns open about the guest Gil, from "Worry 1" to "Worry 7".
+// Scenes on data that an earlier release saved.
 import calls { Edit }
 import test_tabs { css }
 import server/scenarios { anonymous, checkpoint, start, wait }
@@ -12,18 +10,30 @@ import ./projects { Details }
 import ./reset
 import ./roll
 
-const state_0: [u8] = embed "../test/earlier_data/state.0"
-const state_1: [u8] = embed "../test/earlier_data/state.1"
-const state_end: [u8] = embed "../test/earlier_data/state.end"
+// From the built server at commit 090046c. Cora is its coordinator, Ann left while she was one too,
+// and Bo has seven concerns open about the guest Gil, from "Worry 1" to "Worry 7".
+pub const earlier_data = embed "../test/earlier_data/"
 
-// Starts the server on that data, and runs a scene in which Cora can sign in.
-pub fn play(scene: fn()) {
-  files: [(Str, [u8])] = [
-    ("data/state.0", state_0),
-    ("data/state.1", state_1),
-    ("data/state.end", state_end),
-  ]
-  main.play_on(files, () => {
+// From the built server at commit f84f802. Cora had admitted Yuki, and Gil was ready.
+const before_notices = embed "../test/before_notices/"
+
+// From the built server at commit 75be956. For Gil, Ann cites "Işık", Bo cites "IŞIK" and Max cites
+// Atlas, and notice was given while the relay was down. Max is at max@xn--mller-kva.example, as
+// Chromium sent max@müller.example. Jo was invited by a direct call at jo@straße.example, and
+// hasn't accepted.
+const twin_titles = embed "../test/twin_titles/"
+
+// Runs a scene on one of those, with the server yet to be started.
+fn load(saved: [(Str, [u8])], scene: fn()) {
+  paths = saved.map(file => "data/{file.0}")
+  files = List.filled_by(saved.size, i => (paths[i][..], saved[i].1))
+  main.play_on(files, autostart: false, scene)
+}
+
+// Starts the server on one of those, and runs a scene in which Cora can sign in.
+pub fn play(saved: [(Str, [u8])], scene: fn()) {
+  load(saved, () => {
+    start([])
     renew_password("Cora")
     scene()
   })
@@ -41,20 +51,9 @@ pub fn id_of(name: Str) -> Text {
   everyone.first_where(it => it.profile.name == name)?.id else panic("the data has no such person")
 }
 
-// The files in test/before_notices are from the built server at commit f84f802. Cora had admitted
-// Yuki, and Gil was ready.
-const noticeless_0: [u8] = embed "../test/before_notices/state.0"
-const noticeless_1: [u8] = embed "../test/before_notices/state.1"
-const noticeless_end: [u8] = embed "../test/before_notices/state.end"
-
 test "an admission from before notices stands, and a guest who was ready needs notice"
     with scenarios, test_tabs {
-  files: [(Str, [u8])] = [
-    ("data/state.0", noticeless_0),
-    ("data/state.1", noticeless_1),
-    ("data/state.end", noticeless_end),
-  ]
-  main.play_on(files, autostart: false, () => {
+  load(before_notices, () => {
     since = checkpoint()
     start([])
     wait(1h)
@@ -69,28 +68,8 @@ test "an admission from before notices stands, and a guest who was ready needs n
   })
 }
 
-// The files in test/twin_titles are from the built server at commit 75be956. For Gil, Ann cites
-// "Işık", Bo cites "IŞIK" and Max cites Atlas, and notice was given while the relay was down. Max
-// is at max@xn--mller-kva.example, as Chromium sent max@müller.example. Jo was invited by a direct
-// call at jo@straße.example, and hasn't accepted.
-const twins_0: [u8] = embed "../test/twin_titles/state.0"
-const twins_1: [u8] = embed "../test/twin_titles/state.1"
-const twins_end: [u8] = embed "../test/twin_titles/state.end"
-
-fn play_with_twins(scene: fn()) {
-  files: [(Str, [u8])] = [
-    ("data/state.0", twins_0),
-    ("data/state.1", twins_1),
-    ("data/state.end", twins_end),
-  ]
-  main.play_on(files, () => {
-    renew_password("Cora")
-    scene()
-  })
-}
-
 test "twin titles that are already saved both count, and a third is refused" with scenarios {
-  play_with_twins(() => {
+  play(twin_titles, () => {
     cora = coordinator()
     counted = cora.send(Server.admissions.readiness(id_of("Gil"))).counted
     expect counted.map(it => it.project.name) == ["Işık", "IŞIK", "Atlas"]
@@ -111,7 +90,7 @@ test "twin titles that are already saved both count, and a third is refused" wit
 
 test "someone who was invited at a domain with an accent still signs in by typing it"
     with scenarios, test_tabs {
-  play_with_twins(() => {
+  play(twin_titles, () => {
     (tab, since) = (in_chromium(anonymous().open_tab("/forgot-password")), checkpoint())
     tab.type("Email", "max@müller.example")
     tab.click("Send a link")
@@ -128,7 +107,7 @@ test "someone who was invited at a domain with an accent still signs in by typin
 }
 
 test "an earlier invitation that isn't plain ASCII is sent again to its own domain" with scenarios {
-  play_with_twins(() => {
+  play(twin_titles, () => {
     since = checkpoint()
     coordinator().send(Server.roll.invite_again(id_of("Jo")))
     expect recipients(since) == ["jo@xn--strae-oqa.example"]
@@ -137,7 +116,7 @@ test "an earlier invitation that isn't plain ASCII is sent again to its own doma
 
 test "a notice from before the warning about mail goes without it, and leads to an admission"
     with scenarios, test_tabs {
-  play_with_twins(() => {
+  play(twin_titles, () => {
     office = coordinator().open_tab("/people/{id_of("Gil")}")
     office.click("Admit Gil")
     expect not office.screen().contains("emailed")

@@ -2,7 +2,7 @@ import tasks
 import server/scenarios { anonymous, checkpoint, day, wait }
 import ./account
 import ./concerns
-import ./earlier_release
+import ./earlier_release { earlier_data }
 import ./helpers {
   Actor, admitting, coordinator, founder, guest, invitation, mailed_code, project_of, readers,
   set_team, signed_in, studio, working_coordinator,
@@ -180,7 +180,7 @@ test "someone is a coordinator just if they've been appointed, and not left or b
 
 test "someone who left as a coordinator under an earlier release is only one if appointed again" {
   set_time_limit(2m)
-  earlier_release.play(() => try_steps_on(earlier_release.id_of("Ann"), true))
+  earlier_release.play(earlier_data, () => try_steps_on(earlier_release.id_of("Ann"), true))
 }
 
 test "a link that was mailed before someone left doesn't let them back in" {
