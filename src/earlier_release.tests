@@ -23,6 +23,10 @@ const before_notices = embed "../test/before_notices/"
 // hasn't accepted.
 const twin_titles = embed "../test/twin_titles/"
 
+// From a scene at commit 11850c8, since a welcome takes three days to come by. With the relay down,
+// Hana asked Ann for a vouch on Dune, and Gil was given notice and then admitted.
+const waiting_mail = embed "../test/waiting_mail/"
+
 // Runs a scene on one of those, with the server yet to be started.
 fn load(saved: [(Str, [u8])], scene: fn()) {
   paths = saved.map(file => "data/{file.0}")
@@ -122,5 +126,23 @@ test "a notice from before the warning about mail goes without it, and leads to 
     expect not office.screen().contains("emailed")
     office.click("Admit")
     expect office.is_visible("Gil is now a member.")
+  })
+}
+
+test "each kind of mail that an earlier release left waiting is sent once" with scenarios {
+  load(waiting_mail, () => {
+    since = checkpoint()
+    start([])
+    wait(1h)
+    sent = since.outgoing_calls("MAIL").map(it => "{it.header("to")}: {it.header("subject")}")
+    expect sent.sorted() == [
+      "ann@example.com: Hana asks for a vouch on Dune",
+      "ann@example.com: Notice: Gil may be admitted",
+      "bo@example.com: Notice: Gil may be admitted",
+      "cora@example.com: Notice: Gil may be admitted",
+      "cora@example.com: The notice about Gil has ended",
+      "cy@example.com: Notice: Gil may be admitted",
+      "gil@example.com: Welcome to the collective",
+    ]
   })
 }
