@@ -12,7 +12,6 @@ import ./asks
 import ./concerns
 import ./notices
 import ./people
-import ./progress
 import ./vouches { Backing }
 
 with scenarios
@@ -183,7 +182,7 @@ test "a guest who is admitted can't tell that a concern about them was raised an
     }
 
     // An id shows the time, and Ann took longer in one world. Gil's step lines the clocks up again.
-    expect our.gil.send(Server.progress.mine()).count == 3
+    expect our.gil.vouch_count() == 3
     _ = project_of("Ember", [our.gil.id, guest("Ivo").id])
     coordinator().send(admitting(our.gil))
     our.gil.vouch(hana, [dune])

@@ -1,11 +1,8 @@
 // What members are told that a guest still needs. model.tests also tries it on generated teams.
-import calls { Edit }
 import test_tabs { BrowserTab, css }
 import server/scenarios { becomes_true }
-import ./account { Profile }
 import ./helpers { Actor, coordinator, founder, guest, hints_on, project_of }
 import ./main { play }
-import ./progress
 import ./roll
 
 with scenarios, test_tabs
@@ -34,7 +31,7 @@ test "a third project can be with someone from the first two" {
       == ["Amara", "by citing Atlas"]
     amara.vouch(noor, [ferry, seeds, atlas])
     expect becomes_true(5s, () => tab.is_visible("3 of 3 vouches."))
-    expect noor.send(Server.progress.mine()).count == 3
+    expect noor.vouch_count() == 3
   })
 }
 
@@ -101,8 +98,7 @@ test "members are named in the order of their names, whatever their capitals and
   play(() => {
     ((_, jonas, mei), ines) = (founders(), guest("Ines"))
     name = each("Émile", "de Vries")
-    saved = mei.send(Server.account.me()).profile
-    _ = mei.send(Server.account.edit_profile(Edit.of(saved, Profile { name })))
+    mei.rename(name)
     _ = (project_of("Ferry", [jonas.id, ines.id]), project_of("Seeds", [mei.id, ines.id]))
     expect_advice(
       jonas.open_tab("/people/{ines.id}"),

@@ -31,7 +31,7 @@ test "each guest can ask once about each project that has a member" {
     expect offered(our.gil) == ["Atlas"] and asked(our.gil, "Ferry") == ["Ann", "Bo"]
     our.gil.ask("Atlas")
     expect offered(our.gil).is_empty() and asked(our.gil, "Atlas") == ["Cora", "Dev"]
-    expect our.gil.send(Server.progress.mine()).count == 0
+    expect our.gil.vouch_count() == 0
     expect offered(our.hana) == ["Solo", "Ferry"] and asked(our.hana, "Ferry").is_empty()
   })
 }

@@ -1,5 +1,5 @@
 // Scenes on a guest's screen, with a tab for each member.
-import calls { Edit, Seen }
+import calls { Edit }
 import test_tabs { BrowserTab, css, in_row }
 import server/scenarios { becomes_true, wait }
 import ./account
@@ -8,9 +8,8 @@ import ./helpers {
   studio,
 }
 import ./main { play }
-import ./progress
-import ./projects
 import ./roll
+import ./setbacks { Setback }
 import ./vouches { Backing }
 
 with scenarios, test_tabs
@@ -69,23 +68,21 @@ fn set_gil_on_coral(our: Studio, is_on: Bool) {
   set_team(our.coral, if is_on { members + [our.gil.id] } else { members })
 }
 
-fn count_of(our: Studio) -> Int { our.gil.send(Server.progress.mine()).count }
-
 test "a lapsed citation outlasts an edit of the note, and counts again when the team is put right" {
   play(() => {
     our = studio()
     our.rest_three_on_coral()
     set_gil_on_coral(our, false)
-    expect count_of(our) == 2
+    expect our.gil.vouch_count() == 2
     tab = our.ann.open_tab("/people/{our.gil.id}")
     tab.click("Change vouch")
     tab.type("What stood out", "Calm.")
     tab.click("Save vouch")
-    expect tab.is_visible("“Calm.”") and count_of(our) == 2
+    expect tab.is_visible("“Calm.”") and our.gil.vouch_count() == 2
     expect our.bo.vouch(our.gil, [our.birch, our.coral]) fails e and e.message == not_shared
 
     set_gil_on_coral(our, true)
-    expect count_of(our) == 3
+    expect our.gil.vouch_count() == 3
   })
 }
 
@@ -111,7 +108,7 @@ test "a lapsed citation is shown ticked, and once it's unticked it can't be adde
     }))) fails _
 
     set_gil_on_coral(our, true)
-    expect count_of(our) == 2
+    expect our.gil.vouch_count() == 2
   })
 }
 
@@ -293,18 +290,7 @@ test "an unsaved vouch is still in the form when its author is brought back and 
   })
 }
 
-type Loss = member_off_team | guest_off_team | project_deleted
-
-fn lose_atlas(our: Studio, loss: Loss) {
-  match loss {
-    :member_off_team => set_team(our.atlas, [our.gil.id])
-    :guest_off_team => set_team(our.atlas, [our.ann.id])
-    :project_deleted => {
-      seen = Seen.of(coordinator().send(Server.projects.one(our.atlas)).details)
-      coordinator().send(Server.projects.delete(our.atlas, seen))
-    }
-  }
-}
+const ends_of_sharing = Setback.all.filter(it => it.ends_sharing)
 
 fn send_with_only_birch(tab: BrowserTab, our: Studio) {
   for id in [our.atlas, our.birch, our.coral] {
@@ -326,7 +312,7 @@ test "the vouch form sends just the boxes that show as ticked, whatever changes 
     tab.click(css("label", text: "Birch"))
     tab.type("What stood out", "Calm.")
 
-    lose_atlas(our, each(Loss.all))
+    each(ends_of_sharing).befall(our.ann, our.gil, our.atlas)
     wait(5s)
     if each(false, true) {
       // A form whose choices have changed starts afresh, and what was typed is quoted in a notice.
@@ -348,18 +334,18 @@ test "a vouch can be edited with no shared project left, and keeps its citation 
     for id in [our.birch, our.coral] { set_team(id, []) }
     our.ann.vouch(our.gil, [our.atlas])
     tab = our.ann.open_tab("/people/{our.gil.id}")
-    (loss, is_open_first) = (each(Loss.all), each(false, true))
+    (setback, is_open_first) = (each(ends_of_sharing), each(false, true))
     if is_open_first { tab.click("Change vouch") }
-    lose_atlas(our, loss)
+    setback.befall(our.ann, our.gil, our.atlas)
     wait(5s)
     if not is_open_first { tab.click("Change vouch") }
     label =
-      "{if loss is :project_deleted { "A deleted project" } else { "Atlas" }} · no longer counts"
+      "{if setback is :project_deleted { "A deleted project" } else { "Atlas" }} · no longer counts"
     expect tab.texts(css("fieldset label")) == [label] and tab.is_checked(label)
 
     tab.type("What stood out", "Calm.")
     tab.click("Save vouch")
-    expect tab.has_text(css("main"), "Your vouch doesn't count") and count_of(our) == 0
+    expect tab.has_text(css("main"), "Your vouch doesn't count") and our.gil.vouch_count() == 0
     expect our.ann.send(Server.vouches.mine(our.gil.id)).backing
       == Backing { project_ids: [our.atlas], note: "Calm." }
   })

@@ -154,6 +154,10 @@ pub fn project_of(title: Str, team: List<Text>) -> Text {
   coordinator().send(Server.projects.record(Details { title, year: 2026, team }))
 }
 
+pub fn details_of(project_id: Str) -> Details {
+  coordinator().send(Server.projects.one(project_id)).details
+}
+
 pub fn set_team(project_id: Str, team: List<Text>) {
   cora = coordinator()
   saved = cora.send(Server.projects.one(project_id)).details
@@ -161,8 +165,7 @@ pub fn set_team(project_id: Str, team: List<Text>) {
 }
 
 pub fn delete_project(id: Str) {
-  cora = coordinator()
-  cora.send(Server.projects.delete(id, Seen.of(cora.send(Server.projects.one(id)).details)))
+  coordinator().send(Server.projects.delete(id, Seen.of(details_of(id))))
 }
 
 // The call that gives someone's first vouch.
@@ -180,6 +183,9 @@ pub fn Actor.withdraw_vouch(self, candidate: Actor) {
   saved = @send(Server.vouches.mine(candidate.id)).backing
   @send(Server.vouches.withdraw(candidate.id, Seen.of(saved)))
 }
+
+// The count that a guest is sent.
+pub fn Actor.vouch_count(self) -> Int { @send(Server.progress.mine()).count }
 
 // ## Asks
 
@@ -291,49 +297,6 @@ pub fn serve_notice(candidate: Actor) {
 
 pub fn notice_of(candidate: Actor) -> notices.Shown? {
   coordinator().send(Server.admissions.readiness(candidate.id)).notice
-}
-
-// Each way in which Gil can stop being a guest with three vouches.
-pub type Setback =
-  | vouch_withdrawn
-  | vouch_moved
-  | member_off_team
-  | guest_off_team
-  | project_deleted
-  | member_leaves
-  | guest_leaves
-
-// Gil has that setback, and a minute later he has three again.
-pub fn Collective.lose_and_regain(self, setback: Setback) {
-  team: List<Text> = [@amara.id, @gil.id]
-  var cited = copy @solo
-  match setback {
-    :vouch_withdrawn => @withdraw_amaras_vouch()
-    :vouch_moved => {
-      set_team(@atlas, team + [@ann.id])
-      @amara.vouch(@gil, [@atlas])
-    }
-    :member_off_team => set_team(@solo, [@gil.id])
-    :guest_off_team => set_team(@solo, [@amara.id])
-    :project_deleted => {
-      delete_project(@solo)
-      cited = project_of("Solo", team)
-    }
-    :member_leaves => @cora.send(Server.roll.set_left(@amara.id, true))
-    :guest_leaves => @cora.send(Server.roll.set_left(@gil.id, true))
-  }
-
-  wait(1m)
-  match setback {
-    :vouch_withdrawn | :vouch_moved | :project_deleted => @amara.vouch(@gil, [cited])
-    :member_off_team | :guest_off_team => set_team(@solo, team)
-    :member_leaves => @cora.send(Server.roll.set_left(@amara.id, false))
-    :guest_leaves => @cora.send(Server.roll.set_left(@gil.id, false))
-  }
-}
-
-pub fn Collective.withdraw_amaras_vouch(self) {
-  @amara.send(Server.vouches.withdraw(@gil.id, Seen.of(Backing { project_ids: [@solo] })))
 }
 
 // The call that admits a guest, from a screen that the coordinator opens now.

@@ -1,8 +1,7 @@
-import calls { Seen }
 import test_tabs { css }
 import server/scenarios
 import ./concerns
-import ./helpers { admitting, coordinator, founder, project_of, studio }
+import ./helpers { admitting, coordinator, delete_project, founder, project_of, studio }
 import ./main { play }
 import ./roll
 
@@ -15,8 +14,7 @@ test "a new member's screen keeps how they joined, even if a project or a vouche
     our.make_ready()
     our.ann.vouch(our.gil, [our.atlas], "Calm under pressure.")
     cora.send(admitting(our.gil))
-    atlas = cora.send(Server.projects.one(our.atlas))
-    cora.send(Server.projects.delete(atlas.id, Seen.of(atlas.details)))
+    delete_project(our.atlas)
     cora.send(Server.roll.set_left(our.bo.id, true))
 
     tab = our.gil.open_tab("/people/{our.gil.id}")

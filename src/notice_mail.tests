@@ -8,12 +8,13 @@ import ./admissions
 import ./concerns
 import ./guests
 import ./helpers {
-  Actor, Setback, Studio, admitting, collective, coordinator, founder, invitation, mail_to,
-  project_of, readers, refuse_mail_to, signed_in, studio,
+  Actor, Studio, admitting, collective, coordinator, founder, invitation, mail_to, project_of,
+  readers, refuse_mail_to, signed_in, studio,
 }
 import ./main { play }
 import ./notices
 import ./roll
+import ./setbacks { Setback }
 
 with scenarios
 
@@ -78,7 +79,7 @@ test "a notice that has lapsed sends no more mail, and the next sends its own" {
     _ = our.give_notice(7)
     wait(day * 6)
     since = checkpoint()
-    our.lose_and_regain(each(Setback.all))
+    each(Setback.all).befall_briefly(our.amara, our.gil)
     wait(day * 2)
     expect readers(since).is_empty()
     _ = our.give_notice(3)
@@ -95,7 +96,7 @@ test "a change to a different three sends no mail, and late mail names the first
     _ = our.give_notice(7)
     our.cora.vouch(our.gil, [posters])
     wait(day * 3)
-    our.withdraw_amaras_vouch()
+    our.amara.withdraw_vouch(our.gil)
     set_peer("smtp", :ok)
     wait(1h)
     expect readers(since) == members and mail_to("Ann", since).contains("- Amara, on Solo")
@@ -138,7 +139,7 @@ test "mail that's waiting is dropped if its notice is cancelled or lapses, even 
     if each(false, true) {
       our.cora.send(Server.notices.cancel(our.gil.id, first.id))
     } else {
-      our.lose_and_regain(:vouch_withdrawn)
+      Setback.vouch_withdrawn.befall_briefly(our.amara, our.gil)
     }
 
     _ = our.give_notice(20)
@@ -402,7 +403,7 @@ test "nothing is kept of who wasn't mailed, however the notice goes" {
     expect scenarios.stored_rows("unmailed").size == 5
     match each(0..3) {
       0 => our.cora.send(Server.notices.cancel(our.gil.id, notice.id))
-      1 => our.withdraw_amaras_vouch()
+      1 => our.amara.withdraw_vouch(our.gil)
       else => our.cora.send(admitting(our.gil))
     }
 

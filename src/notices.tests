@@ -3,8 +3,7 @@ import tasks
 import test_tabs { css }
 import server/scenarios { becomes_true, checkpoint, day, move_clock, wait }
 import ./helpers {
-  Collective, Setback, admitting, collective, notice_of, project_of, sign_in_by_form, coordinator,
-  studio,
+  Collective, admitting, collective, notice_of, project_of, sign_in_by_form, coordinator, studio,
 }
 import ./account
 import ./admissions { Stage }
@@ -12,6 +11,7 @@ import ./concerns
 import ./history
 import ./main { play }
 import ./roll
+import ./setbacks { Setback }
 
 with scenarios, test_tabs
 
@@ -108,7 +108,7 @@ test "a notice lapses for good at any setback, before or after its end" {
     our = collective()
     _ = our.give_notice(7)
     wait(day * each(6, 8))
-    our.lose_and_regain(each(Setback.all))
+    each(Setback.all).befall_briefly(our.amara, our.gil)
     wait(day * 2)
     expect stage_of(our) is :needs_notice and refusal(our) == no_notice
 
@@ -125,7 +125,7 @@ test "a notice stays through a change to a different three" {
     notice = our.give_notice(7)
     our.cora.vouch(our.gil, [posters])
     wait(day * 3)
-    our.withdraw_amaras_vouch()
+    our.amara.withdraw_vouch(our.gil)
     expect notice_of(our.gil) == notice
 
     wait(day * 4)
@@ -141,7 +141,7 @@ test "one guest's setback leaves another's notice standing" {
     our.amara.vouch(our.hana, [project_of("Posters", [our.amara.id, our.hana.id])])
     our.cora.send(Server.notices.give(our.hana.id, 7))
     _ = our.give_notice(7)
-    our.withdraw_amaras_vouch()
+    our.amara.withdraw_vouch(our.gil)
     expect notice_of(our.gil) is none and notice_of(our.hana) is not none
   })
 }

@@ -1,9 +1,6 @@
 import test_tabs { BrowserTab, css }
 import server/scenarios { becomes_true }
-import ./account { Profile }
-import ./helpers {
-  Actor, coordinator, delete_project, founder, guest, invitation, project_of, studio,
-}
+import ./helpers { coordinator, delete_project, founder, guest, invitation, project_of, studio }
 import ./main { play }
 import ./roll { Invitation }
 
@@ -138,16 +135,11 @@ test "a coordinator records a project, corrects its team and deletes it" with te
   })
 }
 
-fn rename(actor: Actor, name: Str) {
-  saved = actor.send(Server.account.me()).profile
-  _ = actor.send(Server.account.edit_profile(Edit.of(saved, Profile { name })))
-}
-
 test "the team picker tells namesakes apart by their addresses, which a member doesn't see"
     with test_tabs {
   play(() => {
     (_, bo, gil) = (founder("Ann"), founder("Bo"), guest("Gil"))
-    rename(gil, "Ann")
+    gil.rename("Ann")
     tab = coordinator().open_tab("/new-project")
     tab.type("Title", "Atlas")
     tab.type("Year", "2026")
@@ -185,7 +177,7 @@ test "whatever people call themselves, the one who is picked by their address jo
   set_time_limit(2m)
   play(() => {
     (ann, gil, id) = (founder("Ann"), guest("Gil"), project_of("Atlas", []))
-    rename(gil, name_for(each(Disguise.all)))
+    gil.rename(name_for(each(Disguise.all)))
     if each(false, true) { coordinator().send(Server.roll.set_left(gil.id, true)) }
     (wanted_id, address) = each((ann.id, "ann@example.com"), (gil.id, "gil@example.com"))
     tab = coordinator().open_tab("/projects/{id}/edit")

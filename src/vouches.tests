@@ -1,24 +1,21 @@
 import server/scenarios
-import ./helpers { Actor, coordinator, guest, project_of, set_team, studio, vouching }
+import ./helpers { coordinator, guest, project_of, studio, vouching }
 import ./main { play }
-import ./progress
-import ./projects
 import ./roll
+import ./setbacks { Setback }
 
 with scenarios
-
-fn count_of(asker: Actor) -> Int { asker.send(Server.progress.mine()).count }
 
 test "a whole team on one project counts once, until some of them cite others" {
   play(() => {
     our = studio()
     for member in [our.ann, our.bo, our.cy] { member.vouch(our.gil, [our.atlas]) }
-    expect count_of(our.gil) == 1
+    expect our.gil.vouch_count() == 1
     our.ann.vouch(our.gil, [our.atlas, our.birch, our.coral])
-    expect count_of(our.gil) == 2
+    expect our.gil.vouch_count() == 2
     our.bo.vouch(our.gil, [our.atlas, our.birch])
-    expect count_of(our.gil) == 3
-    expect count_of(guest("Hana")) == 0
+    expect our.gil.vouch_count() == 3
+    expect guest("Hana").vouch_count() == 0
   })
 }
 
@@ -34,7 +31,7 @@ test "a vouch has to cite projects that both people worked on" {
     expect our.ann.vouch(our.gil, []) fails e and e.message.contains("at least one project")
     expect our.ann.vouch(our.gil, [our.atlas, our.atlas]) fails e
       and e.message.contains("only once")
-    expect count_of(our.gil) == 0
+    expect our.gil.vouch_count() == 0
   })
 }
 
@@ -55,26 +52,14 @@ test "only a member can vouch, and only for a guest who is still here" {
   })
 }
 
-type Setback = withdrawn | member_left | member_off_team | guest_off_team | project_deleted
-
 test "a vouch stops counting when what it rests on has gone" {
   play(() => {
-    (our, cora) = (studio(), coordinator())
+    our = studio()
     our.give_three_vouches()
-    match each(Setback.all) {
-      :withdrawn => our.ann.send(Server.vouches.withdraw(our.gil.id, Seen.of(Backing {
-        project_ids: [our.atlas],
-      })))
-      :member_left => cora.send(Server.roll.set_left(our.ann.id, true))
-      :member_off_team => set_team(our.atlas, [our.bo.id, our.gil.id])
-      :guest_off_team => set_team(our.atlas, [our.ann.id, our.bo.id])
-      :project_deleted => {
-        seen = Seen.of(cora.send(Server.projects.one(our.atlas)).details)
-        cora.send(Server.projects.delete(our.atlas, seen))
-      }
-    }
 
-    expect count_of(our.gil) == 2
+    // A guest who has left can't ask for their count.
+    each(Setback.all.filter(it => it is not :guest_leaves)).befall(our.ann, our.gil, our.atlas)
+    expect our.gil.vouch_count() == 2
   })
 }
 
