@@ -2,7 +2,7 @@ import calls { Edit }
 import server/scenarios { checkpoint, day, kill, set_peer, start, wait }
 import ./asks
 import ./helpers {
-  admitting, crew, delete_project, mail_to, project_of, readers, refuse_mail_to, serve_notice,
+  admitting, collective, delete_project, mail_to, project_of, readers, refuse_mail_to, serve_notice,
   set_team,
 }
 import ./main { play }
@@ -12,7 +12,7 @@ with scenarios
 
 test "each member of the project gets one mail for each guest who asks" {
   play(() => {
-    (our, since) = (crew(), checkpoint())
+    (our, since) = (collective(), checkpoint())
     our.gil.ask("Ferry")
     expect readers(since) == ["ann", "bo"]
     expect mail_to("Ann", since).lines() == [
@@ -38,7 +38,7 @@ test "each member of the project gets one mail for each guest who asks" {
 
 test "a member is spared just if they've cited that project for that guest" {
   play(() => {
-    our = crew()
+    our = collective()
     our.ann.vouch(our.gil, [project_of("Birch", [our.ann.id, our.gil.id])])
     our.ann.vouch(our.hana, [our.ferry])
     our.bo.vouch(our.gil, [project_of("Coral", [our.bo.id, our.gil.id]), our.ferry])
@@ -70,7 +70,7 @@ table still_mailed(interlude: Interlude) -> Str {
 
 test "mail outlasts a relay that's down and a restart, for as long as it's wanted" {
   play(() => {
-    (our, since, interlude) = (crew(), checkpoint(), each(Interlude.all))
+    (our, since, interlude) = (collective(), checkpoint(), each(Interlude.all))
     set_peer("smtp", :down)
     our.gil.ask("Ferry")
     wait(1m)
@@ -81,9 +81,9 @@ test "mail outlasts a relay that's down and a restart, for as long as it's wante
       :bo_cites => our.bo.vouch(our.gil, [our.ferry])
       :gil_leaves => our.cora.send(Server.roll.set_left(our.gil.id, true))
       :gil_off_team => set_team(our.ferry, [our.ann.id, our.bo.id])
-      :gil_has_three => our.give_three_vouches()
+      :gil_has_three => our.give_vouches()
       :gil_admitted => {
-        our.give_three_vouches()
+        our.give_vouches()
         serve_notice(our.gil)
         our.cora.send(admitting(our.gil))
       }
@@ -101,7 +101,7 @@ test "mail outlasts a relay that's down and a restart, for as long as it's wante
 
 test "a member who was spared gets no mail for withdrawing their vouch afterwards" {
   play(() => {
-    (our, since) = (crew(), checkpoint())
+    (our, since) = (collective(), checkpoint())
     our.bo.vouch(our.gil, [our.ferry])
     set_peer("smtp", :down)
     our.gil.ask("Atlas")
@@ -116,7 +116,7 @@ test "a member who was spared gets no mail for withdrawing their vouch afterward
 
 test "mail to an address that's refused is tried for 30 days and no longer" {
   play(() => {
-    (our, since, is_in_time) = (crew(), checkpoint(), each(false, true))
+    (our, since, is_in_time) = (collective(), checkpoint(), each(false, true))
     refuse_mail_to("Dev")
     our.gil.ask("Atlas")
     wait(if is_in_time { day * 30 - 1h } else { day * 30 + 1h })
@@ -130,10 +130,10 @@ test "mail to an address that's refused is tried for 30 days and no longer" {
 
 test "a refused address holds up nobody else's mail, through an ask, a notice and an admission" {
   play(() => {
-    (our, since, days) = (crew(), checkpoint(), each(29, 31))
+    (our, since, days) = (collective(), checkpoint(), each(29, 31))
     refuse_mail_to("Dev")
     our.gil.ask("Atlas")
-    our.give_three_vouches()
+    our.give_vouches()
     serve_notice(our.gil)
     our.cora.send(admitting(our.gil))
     expect readers(since) == ["amara", "ann", "bo", "cora", "cora", "cora", "gil"]
@@ -150,7 +150,7 @@ test "a refused address holds up nobody else's mail, through an ask, a notice an
 
 test "no name or title stops the mail, or adds a line to it" {
   play(() => {
-    our = crew()
+    our = collective()
     (written, shown) = each(
       ("A\r\nBcc: eve@example.com", "A  Bcc: eve@example.com"),
       ("🦊".repeat(80), "🦊".repeat(80)),
@@ -167,7 +167,7 @@ test "no name or title stops the mail, or adds a line to it" {
 
 test "members are mailed just if the ask was saved, whatever befalls the server" {
   play(() => {
-    (our, since) = (crew(), checkpoint())
+    (our, since) = (collective(), checkpoint())
     call = Server.asks.ask(our.gil.own_project("Ferry").handle)
     reply = simulate(() => our.gil.client.post_call(call))
     wait(20m, jumps: 10)

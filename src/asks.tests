@@ -1,7 +1,7 @@
 import calls { Edit }
 import tasks
 import server/scenarios { TestClient, anonymous, checkpoint, kill, start, stored_rows }
-import ./helpers { Actor, crew, delete_project, project_of, readers, set_team }
+import ./helpers { Actor, collective, delete_project, project_of, readers, set_team }
 import ./main { play }
 import ./progress
 import ./projects { Details }
@@ -23,7 +23,7 @@ fn refusal(client: TestClient, handle: Str) -> Text {
 
 test "each guest can ask once about each project that has a member" {
   play(() => {
-    our = crew()
+    our = collective()
     expect offered(our.gil) == ["Atlas", "Ferry"] and offered(our.ann).is_empty()
     our.gil.ask("Ferry")
     kill()
@@ -38,7 +38,7 @@ test "each guest can ask once about each project that has a member" {
 
 test "of two asks at the same moment, just one is saved and mailed" {
   play(() => {
-    (our, since) = (crew(), checkpoint())
+    (our, since) = (collective(), checkpoint())
     call = Server.asks.ask(our.gil.own_project("Ferry").handle)
     simulate(only: [], () => {
       replies = tasks.map_index(2, _ => our.gil.client.post_call(call))
@@ -51,7 +51,7 @@ test "of two asks at the same moment, just one is saved and mailed" {
 
 test "an ask outlasts changes to the title and the team, and doesn't take in newcomers" {
   play(() => {
-    (our, since) = (crew(), checkpoint())
+    (our, since) = (collective(), checkpoint())
     handle = our.gil.own_project("Ferry").handle
     our.gil.ask("Ferry")
     saved = our.cora.send(Server.projects.one(our.ferry)).details
@@ -67,7 +67,7 @@ test "an ask outlasts changes to the title and the team, and doesn't take in new
 
 test "an ask from an out-of-date page is about the same project, though another has its title" {
   play(() => {
-    our = crew()
+    our = collective()
     handle = our.gil.own_project("Ferry").handle
     saved = our.cora.send(Server.projects.one(our.ferry)).details
     renaming = Edit.of(saved, Details { ..saved, title: "Ferry signs" })
@@ -80,7 +80,7 @@ test "an ask from an out-of-date page is about the same project, though another 
 
 test "the names follow the team's order, and keep those who have left it" {
   play(() => {
-    our = crew()
+    our = collective()
     our.gil.ask("Ferry")
     set_team(our.ferry, [our.gil.id, our.bo.id, our.ann.id])
     our.ann.rename("Annie")
@@ -90,14 +90,14 @@ test "the names follow the team's order, and keep those who have left it" {
     our.gil.ask("Atlas")
     set_team(our.atlas, [our.gil.id])
     our.cora.rename("Cora L.")
-    our.cora.send(Server.roll.delete_invitation(our.dev_id))
+    our.cora.send(Server.roll.delete_invitation(our.dev.id))
     expect asked(our.gil, "Atlas") == ["Cora", "Dev"]
   })
 }
 
 test "only a guest can ask, about a project of their own that has a member" {
   play(() => {
-    (our, since) = (crew(), checkpoint())
+    (our, since) = (collective(), checkpoint())
     (ferry, zine) = (our.gil.own_project("Ferry").handle, our.gil.own_project("Zine").handle)
     for handle in [our.hana.own_project("Solo").handle, "", our.ferry] {
       expect refusal(our.gil.client, handle) == "That isn't one of your projects."
@@ -112,9 +112,9 @@ test "only a guest can ask, about a project of their own that has a member" {
 
 test "an ask is refused at 3 of 3, and allowed again at 2" {
   play(() => {
-    our = crew()
+    our = collective()
     handle = our.gil.own_project("Atlas").handle
-    our.give_three_vouches()
+    our.give_vouches()
     expect offered(our.gil).is_empty()
     expect refusal(our.gil.client, handle) == "You already have all three vouches."
     our.amara.withdraw_vouch(our.gil)
@@ -125,7 +125,7 @@ test "an ask is refused at 3 of 3, and allowed again at 2" {
 
 test "a project's asks go when it's deleted, and no others" {
   play(() => {
-    our = crew()
+    our = collective()
     for (asker, title) in [(our.gil, "Ferry"), (our.hana, "Ferry"), (our.gil, "Atlas")] {
       asker.ask(title)
     }

@@ -1,4 +1,7 @@
-// The people and the steps that scenes share.
+// The people and the steps that scenes share. There are two casts, at the end of this file:
+// - Start with `studio()`, where everyone worked on everything.
+// - Use `collective()` if it matters who is asked or mailed. Its teams differ, and it has someone
+//   who has left and someone who hasn't accepted.
 import calls { Edit, ExportCall, Seen }
 import json
 import test_tabs { BrowserTab, css }
@@ -17,6 +20,8 @@ import ./reset
 import ./roll { Invitation, InvitedAs }
 import ./vouches { Backing }
 
+// ## People
+
 // Someone who is signed in.
 pub data Actor { id: Text, client: TestClient }
 
@@ -33,8 +38,8 @@ pub fn working_coordinator() -> Actor {
   Actor { id: own.id, client }
 }
 
-pub fn founder(name: Str) -> Actor { accepted(name, :founder) }
-pub fn guest(name: Str) -> Actor { accepted(name, :guest) }
+pub fn founder(name: Str) -> Actor { invite(name, :founder).accept() }
+pub fn guest(name: Str) -> Actor { invite(name, :guest).accept() }
 
 pub fn invitation(name: Str, invited_as: InvitedAs) -> Invitation {
   Invitation { name, email: address_of(name), craft: "", invited_as }
@@ -49,15 +54,18 @@ pub fn invite_directly(email: Str) -> Reply {
   coordinator().post("/_calls/roll/invite", body)
 }
 
-fn accepted(name: Str, invited_as: InvitedAs) -> Actor {
+// Someone who has been mailed an invitation.
+pub data Invitee { name: Text, id: Text, code: Text }
+
+fn invite(name: Str, invited_as: InvitedAs) -> Invitee {
   since = checkpoint()
   id = coordinator().send(Server.roll.invite(invitation(name, invited_as)))
-  accept(name, id, mailed_code(name, since))
+  Invitee { name, id, code: mailed_code(name, since) }
 }
 
-fn accept(name: Str, id: Str, code: Str) -> Actor {
-  anonymous().send(Server.reset.set_password(code, "a-password"))
-  Actor { id, client: signed_in(name) }
+pub fn Invitee.accept(self) -> Actor {
+  anonymous().send(Server.reset.set_password(@code, "a-password"))
+  Actor { id: @id, client: signed_in(@name) }
 }
 
 fn address_of(name: Str) -> Text { "{name.lower_ascii()}@example.com" }
@@ -73,11 +81,18 @@ pub fn sign_in_by_form(tab: BrowserTab, name: Str, password: Str) {
   tab.click("Sign in")
 }
 
+pub fn Actor.rename(self, name: Str) {
+  saved = @send(Server.account.me()).profile
+  _ = @send(Server.account.edit_profile(Edit.of(saved, Profile { name })))
+}
+
 // Only a real browser rewrites an address that's typed. Asking about layout moves a test to one.
 pub fn in_chromium(tab: BrowserTab) -> BrowserTab {
   expect not tab.overflows_horizontally(css("html"))
   tab
 }
+
+// ## Mail
 
 // The address that each mail was sent to.
 pub fn recipients(since: Checkpoint) -> List<Text> {
@@ -110,44 +125,6 @@ pub fn mailed_code(name: Str, since: Checkpoint) -> Text {
 }
 
 // ## Projects and vouches
-
-// Three members and a guest, Gil, who all worked on three projects. Nobody has vouched yet.
-pub data Studio {
-  ann: Actor,
-  bo: Actor,
-  cy: Actor,
-  gil: Actor,
-  atlas: Text,
-  birch: Text,
-  coral: Text,
-}
-
-pub fn studio() -> Studio {
-  (ann, bo, cy, gil) = (founder("Ann"), founder("Bo"), founder("Cy"), guest("Gil"))
-  team: List<Text> = [ann.id, bo.id, cy.id, gil.id]
-  atlas = project_of("Atlas", team)
-  birch = project_of("Birch", team)
-  coral = project_of("Coral", team)
-  Studio { ann, bo, cy, gil, atlas, birch, coral }
-}
-
-pub fn Studio.give_three_vouches(self) {
-  @ann.vouch(@gil, [@atlas])
-  @bo.vouch(@gil, [@birch])
-  @cy.vouch(@gil, [@coral])
-}
-
-// Gil has three, but only while Ann's second citation counts.
-pub fn Studio.rest_three_on_coral(self) {
-  @ann.vouch(@gil, [@atlas, @coral])
-  @bo.vouch(@gil, [@birch])
-  @cy.vouch(@gil, [@atlas])
-}
-
-pub fn Studio.make_ready(self) {
-  @give_three_vouches()
-  serve_notice(@gil)
-}
 
 // Records a project, and returns its id.
 pub fn project_of(title: Str, team: List<Text>) -> Text {
@@ -189,42 +166,6 @@ pub fn Actor.vouch_count(self) -> Int { @send(Server.progress.mine()).count }
 
 // ## Asks
 
-// Cora coordinates. Ann, Bo, Amara and Dev are founders, though Dev hasn't accepted, and Lee has
-// left. Gil and Hana are guests with no vouches.
-pub data Crew {
-  cora: Actor,
-  ann: Actor,
-  bo: Actor,
-  amara: Actor,
-  gil: Actor,
-  hana: Actor,
-  dev_id: Text,
-  ferry: Text,
-  atlas: Text,
-}
-
-pub fn crew() -> Crew {
-  (cora, since) = (working_coordinator(), checkpoint())
-  cora.rename("Cora")
-  dev_id = cora.send(Server.roll.invite(invitation("Dev", :founder)))
-  _ = mail_to("Dev", since)
-  (ann, bo, amara, lee) = (founder("Ann"), founder("Bo"), founder("Amara"), founder("Lee"))
-  (gil, hana) = (guest("Gil"), guest("Hana"))
-  cora.send(Server.roll.set_left(lee.id, true))
-  ferry = project_of("Ferry", [ann.id, bo.id, gil.id, hana.id, lee.id])
-  atlas = project_of("Atlas", [cora.id, dev_id, gil.id])
-  _ = project_of("Zine", [gil.id, hana.id, lee.id])
-  _ = project_of("Solo", [amara.id, hana.id])
-  Crew { cora, ann, bo, amara, gil, hana, dev_id, ferry, atlas }
-}
-
-// Ann, Bo and Amara each vouch for Gil on a new project.
-pub fn Crew.give_three_vouches(self) {
-  for (member, title) in [(@ann, "Birch"), (@bo, "Coral"), (@amara, "Dune")] {
-    member.vouch(@gil, [project_of(title, [member.id, @gil.id])])
-  }
-}
-
 pub fn Actor.own_project(self, title: Str) -> OwnProject {
   @send(Server.progress.mine()).projects.first_where(it => it.title == title)
     else panic("they aren't on that project")
@@ -233,61 +174,6 @@ pub fn Actor.own_project(self, title: Str) -> OwnProject {
 pub fn Actor.ask(self, title: Str) { @send(Server.asks.ask(@own_project(title).handle)) }
 
 // ## Notices and admission
-
-// Cora coordinates. Ann, Bo, Amara and Dev are founders, though Dev hasn't accepted, and Lee has
-// left. For the guest Gil, Ann cites Atlas, Bo cites Ferry and Amara cites Solo. Hana has two.
-pub data Collective {
-  cora: Actor,
-  ann: Actor,
-  bo: Actor,
-  amara: Actor,
-  gil: Actor,
-  hana: Actor,
-  atlas: Text,
-  solo: Text,
-  dev_id: Text,
-  dev_code: Text,
-}
-
-pub fn collective() -> Collective {
-  cora = working_coordinator()
-  cora.rename("Cora")
-  (ann, bo, amara, gil, hana) =
-    (founder("Ann"), founder("Bo"), founder("Amara"), guest("Gil"), guest("Hana"))
-  cora.send(Server.roll.set_left(founder("Lee").id, true))
-  atlas = project_of("Atlas", [ann.id, gil.id, hana.id])
-  ferry = project_of("Ferry", [bo.id, gil.id, hana.id])
-  solo = project_of("Solo", [amara.id, gil.id])
-  for candidate in [gil, hana] {
-    ann.vouch(candidate, [atlas])
-    bo.vouch(candidate, [ferry])
-  }
-
-  amara.vouch(gil, [solo])
-  since = checkpoint()
-  dev_id = cora.send(Server.roll.invite(invitation("Dev", :founder)))
-  dev_code = mailed_code("Dev", since)
-  Collective { cora, ann, bo, amara, gil, hana, atlas, solo, dev_id, dev_code }
-}
-
-pub fn Actor.rename(self, name: Str) {
-  saved = @send(Server.account.me()).profile
-  _ = @send(Server.account.edit_profile(Edit.of(saved, Profile { name })))
-}
-
-pub fn Collective.dev_accepts(self) -> Actor { accept("Dev", @dev_id, @dev_code) }
-
-pub fn Collective.dev_as_coordinator(self) -> Actor {
-  dev = @dev_accepts()
-  @cora.send(Server.roll.set_coordinator(dev.id, true))
-  dev
-}
-
-// Cora gives notice about Gil.
-pub fn Collective.give_notice(self, days: notices.Days) -> notices.Shown {
-  @cora.send(Server.notices.give(@gil.id, days))
-  notice_of(@gil) else panic("it has just been given")
-}
 
 // Gives the shortest notice, and lets it run out.
 pub fn serve_notice(candidate: Actor) {
@@ -308,4 +194,97 @@ pub fn admitting(candidate: Actor) -> ExportCall<()> {
 // What a guest's screen says of their next vouch and project, with the headings, from the top down.
 pub fn hints_on(tab: BrowserTab) -> List<Text> {
   tab.texts(css(".openings > :is(h2, p), .openings li :is(.person > span:last-child, .muted)"))
+}
+
+// ## The studio
+
+// Three members and a guest, Gil, who all worked on three projects. Nobody has vouched yet.
+pub data Studio {
+  ann: Actor,
+  bo: Actor,
+  cy: Actor,
+  gil: Actor,
+  atlas: Text,
+  birch: Text,
+  coral: Text,
+}
+
+pub fn studio() -> Studio {
+  (ann, bo, cy, gil) = (founder("Ann"), founder("Bo"), founder("Cy"), guest("Gil"))
+  team: List<Text> = [ann.id, bo.id, cy.id, gil.id]
+  atlas = project_of("Atlas", team)
+  birch = project_of("Birch", team)
+  coral = project_of("Coral", team)
+  Studio { ann, bo, cy, gil, atlas, birch, coral }
+}
+
+pub fn Studio.give_three_vouches(self) {
+  @ann.vouch(@gil, [@atlas])
+  @bo.vouch(@gil, [@birch])
+  @cy.vouch(@gil, [@coral])
+}
+
+// Gil has three, but only while Ann's second citation counts.
+pub fn Studio.rest_three_on_coral(self) {
+  @ann.vouch(@gil, [@atlas, @coral])
+  @bo.vouch(@gil, [@birch])
+  @cy.vouch(@gil, [@atlas])
+}
+
+pub fn Studio.make_ready(self) {
+  @give_three_vouches()
+  serve_notice(@gil)
+}
+
+// ## The collective
+
+// Cora coordinates. Ann, Bo, Amara and Dev are founders, though Dev hasn't accepted, and Lee has
+// left. Gil and Hana are guests. Nobody has vouched yet.
+pub data Collective {
+  cora: Actor,
+  ann: Actor,
+  bo: Actor,
+  amara: Actor,
+  dev: Invitee,
+  gil: Actor,
+  hana: Actor,
+  ferry: Text,
+  atlas: Text,
+  solo: Text,
+}
+
+pub fn collective() -> Collective {
+  cora = working_coordinator()
+  cora.rename("Cora")
+  dev = invite("Dev", :founder)
+  (ann, bo, amara, lee) = (founder("Ann"), founder("Bo"), founder("Amara"), founder("Lee"))
+  (gil, hana) = (guest("Gil"), guest("Hana"))
+  cora.send(Server.roll.set_left(lee.id, true))
+  ferry = project_of("Ferry", [ann.id, bo.id, gil.id, hana.id, lee.id])
+  atlas = project_of("Atlas", [cora.id, dev.id, gil.id])
+  _ = project_of("Zine", [gil.id, hana.id, lee.id])
+  solo = project_of("Solo", [amara.id, hana.id])
+  Collective { cora, ann, bo, amara, dev, gil, hana, ferry, atlas, solo }
+}
+
+// Gil gets three vouches, each on a new project, and Hana gets two.
+pub fn Collective.give_vouches(self) {
+  for (member, title) in [(@ann, "Birch"), (@bo, "Coral"), (@amara, "Dune")] {
+    member.vouch(@gil, [project_of(title, [member.id, @gil.id])])
+  }
+
+  @ann.vouch(@hana, [@ferry])
+  @amara.vouch(@hana, [@solo])
+}
+
+pub fn Collective.dev_as_coordinator(self) -> Actor {
+  dev = @dev.accept()
+  @cora.send(Server.roll.set_coordinator(dev.id, true))
+  dev
+}
+
+// Cora gives notice about Gil.
+pub fn Collective.give_notice(self, days: notices.Days) -> notices.Shown {
+  @cora.send(Server.notices.give(@gil.id, days))
+  notice_of(@gil) else panic("it has just been given")
 }

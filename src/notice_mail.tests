@@ -8,8 +8,8 @@ import ./admissions
 import ./concerns
 import ./guests
 import ./helpers {
-  Actor, Studio, admitting, collective, coordinator, founder, invitation, mail_to, project_of,
-  readers, refuse_mail_to, signed_in, studio,
+  Actor, admitting, collective, coordinator, founder, invitation, mail_to, project_of, readers,
+  refuse_mail_to, signed_in, studio,
 }
 import ./main { play }
 import ./notices
@@ -23,6 +23,7 @@ const members: List<Text> = ["amara", "ann", "bo", "cora", "dev"]
 test "each member is mailed when notice is given, and each coordinator when it ends" {
   play(() => {
     (our, giving) = (collective(), checkpoint())
+    our.give_vouches()
     _ = our.give_notice(7)
     expect readers(giving) == members
     for sent in giving.outgoing_calls("MAIL") {
@@ -33,9 +34,9 @@ test "each member is mailed when notice is given, and each coordinator when it e
     expect mail_to("Dev", giving).lines() == [
       "Gil has three separate vouches:",
       "",
-      "- Ann, on Atlas",
-      "- Bo, on Ferry",
-      "- Amara, on Solo",
+      "- Ann, on Birch",
+      "- Bo, on Coral",
+      "- Amara, on Dune",
       "",
       "This notice ends on 8 March 2027 at 09:00 UTC. From then on, a coordinator can admit them to the collective.",
       "",
@@ -62,6 +63,7 @@ test "each member is mailed when notice is given, and each coordinator when it e
 test "the end is told to those who are coordinators by then" {
   play(() => {
     our = collective()
+    our.give_vouches()
     (dev, giving) = (our.dev_as_coordinator(), checkpoint())
     dev.send(Server.notices.give(our.gil.id, 3))
     expect readers(giving) == members
@@ -76,6 +78,7 @@ test "the end is told to those who are coordinators by then" {
 test "a notice that has lapsed sends no more mail, and the next sends its own" {
   play(() => {
     our = collective()
+    our.give_vouches()
     _ = our.give_notice(7)
     wait(day * 6)
     since = checkpoint()
@@ -90,6 +93,7 @@ test "a notice that has lapsed sends no more mail, and the next sends its own" {
 test "a change to a different three sends no mail, and late mail names the first three" {
   play(() => {
     our = collective()
+    our.give_vouches()
     posters = project_of("Posters", [our.cora.id, our.gil.id])
     since = checkpoint()
     if each(false, true) { set_peer("smtp", :down) }
@@ -99,14 +103,15 @@ test "a change to a different three sends no mail, and late mail names the first
     our.amara.withdraw_vouch(our.gil)
     set_peer("smtp", :ok)
     wait(1h)
-    expect readers(since) == members and mail_to("Ann", since).contains("- Amara, on Solo")
+    expect readers(since) == members and mail_to("Ann", since).contains("- Amara, on Dune")
   })
 }
 
 test "mail outlasts a relay that's down and a restart, unless its reader has left" {
   play(() => {
     our = collective()
-    (dev, giving) = (our.dev_accepts(), checkpoint())
+    our.give_vouches()
+    (dev, giving) = (our.dev.accept(), checkpoint())
     set_peer("smtp", :down)
     _ = our.give_notice(3)
     our.cora.send(Server.roll.set_left(dev.id, true))
@@ -133,6 +138,7 @@ test "mail outlasts a relay that's down and a restart, unless its reader has lef
 test "mail that's waiting is dropped if its notice is cancelled or lapses, even if there's a new one" {
   play(() => {
     (our, since) = (collective(), checkpoint())
+    our.give_vouches()
     set_peer("smtp", :down)
     first = our.give_notice(3)
     wait(each(1m, day * 4))
@@ -152,6 +158,7 @@ test "mail that's waiting is dropped if its notice is cancelled or lapses, even 
 test "late mail still goes out after the admission, to those who were members" {
   play(() => {
     (our, since) = (collective(), checkpoint())
+    our.give_vouches()
     set_peer("smtp", :down)
     _ = our.give_notice(7)
     wait(day * 8)
@@ -166,6 +173,7 @@ test "late mail still goes out after the admission, to those who were members" {
 test "mail is tried for 30 days and no longer, whether its address is refused or the relay is down" {
   play(() => {
     (our, since, is_refused) = (collective(), checkpoint(), each(false, true))
+    our.give_vouches()
     if is_refused { refuse_mail_to("Dev") } else { set_peer("smtp", :down) }
     _ = our.give_notice(3)
     wait(day * 15)
@@ -187,6 +195,7 @@ test "mail is tried for 30 days and no longer, whether its address is refused or
 test "the end is told once, even if the admission comes before it has been marked" {
   play(() => {
     our = collective()
+    our.give_vouches()
     _ = our.give_notice(3)
     wait(1m)
     (call, since) = (admitting(our.gil), checkpoint())
@@ -200,6 +209,7 @@ test "the end is told once, even if the admission comes before it has been marke
 test "no name that a guest chooses stops the mail, or adds a line to it" {
   play(() => {
     our = collective()
+    our.give_vouches()
     (name, shown) = each(
       ("Gil\r\nBcc: eve@example.com", "Gil  Bcc: eve@example.com"),
       ("Gil\u{0}\u{7f}\u{85}.", "Gil   ."),
@@ -216,6 +226,7 @@ test "no name that a guest chooses stops the mail, or adds a line to it" {
 test "members are mailed just if the notice was saved, whatever befalls the server" {
   play(() => {
     (our, since) = (collective(), checkpoint())
+    our.give_vouches()
     reply = simulate(() => our.cora.client.post_call(Server.notices.give(our.gil.id, 7)))
     wait(20m, jumps: 10)
     is_saved = our.cora.send(Server.admissions.readiness(our.gil.id)).notice is not none
@@ -233,16 +244,6 @@ test "members are mailed just if the notice was saved, whatever befalls the serv
 
 const warning = "The notice hasn't yet been emailed to"
 
-// The studio, with Dev as a fifth member who hasn't accepted. Gil needs notice. Returns Dev's id
-// too.
-fn studio_with_dev() -> (Studio, Text) {
-  (our, since) = (studio(), checkpoint())
-  our.rest_three_on_coral()
-  dev_id = coordinator().send(Server.roll.invite(invitation("Dev", :founder)))
-  _ = mail_to("Dev", since)
-  (our, dev_id)
-}
-
 fn unmailed_count(gil: Actor) -> Int {
   coordinator().send(Server.guests.case_for(gil.id))?.unmailed_count else panic("he's a guest")
 }
@@ -258,11 +259,12 @@ fn warnings_for(name: Str, gil: Actor) -> List<Text> {
 test "members and the admission's question say who hasn't been emailed, but it stops nothing"
     with test_tabs {
   play(() => {
-    (our, _) = studio_with_dev()
+    our = collective()
+    our.give_vouches()
     gils_tab = our.gil.open_tab("/")
     gils_screen = gils_tab.screen()
     set_peer("smtp", :down)
-    coordinator().send(Server.notices.give(our.gil.id, 3))
+    _ = our.give_notice(3)
     for name in ["Cora", "Ann"] {
       expect warnings_for(name, our.gil) == ["{warning} 5 members."]
     }
@@ -292,9 +294,10 @@ test "members and the admission's question say who hasn't been emailed, but it s
 test "the warning leaves an open screen once the mail has gone" with test_tabs {
   set_time_limit(2m)
   play(() => {
-    ((our, _), since) = (studio_with_dev(), checkpoint())
+    (our, since) = (collective(), checkpoint())
+    our.give_vouches()
     set_peer("smtp", :down)
-    coordinator().send(Server.notices.give(our.gil.id, 3))
+    _ = our.give_notice(3)
     wait(day + 1h)
     office = coordinator().open_tab("/people/{our.gil.id}")
     expect office.is_visible("{warning} 5 members.")
@@ -312,15 +315,16 @@ test "the warning leaves an open screen once the mail has gone" with test_tabs {
 test "a member whose mail was given up still counts, for as long as they're a member"
     with test_tabs {
   play(() => {
-    (our, dev_id) = studio_with_dev()
+    our = collective()
+    our.give_vouches()
     refuse_mail_to("Dev")
-    coordinator().send(Server.notices.give(our.gil.id, 3))
+    _ = our.give_notice(3)
     wait(30s)
     expect warnings_for("Cora", our.gil) == ["{warning} 1 member."]
     wait(day * 31)
     office = coordinator().open_tab("/people/{our.gil.id}")
     expect office.is_visible("{warning} 1 member.")
-    coordinator().send(Server.roll.set_left(dev_id, true))
+    coordinator().send(Server.roll.set_left(our.dev.id, true))
     expect becomes_true(5s, () => not office.screen().contains("emailed"))
   })
 }
@@ -328,19 +332,20 @@ test "a member whose mail was given up still counts, for as long as they're a me
 test "the warning in an open question keeps up, and a member who missed their mail counts on return"
     with test_tabs {
   play(() => {
-    (our, dev_id) = studio_with_dev()
+    our = collective()
+    our.give_vouches()
     refuse_mail_to("Dev")
-    coordinator().send(Server.notices.give(our.gil.id, 3))
+    _ = our.give_notice(3)
     wait(1m)
-    coordinator().send(Server.roll.set_left(dev_id, true))
+    coordinator().send(Server.roll.set_left(our.dev.id, true))
     wait(day * 3)
     set_peer("smtp", :ok)
     office = coordinator().open_tab("/people/{our.gil.id}")
     office.click("Admit Gil")
     expect not office.screen().contains("emailed")
-    coordinator().send(Server.roll.set_left(dev_id, false))
+    coordinator().send(Server.roll.set_left(our.dev.id, false))
     expect becomes_true(5s, () => office.has_text(css("dialog"), "{warning} 1 member."))
-    coordinator().send(Server.roll.set_left(dev_id, true))
+    coordinator().send(Server.roll.set_left(our.dev.id, true))
     expect becomes_true(5s, () => not office.has_text(css("dialog"), "emailed"))
 
     office.click("Cancel")
@@ -371,9 +376,10 @@ test "a member who leaves and is brought back between two tries is counted again
 
 test "the mail about a notice's end doesn't stand in for the first" {
   play(() => {
-    ((our, _), since) = (studio_with_dev(), checkpoint())
+    (our, since) = (collective(), checkpoint())
+    our.give_vouches()
     set_peer("smtp", :down)
-    coordinator().send(Server.notices.give(our.gil.id, 3))
+    _ = our.give_notice(3)
     wait(day * 31)
     set_peer("smtp", :ok)
     wait(1h)
@@ -397,6 +403,7 @@ test "mail about an earlier notice doesn't stand in for the next one's" {
 test "nothing is kept of who wasn't mailed, however the notice goes" {
   play(() => {
     our = collective()
+    our.give_vouches()
     set_peer("smtp", :down)
     notice = our.give_notice(3)
     wait(day * 3 + 5s)

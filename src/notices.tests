@@ -31,6 +31,7 @@ fn stage_of(our: Collective) -> Stage {
 test "notice is for 3 to 30 days, by a coordinator, of a guest with three vouches and no concern" {
   play(() => {
     (our, since) = (collective(), checkpoint())
+    our.give_vouches()
     for days in [2, 31] {
       body = "\{\"guest_id\": \"{our.gil.id}\", \"days\": {days}}"
       reply = our.cora.client.post("/_calls/notices/give", body)
@@ -64,6 +65,7 @@ test "notice is for 3 to 30 days, by a coordinator, of a guest with three vouche
 test "when two coordinators give notice at once, exactly one is saved" {
   play(() => {
     our = collective()
+    our.give_vouches()
     (dev, since) = (our.dev_as_coordinator(), checkpoint())
     simulate(only: [], () => {
       replies = tasks.map_index(2, i => {
@@ -86,6 +88,7 @@ test "when two coordinators give notice at once, exactly one is saved" {
 test "any coordinator can cancel a notice, but never a later one than they saw" {
   play(() => {
     our = collective()
+    our.give_vouches()
     dev = our.dev_as_coordinator()
     cancelling_first = Server.notices.cancel(our.gil.id, our.give_notice(7).id)
     expect our.bo.send(cancelling_first) fails e and e.kind is :forbidden
@@ -106,6 +109,7 @@ test "any coordinator can cancel a notice, but never a later one than they saw" 
 test "a notice lapses for good at any setback, before or after its end" {
   play(() => {
     our = collective()
+    our.give_vouches()
     _ = our.give_notice(7)
     wait(day * each(6, 8))
     each(Setback.all).befall_briefly(our.amara, our.gil)
@@ -121,6 +125,7 @@ test "a notice lapses for good at any setback, before or after its end" {
 test "a notice stays through a change to a different three" {
   play(() => {
     our = collective()
+    our.give_vouches()
     posters = project_of("Posters", [our.cora.id, our.gil.id])
     notice = our.give_notice(7)
     our.cora.vouch(our.gil, [posters])
@@ -138,7 +143,8 @@ test "a notice stays through a change to a different three" {
 test "one guest's setback leaves another's notice standing" {
   play(() => {
     our = collective()
-    our.amara.vouch(our.hana, [project_of("Posters", [our.amara.id, our.hana.id])])
+    our.give_vouches()
+    our.bo.vouch(our.hana, [project_of("Posters", [our.bo.id, our.hana.id])])
     our.cora.send(Server.notices.give(our.hana.id, 7))
     _ = our.give_notice(7)
     our.amara.withdraw_vouch(our.gil)
@@ -149,6 +155,7 @@ test "one guest's setback leaves another's notice standing" {
 test "a concern puts a guest on hold, and neither stops the clock nor restarts it" {
   play(() => {
     our = collective()
+    our.give_vouches()
     notice = our.give_notice(7)
     wait(day * 2)
     concern_id = our.bo.send(Server.concerns.raise(our.gil.id, "Late."))
@@ -163,6 +170,7 @@ test "a concern puts a guest on hold, and neither stops the clock nor restarts i
 test "every other reason to refuse an admission comes before the notice" {
   play(() => {
     our = collective()
+    our.give_vouches()
     if each(false, true) { _ = our.give_notice(7) }
     expect our.cora.send(Server.admissions.admit(our.gil.id, calls.Seen.of([]))) fails e
       and e.code == "changed_elsewhere"
@@ -191,6 +199,7 @@ test "a notice is refused for one that stands, then for a concern, and only then
 test "an admission goes by the clock, whether or not the end has been marked" {
   play(() => {
     our = collective()
+    our.give_vouches()
     _ = our.give_notice(3)
     if each(false, true) {
       wait(day * 3 + 5s)
@@ -208,6 +217,7 @@ test "an admission goes by the clock, whether or not the end has been marked" {
 test "a guest can be admitted from the end on, when open screens move on by themselves" {
   play(() => {
     our = collective()
+    our.give_vouches()
     (board, office) = (our.ann.open_tab("/"), our.cora.open_tab("/people/{our.gil.id}"))
     expect board.texts(css(".needs_notice :is(h2, h3)")) == ["Needs notice", "Gil"]
     expect office.has_text(css(".verdict"), "Next, a coordinator has to give members notice")
@@ -238,6 +248,7 @@ test "a guest can be admitted from the end on, when open screens move on by them
 test "a coordinator gives notice from a guest's screen, and cancels it after confirming" {
   play(() => {
     our = collective()
+    our.give_vouches()
     office = our.cora.open_tab("/people/{our.gil.id}")
     expect office.value("Days of notice") == "7"
     for days in ["2", "31", "3.5", ""] {
@@ -263,6 +274,7 @@ test "a coordinator gives notice from a guest's screen, and cancels it after con
 test "a member reads who gave notice and its end in their own time, even on hold" {
   play(() => {
     our = collective()
+    our.give_vouches()
     expect not our.ann.open_tab("/people/{our.gil.id}").is_visible("Give notice")
     _ = our.give_notice(7)
     is_held = each(false, true)
@@ -284,6 +296,7 @@ test "a member reads who gave notice and its end in their own time, even on hold
 test "a screen or a question about one notice never cancels the next" {
   play(() => {
     our = collective()
+    our.give_vouches()
     (dev, first) = (our.dev_as_coordinator(), our.give_notice(7))
     office = our.cora.open_tab("/people/{our.gil.id}")
     office.set_network(:offline)

@@ -2,7 +2,7 @@ import test_tabs { css }
 import server/scenarios { becomes_true, checkpoint, day, kill, move_clock, start, wait }
 import ./concerns
 import ./helpers {
-  admitting, collective, crew, guest, mail_to, project_of, readers, sign_in_by_form, studio,
+  admitting, collective, guest, mail_to, project_of, readers, sign_in_by_form, studio,
 }
 import ./main { play }
 import ./projects { Details }
@@ -47,6 +47,7 @@ test "a concern changes nothing on a guest's screen" {
 test "a guest's screen is the same all through a notice, and their only mail is the welcome" {
   play(() => {
     (our, since) = (collective(), checkpoint())
+    our.give_vouches()
     tab = our.gil.open_tab("/")
     as_it_was = tab.screen()
     var concern_id = ""
@@ -69,7 +70,7 @@ test "a guest's screen is the same all through a notice, and their only mail is 
 
 test "a guest asks from their page, and a member follows the link and vouches" {
   play(() => {
-    (our, since) = (crew(), checkpoint())
+    (our, since) = (collective(), checkpoint())
     tab = our.gil.open_tab("/")
     expect tab.texts(css(".list strong")) == ["Zine", "Atlas", "Ferry"]
     expect tab.texts(css(".asking")) == ["Ask for a vouch", "Ask for a vouch"]
@@ -94,11 +95,11 @@ test "a guest asks from their page, and a member follows the link and vouches" {
 
 test "the buttons go at 3 of 3, when an out-of-date one is refused, and come back at 2" {
   play(() => {
-    our = crew()
+    our = collective()
     our.gil.ask("Ferry")
     tab = our.gil.open_tab("/")
     tab.set_network(:offline)
-    our.give_three_vouches()
+    our.give_vouches()
     tab.click("Ask for a vouch on Atlas")
     tab.set_network(:ok)
     expect becomes_true(20s, () => tab.has_text(css("body"), "You already have all three vouches."))
@@ -111,7 +112,7 @@ test "the buttons go at 3 of 3, when an out-of-date one is refused, and come bac
 
 test "an ask whose reply is lost is saved once, and isn't shown as refused" {
   play(() => {
-    (our, since) = (crew(), checkpoint())
+    (our, since) = (collective(), checkpoint())
     tab = our.gil.open_tab("/")
     tab.set_network(:lost_reply(1))
     tab.click("Ask for a vouch on Atlas")
@@ -122,7 +123,7 @@ test "an ask whose reply is lost is saved once, and isn't shown as refused" {
 
 test "an ask's date is in the reader's own time" {
   play(() => {
-    crew().gil.ask("Ferry")
+    collective().gil.ask("Ferry")
     tab = test_tabs.open_blank_tab()
     tab.set_time_zone("Pacific/Honolulu")
     tab.visit("/")
@@ -133,7 +134,7 @@ test "an ask's date is in the reader's own time" {
 
 test "a project's row fits a phone, before and after an ask, with the longest names" {
   play(() => {
-    (our, long) = (crew(), "W".repeat(80))
+    (our, long) = (collective(), "W".repeat(80))
     our.ann.rename(long)
     team: List<Text> = [our.ann.id, our.bo.id, our.gil.id]
     _ = our.cora.send(Server.projects.record(Details {
