@@ -25,7 +25,7 @@ pub fn outlook(db: State, _: Member, guest_id: Str) -> Outlook {
   )
   most_possible = matching.best_set(possible).size
   if most_possible == needed { return Outlook { most_possible, advice: :enough_work } }
-  members = member_ids(db)
+  members = db.member_ids()
   if members.size < needed { return Outlook { most_possible, advice: :too_few_members } }
 
   // A new project counts once at most, and does count if it's with a member that a best set omits.
@@ -36,16 +36,6 @@ pub fn outlook(db: State, _: Member, guest_id: Str) -> Outlook {
   proof helps_if_replaceable(db, guest_id, possible)
   prove are_no_help(db, guest_id, no_help)
   Outlook { most_possible, advice: :more_projects(needed - most_possible, no_help) }
-}
-
-fn member_ids(db: State) -> List<Text> {
-  claim if result.size >= 3 {
-    are_three_members(db, result[0], result[1], result[2])
-  } else {
-    not has_three_members(db)
-  }
-
-  db.people.all().keys().filter(id => db.standing(id) is :member)
 }
 
 // The members without whom the guest could reach less, in the order of their names. To count on a

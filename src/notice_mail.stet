@@ -21,23 +21,24 @@ Letters is jobs.Queue {
   Value = Letter
 }
 
-// The jobs are saved with the change that they tell of, so there's never one without the other.
-pub fn add(db: State, edit tx: Tx, news: News, guest_id: Str, notice_id: Str) {
-  for reader_id in member_ids(db) {
-    if news is :given or tx.members.get(reader_id)?.role == roles.coordinator {
-      Letters {}.add(edit tx, notice_id, Letter { news, reader_id, guest_id, notice_id })
-    }
-  }
-}
-
 // Counts every member as not yet mailed about a new notice, and adds their mail.
 pub fn announce(edit db: State, edit tx: Tx, guest_id: Str, notice_id: Str) {
-  for reader_id in member_ids(db) { db.unmailed.put((guest_id, reader_id), notice_id) }
-  add(db, edit tx, :given, guest_id, notice_id)
+  members = db.member_ids()
+  for reader_id in members { db.unmailed.put((guest_id, reader_id), notice_id) }
+  add(edit tx, :given, members, guest_id, notice_id)
 }
 
-fn member_ids(db: State) -> List<Text> {
-  db.people.all().keys().filter(id => db.standing(id) is :member)
+// Adds the coordinators' mail about a notice's end.
+pub fn announce_end(db: State, edit tx: Tx, guest_id: Str, notice_id: Str) {
+  coordinators = db.member_ids().filter(id => tx.members.get(id)?.role == roles.coordinator)
+  add(edit tx, :ended, coordinators, guest_id, notice_id)
+}
+
+// The jobs are saved with the change that they tell of, so there's never one without the other.
+fn add(edit tx: Tx, news: News, reader_ids: [Text], guest_id: Str, notice_id: Str) {
+  for reader_id in reader_ids {
+    Letters {}.add(edit tx, notice_id, Letter { news, reader_id, guest_id, notice_id })
+  }
 }
 
 // Runs until the server stops.

@@ -95,7 +95,7 @@ pub fn mark_end(edit db: State, edit tx: Tx, guest_id: Str) {
   notice = db.notices.get(guest_id) else panic("a row that's due is there")
   if notice.has_ended or tx.now < notice.ends_at { return }
   db.notices.put(guest_id, Notice { ..notice, has_ended: true })
-  notice_mail.add(db, edit tx, :ended, guest_id, notice.id)
+  notice_mail.announce_end(db, edit tx, guest_id, notice.id)
 }
 
 // Removes each notice whose guest has left, or no longer has three. Call this in any change that

@@ -243,6 +243,13 @@ pub fn State.standing(self, id: Str) -> Standing {
   if person.invited_as is :founder or @admissions.has(id) { :member } else { :guest }
 }
 
+pub fn State.member_ids(self) -> List<Text> {
+  claim result.all_distinct(id => id)
+  claim every id: Text { result.has(id) == (@standing(id) is :member) }
+
+  @people.all().keys().filter(id => @standing(id) is :member)
+}
+
 // Until its first admission, the collective can still list the members that it began with.
 pub fn State.is_founding(self) -> Bool { @admissions.size() == 0 }
 
