@@ -1,8 +1,10 @@
-// How mail to a member about a guest is sent, and for how long it's tried.
+// Mail to a member that links to a guest's screen. A notice or an ask goes by `send`, which tries
+// for 30 days. A welcome only uses `Message`, and welcome_mail.stet gives up on it much sooner.
 import error
+import smtp
 import server/jobs
 import server/mail
-import ./mail_settings
+import ./mail_settings { Mailer }
 import ./state { database }
 
 const patience = 24h * 30
@@ -14,23 +16,30 @@ pub const queue_options = jobs.Options { give_up: :not_ever }
 // A link to the guest's screen follows `text`.
 pub data Message { reader_id: Text, guest_id: Text, subject: Text, text: Text }
 
-// Makes one try, and returns true if the relay took the mail, or false if its reader has no
-// account. A relay can be slow, so this calls `is_wanted` just before the mail's last line.
-pub fn send<J>(job: jobs.Job<J>, message: Message, is_wanted: fn() -> Bool) -> Bool {
-  claim if succeeds and result { mail.try_send_smtp_if returned :done(_) }
+pub fn Message.as_email(self, mailer: Mailer, address: Str) -> smtp.Mail {
+  link: Href = "{mail_settings.site_url()}/people/{@guest_id}"
+  mailer.message(address, @subject, "{@text}\n\n{link}\n")
+}
+
+// How a job ends, if it doesn't fail. Either the relay has taken its mail, or that will never be
+// sent, since it's no longer wanted or its reader has no account.
+pub type Outcome = taken | dropped
+
+// Makes one try. A relay can be slow, so this calls `is_wanted` just before the mail's last line.
+pub fn send<J>(job: jobs.Job<J>, message: Message, is_wanted: fn() -> Bool) -> Outcome {
+  claim if succeeds and result is :taken { mail.try_send_smtp_if returned :done(_) }
 
   if Clock.now() - job.added_at > patience {
     fail jobs.give_up(error.other("this mail has been tried for 30 days"))
   }
 
-  reader = database.members().get(message.reader_id) else return false
+  reader = database.members().get(message.reader_id) else return :dropped
   mailer = mail_settings.mailer()
-  link: Href = "{mail_settings.site_url()}/people/{message.guest_id}"
-  email = mailer.message(reader.name, message.subject, "{message.text}\n\n{link}\n")
+  email = message.as_email(mailer, reader.name)
   verdict =
     mail.try_send_smtp_if(mailer.relay, job.idempotency_key, email, confirm: () => is_wanted())
   jobs.require_sent(verdict)
-  true
+  :taken
 }
 
 // Guests choose their own names, and a line break in a subject would stop the mail from being sent.

@@ -3,7 +3,7 @@ import json { Json }
 import time
 import server/backend { Tx }
 import server/jobs
-import ./member_mail { Message, one_line }
+import ./member_mail { Message, Outcome, one_line }
 import ./roles
 import ./rows { Notice }
 import ./state { database, State }
@@ -46,27 +46,24 @@ pub fn send_all() {
   Letters {}.run(database, :one_peer, send, mark_sent, options: member_mail.queue_options)
 }
 
-// Returns true if the relay took the letter, or false if it's no longer to be sent.
-fn send(job: jobs.Job<Letter>) -> Bool {
-  claim if succeeds and result { member_mail.send returned true }
+fn send(job: jobs.Job<Letter>) -> Outcome {
+  claim if succeeds and result is :taken { member_mail.send returned :taken }
 
-  letter = job.value
-  (subject, text) = wording(database.state(), letter) else return false
-  message = Message { reader_id: letter.reader_id, guest_id: letter.guest_id, subject, text }
-  member_mail.send(job, message, () => notice_for(database.state(), letter) is not none)
+  message = message_for(database.state(), job.value) else return :dropped
+  member_mail.send(job, message, () => notice_for(database.state(), job.value) is not none)
 }
 
 // A letter that's dropped or given up leaves its reader as not yet mailed.
-fn mark_sent(edit db: State, edit _tx: Tx, letter: Letter, is_taken: Bool) {
+fn mark_sent(edit db: State, edit _tx: Tx, letter: Letter, outcome: Outcome) {
   claim every key: (Text, Text) {
     row = (old db).unmailed.row(key)
     is_this_one = key == (letter.guest_id, letter.reader_id) and row == letter.notice_id
     db.unmailed.row(key)
-      == if is_this_one and is_taken and letter.news is :given { none } else { row }
+      == if is_this_one and outcome is :taken and letter.news is :given { none } else { row }
   }
 
   due = (letter.guest_id, letter.reader_id)
-  if is_taken and letter.news is :given and db.unmailed.get(due) == letter.notice_id {
+  if outcome is :taken and letter.news is :given and db.unmailed.get(due) == letter.notice_id {
     db.unmailed.remove(due)
   }
 }
@@ -86,17 +83,19 @@ fn notice_for(db: State, letter: Letter) -> Notice? {
   if notice.id == letter.notice_id { notice } else { none }
 }
 
-// A letter's subject, and the text that comes before its link.
-pub fn wording(db: State, letter: Letter) -> (Text, Text)? {
+// Returns none if the letter is no longer to be sent.
+pub fn message_for(db: State, letter: Letter) -> Message? {
   claim (result is none) == (notice_for(db, letter) is none)
+  claim if result is some(message) {
+    message.reader_id == letter.reader_id and message.guest_id == letter.guest_id
+  }
 
   notice = try notice_for(db, letter)
-  (guest, end) = (one_line(db.name_of(letter.guest_id)), in_utc(notice.ends_at))
-  if letter.news is :ended {
-    return (
-      "The notice about {guest} has ended",
-      "The notice about {guest} ended on {end}. See where things stand:",
-    )
+  Letter { news, reader_id, guest_id, .. } = letter
+  (guest, end) = (one_line(db.name_of(guest_id)), in_utc(notice.ends_at))
+  if news is :ended {
+    text = "The notice about {guest} ended on {end}. See where things stand:"
+    return Message { reader_id, guest_id, subject: "The notice about {guest} has ended", text }
   }
 
   vouches =
@@ -110,7 +109,7 @@ pub fn wording(db: State, letter: Letter) -> (Text, Text)? {
 
     To read the vouches, or to raise a concern before then:
     """
-  ("Notice: {guest} may be admitted", text)
+  Message { reader_id, guest_id, subject: "Notice: {guest} may be admitted", text }
 }
 
 fn in_utc(at: Moment) -> Text {

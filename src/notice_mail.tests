@@ -395,7 +395,7 @@ test "mail about an earlier notice doesn't stand in for the next one's" {
     edit db,
     edit tx,
     Letter { news: :given, reader_id: "ann", guest_id: "gil", notice_id },
-    true,
+    :taken,
   )
   expect db.unmailed.has(("gil", "ann")) == (notice_id == "first")
 }

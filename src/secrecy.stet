@@ -94,9 +94,9 @@ fn own_account(db: State, user: User) -> account.Me? {
 pub fn mail_keeps_secrets(edit db: State, letter: Letter, other: State) -> Bool fails nothing {
   claim result
 
-  before = notice_mail.wording(db, letter)
+  before = notice_mail.message_for(db, letter)
   db.concerns = copy other.concerns
-  notice_mail.wording(db, letter) == before
+  notice_mail.message_for(db, letter) == before
     and (before is none or db.standing(letter.reader_id) is :member)
 }
 

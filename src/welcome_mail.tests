@@ -13,7 +13,11 @@ test "a guest is mailed when they're admitted, and not when that's refused" {
 
     our.make_ready()
     coordinator().send(admitting(our.gil))
-    expect mail_to("Gil", since).contains("https://app.example/people/{our.gil.id}")
+    expect mail_to("Gil", since).lines() == [
+      "You're now a member of the collective. See who vouched for you:",
+      "",
+      "https://app.example/people/{our.gil.id}",
+    ]
   })
 }
 
