@@ -8,8 +8,8 @@ import server/backend { Staff, User }
 import server/private_rows { Private }
 import ./roles
 import ./rows { Admission, Concern, Notice, Person, Project, Vouch }
-import ./rules
 import ./state { State }
+import ./terms
 
 // A caller who is a member. Only `find_member` can make one, so an export can't skip the test.
 pub check Member { pub readonly id: Text, pub readonly is_coordinator: Bool }
@@ -166,21 +166,21 @@ pub fn concern_count(db: State, _: Member, guest_id: Str) -> Int {
 // thousands, so this reads them one at a time.
 pub fn own_concern_count(db: State, user: User, guest_id: Str) -> Int {
   claim succeeds == (db.standing(user.id) is :member)
-  claim if succeeds { result == rules.concerns_by(db, user.id, guest_id).size }
+  claim if succeeds { result == terms.concerns_by(db, user.id, guest_id).size }
 
   _ = as_member(db, user)
   keys = db.concerns.keys_in(:under(guest_id))
   var count = 0
   for at, key in keys {
-    invariant count == keys[..at].filter(it => rules.is_by(db, user.id, it)).size
+    invariant count == keys[..at].filter(it => terms.is_by(db, user.id, it)).size
 
     stored = db.concerns.get(key) else panic("each key has a row")
     if read_concern(db, user, stored).author_id == user.id { count += 1 }
   }
 
   // What was counted has just the keys that the claim speaks of, and neither has one twice.
-  spec counted = keys.filter(it => rules.is_by(db, user.id, it))
-  spec own = rules.concerns_by(db, user.id, guest_id)
+  spec counted = keys.filter(it => terms.is_by(db, user.id, it))
+  spec own = terms.concerns_by(db, user.id, guest_id)
   proof pigeonhole(counted, key => key, own)
   proof pigeonhole(own, key => key, counted)
   count

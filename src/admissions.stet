@@ -6,9 +6,9 @@ import ./matching { Link, needed }
 import ./names { Named }
 import ./notices
 import ./rows { Admission, Notice }
-import ./rules
 import ./state { State }
 import ./tally
+import ./terms
 import ./welcome_mail
 
 pub type Stage = ready | on_notice | needs_notice | gathering | on_hold
@@ -140,7 +140,7 @@ pub spec fn is_true_of(db: State, guest_id: Str, shown: Readiness) -> Bool {
     and shown.counted.size == tally.true_count(db, guest_id)
     and matching.repeats_nothing(shown.counted.map(link_of))
     and every pairing in shown.counted {
-      rules.stands(db, guest_id, link_of(pairing))
+      terms.stands(db, guest_id, link_of(pairing))
         and db.people.get(pairing.member.id)?.profile.name == pairing.member.name
         and db.projects.get(pairing.project.id)?.title == pairing.project.name
     }

@@ -8,9 +8,9 @@ import ./access
 import ./ask_mail
 import ./matching { needed }
 import ./rows { Ask, AskedMember, Project }
-import ./rules
 import ./state { State }
 import ./tally
+import ./terms
 
 export mutation ask(user: User, edit db: State, edit tx: Tx, handle: Text) {
   claim succeeds == (decide(old db, user, handle, old tx.now) returns _)
@@ -26,8 +26,8 @@ export mutation ask(user: User, edit db: State, edit tx: Tx, handle: Text) {
   db.asks.insert((project_id, user.id), made)
   prove every id: Text { tally.true_count(db, id) == tally.true_count(old db, id) } by {
     matching.same_links_same_most(
-      link => rules.stands(db, id, link),
-      link => rules.stands(old db, id, link),
+      link => terms.stands(db, id, link),
+      link => terms.stands(old db, id, link),
     )
   }
 }

@@ -5,8 +5,8 @@ import server/private_rows { Private }
 import ./access
 import ./names { Named }
 import ./rows { Concern }
-import ./rules
 import ./state { State }
+import ./terms
 
 // How many concerns one member may have open about one guest.
 const max_open = 5
@@ -39,12 +39,12 @@ export mutation raise(
   claim succeeds
     == (db.standing(user.id) is :member
       and db.standing(guest_id) is :guest
-      and rules.concerns_by(old db, user.id, guest_id).size < 5)
+      and terms.concerns_by(old db, user.id, guest_id).size < 5)
   claim if succeeds {
-    rules.concerns_by(db, user.id, guest_id).has((guest_id, result))
+    terms.concerns_by(db, user.id, guest_id).has((guest_id, result))
   }
 
-  claim if succeeds { rules.concerns_by(db, user.id, guest_id).size <= 5 }
+  claim if succeeds { terms.concerns_by(db, user.id, guest_id).size <= 5 }
 
   candidacy = access.candidacy(db, user, guest_id)
   if access.own_concern_count(db, user, guest_id) >= max_open {
@@ -55,10 +55,10 @@ export mutation raise(
 
   concern = Concern { author_id: candidacy.member_id, text, raised_at: tx.now }
   id = tx.new_id()
-  spec earlier = rules.concerns_by(db, user.id, guest_id)
+  spec earlier = terms.concerns_by(db, user.id, guest_id)
   db.concerns.insert((guest_id, id), Private(state.concerns_owner, concern))
   proof pigeonhole(
-    rules.concerns_by(db, user.id, guest_id),
+    terms.concerns_by(db, user.id, guest_id),
     key => key,
     earlier + [(Text(guest_id), id)],
   )

@@ -2,9 +2,9 @@
 import ./access { Member }
 import ./matching { Bottleneck, Link }
 import ./names { Named }
-import ./rules
 import ./state { State }
 import ./tally
+import ./terms
 
 // A spare citation is sound, but its member or its project is counted already, or it isn't needed.
 pub type Weight = counted | spare | lapsed
@@ -67,7 +67,7 @@ pub fn bottleneck(db: State, guest_id: Str) -> Bottleneck {
   links = tally.links(db, guest_id)
   proof matching.same_links_same_most(
     link => links.has(link),
-    link => rules.stands(db, guest_id, link),
+    link => terms.stands(db, guest_id, link),
   )
   prove every added: Link {
     matching.most_separate(link => link == added or links.has(link))
@@ -75,7 +75,7 @@ pub fn bottleneck(db: State, guest_id: Str) -> Bottleneck {
   } by {
     matching.same_links_same_most(
       link => link == added or links.has(link),
-      link => link == added or rules.stands(db, guest_id, link),
+      link => link == added or terms.stands(db, guest_id, link),
     )
   }
 
@@ -147,7 +147,7 @@ spec fn is_the_bottleneck(db: State, guest_id: Str, limits: Bottleneck) -> Bool 
 }
 
 spec fn count_if_cited(db: State, guest_id: Str, added: Link) -> Int {
-  matching.most_separate(link => link == added or rules.stands(db, guest_id, link))
+  matching.most_separate(link => link == added or terms.stands(db, guest_id, link))
 }
 
 pub spec fn count_if_all_cited(db: State, guest_id: Str) -> Int {

@@ -6,9 +6,9 @@ import ./access
 import ./matching { needed }
 import ./notice_mail
 import ./rows { Notice }
-import ./rules
 import ./state { database, State }
 import ./tally
+import ./terms
 
 pub type Days = Int where 3 <= it <= 30, "Choose from 3 to 30 days."
 
@@ -24,7 +24,7 @@ pub fn Shown.new(db: State, notice: Notice) -> Shown {
 export mutation give(staff: Staff, edit db: State, edit tx: Tx, guest_id: Text, days: Days) {
   claim succeeds
     == (old db.standing(User.of_staff(staff).id) is :member
-      and rules.deserves_notice(old db, guest_id)
+      and terms.deserves_notice(old db, guest_id)
       and old db.concerns.count_under(guest_id) == 0
       and not old db.notices.has(guest_id))
   claim if succeeds {
@@ -104,10 +104,10 @@ pub fn remove_lapsed(edit db: State) {
   claim identical(db, State { ..old db, notices: db.notices, unmailed: db.unmailed })
   claim every id: Text {
     db.notices.row(id)
-      == if rules.deserves_notice(old db, id) { (old db).notices.row(id) } else { none }
+      == if terms.deserves_notice(old db, id) { (old db).notices.row(id) } else { none }
   }
 
-  claim every id: Text { db.notices.row(id) is none or rules.deserves_notice(db, id) }
+  claim every id: Text { db.notices.row(id) is none or terms.deserves_notice(db, id) }
 
   lapsed = db.notices.all().keys().filter(id => has_lapsed(db, id))
   for done, guest_id in lapsed {
@@ -120,7 +120,7 @@ pub fn remove_lapsed(edit db: State) {
 }
 
 fn has_lapsed(db: State, guest_id: Str) -> Bool {
-  claim result != rules.deserves_notice(db, guest_id)
+  claim result != terms.deserves_notice(db, guest_id)
 
   db.standing(guest_id) is not :guest or tally.counted(db, guest_id).size < needed
 }

@@ -6,8 +6,8 @@ import ./account
 import ./admissions { Pairing }
 import ./concerns
 import ./rows
-import ./rules
 import ./state { State }
+import ./terms
 
 // A coordinator who presses Admit on a fresh screen succeeds just if it said that the guest was
 // ready, and that guest is then told that they're a member.
@@ -50,7 +50,7 @@ pub fn a_new_concern_stops_admission(
 
   if db.standing(author.id) is not :member or db.standing(guest_id) is not :guest { return true }
   _ = concerns.raise(author, edit db, edit raising, guest_id, text) catch _ { "" }
-  spec own = rules.concerns_by(db, author.id, guest_id)
+  spec own = terms.concerns_by(db, author.id, guest_id)
   prove own.size > 0 and db.concerns.row(own[0]) is not none and own[0].0 == guest_id
   prove db.concerns.count_in(:under(guest_id)) > 0
   admissions.admit(staff, edit db, edit admitting, guest_id, seen) catch _ {

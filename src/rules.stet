@@ -1,4 +1,6 @@
-// The rules that state.stet names. Each compares the State before a change with the State after it.
+// The rules that `State.rules` names, under the same headings. Most compare the State before a
+// change with the State after it. The definitions that they share with other files are in
+// terms.stet.
 import server/members { Members, NewRole }
 import server/private_rows { Reader }
 import ./matching { Link }
@@ -6,6 +8,7 @@ import ./roles
 import ./rows { Notice }
 import ./state { State }
 import ./tally
+import ./terms
 
 // Whoever is making the change.
 pub data Caller { id: Text, is_coordinator: Bool }
@@ -57,32 +60,11 @@ pub fn vouches_cite_shared_work(before: State, after: State) -> Bool {
     if before.standing(guest_id) is not :guest { return false }
     vouch = now else return true
     after.standing(member_id) is :member and vouch.project_ids.all(project_id => {
-      stands(after, guest_id, Link { member_id, project_id })
+      terms.stands(after, guest_id, Link { member_id, project_id })
         or was?.project_ids.has(project_id) == true
     })
   })
 }
-
-// Whether a current member has vouched for this guest by citing a project that both worked on.
-pub fn stands(db: State, guest_id: Str, link: Link) -> Bool {
-  vouch = db.vouches.get((guest_id, link.member_id)) else return false
-  project = db.projects.get(link.project_id) else return false
-  db.standing(link.member_id) is :member
-    and vouch.project_ids.has(link.project_id)
-    and project.team.has(link.member_id)
-    and project.team.has(guest_id)
-}
-
-// Whether these are vouches from three different members on three different projects.
-pub fn are_enough(db: State, guest_id: Str, a: Link, b: Link, c: Link) -> Bool {
-  all_differ(a.member_id, b.member_id, c.member_id)
-    and all_differ(a.project_id, b.project_id, c.project_id)
-    and stands(db, guest_id, a)
-    and stands(db, guest_id, b)
-    and stands(db, guest_id, c)
-}
-
-fn all_differ(a: Str, b: Str, c: Str) -> Bool { a != b and a != c and b != c }
 
 // ## Asks
 
@@ -174,7 +156,7 @@ pub fn admission_takes_three(before: State, after: State, caller: Caller) -> Boo
     [a, b, c] = admission.vouches else return false
     caller.is_coordinator
       and before.standing(guest_id) is :guest
-      and are_enough(before, guest_id, a.link, b.link, c.link)
+      and terms.are_enough(before, guest_id, a.link, b.link, c.link)
   })
 }
 
@@ -232,7 +214,7 @@ pub spec fn nobody_is_rushed_in(before: State, after: State, at: Moment) -> Bool
 pub spec fn notices_are_deserved(db: State) -> Bool {
   every id: Text {
     if db.notices.row(id) is some(notice) {
-      notice.ends_at - notice.given_at >= 72h and deserves_notice(db, id)
+      notice.ends_at - notice.given_at >= 72h and terms.deserves_notice(db, id)
     }
   }
 }
@@ -245,7 +227,7 @@ pub spec fn no_notice_is_lost(before: State, after: State) -> Bool {
   every id: Text {
     if before.notices.row(id) is not none
         and after.notices.row(id) is none
-        and deserves_notice(after, id) {
+        and terms.deserves_notice(after, id) {
       after.notices.differs_only_at(before.notices, id)
         and identical(after, State { ..before, notices: after.notices, unmailed: after.unmailed })
     }
@@ -261,10 +243,6 @@ pub spec fn no_member_is_overlooked(before: State, after: State) -> Bool {
       after.unmailed.row(key) == notice.id
     }
   }
-}
-
-pub spec fn deserves_notice(db: State, id: Str) -> Bool {
-  db.standing(id) is :guest and tally.has_three(db, id)
 }
 
 // The change that saves an ask saves no other, and touches no other table. So no count moves.
@@ -291,24 +269,9 @@ pub spec fn nobody_returns_in_charge(before: State, after: State, given: [NewRol
 pub spec fn nobody_is_buried(before: State, after: State, caller: Caller) -> Bool {
   every key: (Text, Text) {
     if before.concerns.row(key) is none and after.concerns.row(key) is not none {
-      concerns_by(after, caller.id, key.0).size <= 5
+      terms.concerns_by(after, caller.id, key.0).size <= 5
     }
   }
-}
-
-// The keys of the concerns that this member has open about this guest.
-pub spec fn concerns_by(db: State, author_id: Str, guest_id: Str) -> [(Text, Text)] {
-  claim result.all_distinct(key => key)
-  claim every key: (Text, Text) {
-    result.has(key) == (key.0 == guest_id and is_by(db, author_id, key))
-  }
-
-  db.concerns.contents().keys().filter(key => key.0 == guest_id and is_by(db, author_id, key))
-}
-
-pub spec fn is_by(db: State, author_id: Str, key: (Text, Text)) -> Bool {
-  db.concerns.row(key) is some(stored)
-    and stored.read(private_rows.read_as(state.concerns_owner))?.author_id == author_id
 }
 
 // A concern is never edited, and the change that removes one does nothing else.
