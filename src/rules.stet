@@ -20,15 +20,6 @@ pub fn coordinator_keeps_the_roll(before: State, after: State, caller: Caller) -
     or after.people.all_changes(before.people, (_, was, now) => was?.has_left == now?.has_left)
 }
 
-// This tests those who come back too, since an earlier release let people leave with their role.
-pub fn leaving_ends_the_role(before: State, after: State, accounts: Members) -> Bool {
-  after.people.all_changes(before.people, (id, was, now) => {
-    if was is none or now is none or was?.has_left == now?.has_left { return true }
-    account = accounts.get(id) else return true
-    account.role < roles.coordinator
-  })
-}
-
 pub fn profiles_are_personal(before: State, after: State, caller: Caller) -> Bool {
   after.people.all_changes(before.people, (id, was, now) => {
     id == caller.id or was is none or now is none or was?.profile == now?.profile
@@ -55,7 +46,7 @@ pub fn vouches_are_personal(before: State, after: State, caller: Caller) -> Bool
 }
 
 // A citation is tested when it's added. It can stay after it has lapsed, though it doesn't count.
-pub fn vouches_cite_shared_work(before: State, after: State) -> Bool {
+pub fn new_citations_are_shared(before: State, after: State) -> Bool {
   after.vouches.all_changes(before.vouches, ((guest_id, member_id), was, now) => {
     if before.standing(guest_id) is not :guest { return false }
     vouch = now else return true
@@ -183,6 +174,26 @@ pub fn founders_come_first(before: State, after: State, caller: Caller) -> Bool 
     person = now else return true
     if was is some(earlier) { return earlier.invited_as == person.invited_as }
     person.invited_as is :guest or before.admissions.size() == 0 or id == caller.id
+  })
+}
+
+// ## Coordinators
+
+// The other rules all trust the caller's rank.
+pub fn coordinator_gives_roles(caller: Caller, given: [NewRole]) -> Bool {
+  caller.is_coordinator or given.is_empty()
+}
+
+pub fn coordinators_are_members(after: State, given: [NewRole]) -> Bool {
+  given.all(it => it.role == roles.ordinary or after.standing(it.id) is :member)
+}
+
+// This tests those who come back too, since an earlier release let people leave with their role.
+pub fn leaving_ends_the_role(before: State, after: State, accounts: Members) -> Bool {
+  after.people.all_changes(before.people, (id, was, now) => {
+    if was is none or now is none or was?.has_left == now?.has_left { return true }
+    account = accounts.get(id) else return true
+    account.role < roles.coordinator
   })
 }
 

@@ -87,6 +87,8 @@ pub State is saved_state.Stored {
 
     caller = rules.Caller { id: tx.user_id, is_coordinator: tx.role >= roles.coordinator }
 
+    // ## People
+
     kept_roll = tx.keeps_rule(
       "only a coordinator adds people, or marks them as having left",
       rules.coordinator_keeps_the_roll(before, after, caller),
@@ -99,6 +101,8 @@ pub State is saved_state.Stored {
     )
     proved require kept_profiles
 
+    // ## Projects
+
     kept_projects = tx.keeps_rule(
       "only a coordinator records projects and who worked on them",
       rules.coordinator_records_projects(before, after, caller),
@@ -106,6 +110,8 @@ pub State is saved_state.Stored {
     proved require kept_projects
 
     tx.guard_rule("no project is saved with another's title", rules.titles_differ(before, after))
+
+    // ## Vouches
 
     kept_own_vouches = tx.keeps_rule(
       "nobody can give, change or withdraw a vouch in someone else's name",
@@ -115,9 +121,11 @@ pub State is saved_state.Stored {
 
     kept_citations = tx.keeps_rule(
       "a member vouches for a guest, and only adds citations of projects that they share",
-      rules.vouches_cite_shared_work(before, after),
+      rules.new_citations_are_shared(before, after),
     )
     proved require kept_citations
+
+    // ## Asks
 
     kept_fair_asks = tx.keeps_rule(
       "a guest with fewer than three asks the members of a project that they worked on",
@@ -131,6 +139,8 @@ pub State is saved_state.Stored {
     )
     proved require kept_asks
 
+    // ## Concerns
+
     kept_own_concerns = tx.keeps_rule(
       "only its author raises or withdraws a concern",
       rules.concerns_are_personal(before, after, caller, private_rows.read_as(concerns_owner)),
@@ -142,6 +152,8 @@ pub State is saved_state.Stored {
       rules.concerns_are_about_guests(before, after),
     )
     proved require kept_concerns_on_guests
+
+    // ## Notices
 
     kept_fair_notice = tx.keeps_rule(
       "a coordinator gives 3 to 30 days' notice, of a guest with three vouches and no concern",
@@ -166,6 +178,8 @@ pub State is saved_state.Stored {
       rules.mail_is_due_until_sent(before, after, caller),
     )
     proved require kept_unmailed
+
+    // ## Becoming a member
 
     kept_three_vouches = tx.keeps_rule(
       "only a coordinator admits a guest, and only on three separate vouches",
@@ -197,19 +211,24 @@ pub State is saved_state.Stored {
     )
     proved require kept_one_way_in
 
-    // The other rules all trust the caller's rank.
-    is_theirs_to_give = caller.is_coordinator or tx.members.new_roles().is_empty()
-    tx.guard_rule("only a coordinator says who is a coordinator", is_theirs_to_give)
+    // ## Coordinators
 
-    are_members = tx.members.new_roles()
-      .all(it => it.role == roles.ordinary or after.standing(it.id) is :member)
-    tx.guard_rule("only a member can be made a coordinator", are_members)
+    tx.guard_rule(
+      "only a coordinator says who is a coordinator",
+      rules.coordinator_gives_roles(caller, tx.members.new_roles()),
+    )
+
+    tx.guard_rule(
+      "only a member can be made a coordinator",
+      rules.coordinators_are_members(after, tx.members.new_roles()),
+    )
 
     tx.guard_rule(
       "nobody leaves, or comes back, as a coordinator",
       rules.leaving_ends_the_role(before, after, tx.members),
     )
 
+    // ## What the rules are for
     // These are only proved, and never run. The `if` leaves out the tests that break rules.
     if not tx.skips_proof {
       proved require rules.nobody_slips_in(before, after, caller)
