@@ -6,6 +6,7 @@ import ./names { Named }
 import ./notices
 import ./rows { Project }
 import ./state { database, State }
+import ./titles
 
 pub data Details {
   title: rows.Title,
@@ -73,7 +74,7 @@ fn save(edit db: State, id: Str, details: Details) {
   Details { title, client, year, summary, team } = details
 
   // A project that was recorded twice could count twice.
-  namesakes = db.projects.all_with_key(it => it.title, rows.title_key(title)).keys()
+  namesakes = db.projects.all_with_key(it => it.title, titles.title_key(title)).keys()
   if namesakes.first_where(other_id => other_id != id) is some(other_id) {
     fail calls.invalid("There's already a project called {db.title_of(other_id)}.", field: "title")
   }

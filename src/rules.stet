@@ -9,6 +9,7 @@ import ./rows { Notice }
 import ./state { State }
 import ./tally
 import ./terms
+import ./titles
 
 // Whoever is making the change.
 pub data Caller { id: Text, is_coordinator: Bool }
@@ -35,7 +36,7 @@ pub fn coordinator_records_projects(before: State, after: State, caller: Caller)
 pub fn titles_differ(before: State, after: State) -> Bool {
   after.projects.all_changes(before.projects, (_, _, now) => {
     project = now else return true
-    after.projects.count_by(it => it.title, rows.title_key(project.title)) == 1
+    after.projects.count_by(it => it.title, titles.title_key(project.title)) == 1
   })
 }
 

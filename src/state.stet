@@ -6,6 +6,7 @@ import server/store
 import ./roles
 import ./rows { Admission, Ask, Concern, Notice, Person, Project, Vouch }
 import ./rules
+import ./titles
 
 pub type State {
   pub people: store.Table<Text, Person> = store.Table(),  // by account id
@@ -41,7 +42,7 @@ pub ProjectIndexes is store.Indexes<Text, Project> {
 
     // A rule keeps titles apart. With `add_unique`, the server wouldn't start on two projects whose
     // titles an earlier release took to be different.
-    @title.add(rows.title_key(project.title))
+    @title.add(titles.title_key(project.title))
     for person_id in project.team { @worker.add(person_id) }
   }
 }
