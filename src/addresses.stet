@@ -1,7 +1,8 @@
 // The email addresses at which someone can be added.
+import json
 import settings
 import smtp
-import server/account
+import server/account as accounts
 
 // Browsers and relays don't agree on how to spell any other address, so its mail could reach a
 // stranger, or its owner be unable to sign in.
@@ -9,10 +10,18 @@ pub type Address = Text
   where it.bytes.is_ascii(),
     "Type the address in plain ASCII. For a domain with accents, use its xn-- form."
 
+// Why nobody can be added at this address, or none if they can. Spaces around it are ignored.
+pub fn refusal_of(typed: Str) -> LogLine? {
+  // This reads it as a call's argument is read, which gives Address's own message.
+  address = json.decode<Address>(json.encode(typed)) catch e { return e.reason }
+  if has_impossible_domain(address.trim()) { return "That address's domain isn't valid." }
+  none
+}
+
 // An account can have a domain such as example-.com, but no browser's email field takes one, and no
 // mail goes to it.
-pub fn has_impossible_domain(address: Str) -> Bool {
-  account.is_email(address)
+fn has_impossible_domain(address: Str) -> Bool {
+  accounts.is_email(address)
     and address.cut('@').1 is some(domain)
     and smtp.Address.parse("anyone@{domain}") is none
 }
@@ -20,11 +29,5 @@ pub fn has_impossible_domain(address: Str) -> Bool {
 // Refuses a first coordinator who couldn't sign in.
 pub fn check_admin_email() {
   given = settings.text("ADMIN_EMAIL") else return
-  address = Address.of(copy Str(given)) else fail settings.invalid(
-    "ADMIN_EMAIL",
-    "Type the address in plain ASCII. For a domain with accents, use its xn-- form.",
-  )
-  if has_impossible_domain(address.trim()) {
-    fail settings.invalid("ADMIN_EMAIL", "That address's domain isn't valid.")
-  }
+  if refusal_of(given) is some(reason) { fail settings.invalid("ADMIN_EMAIL", reason) }
 }

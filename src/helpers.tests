@@ -3,10 +3,9 @@
 // - Use `collective()` if it matters who is asked or mailed. Its teams differ, and it has someone
 //   who has left and someone who hasn't accepted.
 import calls { Edit, ExportCall, Seen }
-import json
 import test_tabs { BrowserTab, css }
 import server/scenarios {
-  Behavior, Checkpoint, Reply, TestClient, anonymous, as_user, becomes_true, checkpoint,
+  Behavior, Checkpoint, TestClient, anonymous, as_user, becomes_true, checkpoint,
   last_as_reply, set_peer_behavior, wait,
 }
 import ./account { Profile }
@@ -43,15 +42,6 @@ pub fn guest(name: Str) -> Actor { invite(name, :guest).accept() }
 
 pub fn invitation(name: Str, invited_as: InvitedAs) -> Invitation {
   Invitation { name, email: address_of(name), craft: "", invited_as }
-}
-
-// Invites Jo as a founder with no page in between, so the address can be any text at all.
-pub fn invite_directly(email: Str) -> Reply {
-  body = json.fill(
-    `{"invitation": {"name": "Jo", "email": ?, "craft": "", "invited_as": "founder"}}`,
-    email,
-  )
-  coordinator().post("/_calls/roll/invite", body)
 }
 
 // Someone who has been mailed an invitation.

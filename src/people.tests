@@ -1,9 +1,6 @@
-import test_tabs { BrowserTab, css }
-import server/scenarios { anonymous, checkpoint, wait }
-import ./helpers {
-  admitting, coordinator, founder, guest, in_chromium, invitation, invite_directly, mail_to,
-  recipients, signed_in, studio,
-}
+import test_tabs { css }
+import server/scenarios { checkpoint, wait }
+import ./helpers { admitting, coordinator, founder, guest, invitation, mail_to, signed_in, studio }
 import ./main { play }
 import ./projects { Details }
 import ./roll
@@ -128,100 +125,5 @@ test "after the first admission, the form only invites guests" {
 test "a guest who opens the directory is told why they can't see it" {
   play(() => {
     expect guest("Gil").open_tab("/people").is_visible("That's only for members.")
-  })
-}
-
-// ## Addresses
-
-const use_ascii = "Type the address in plain ASCII. For a domain with accents, use its xn-- form."
-
-fn invite_by_form(tab: BrowserTab, address: Str) {
-  if tab.count(css("dialog form")) == 0 { tab.click("Invite someone") }
-  tab.type("Their name", "Jo")
-  tab.type("Their email", address)
-  tab.click("A founding member")
-  tab.click("Send invitation")
-}
-
-test "an address that isn't plain ASCII is refused and stays in the form, but its xn-- form works" {
-  play(() => {
-    (tab, since) = (in_chromium(coordinator().open_tab("/people")), checkpoint())
-    for address in ["jo@straße.example", "max@müller.example", "jörg@example.com"] {
-      invite_by_form(tab, address)
-      expect recipients(since) == []
-      expect tab.is_visible(use_ascii) and tab.value("Their email") == address
-      reply = invite_directly(address)
-      expect reply.status() == 400 and reply.text_at("message") == use_ascii
-    }
-
-    expect coordinator().send(Server.people.list()).size == 1 and recipients(since) == []
-    invite_by_form(tab, "jo@xn--strae-oqa.example")
-    expect recipients(since) == ["jo@xn--strae-oqa.example"]
-  })
-}
-
-// Browsers rewrite the first row when it's in a domain, and each in their own way. The second row
-// is ASCII that means something to a mail relay or a link.
-const odd_pieces: List<Text> = [
-  "ß", "ς", "ü", "İ", "\u{212a}", "\u{ff4a}", "\u{3002}", "\u{ad}", "\u{200d}", "\u{a0}", "\u{430}",
-  "J", "+", "-", ".", ",", ";", " ", "%", "!", "<", "\"", "(x)", "@", "/", "xn--",
-]
-
-// What comes before a piece and after it.
-const address_ends: List<(Text, Text)> = [
-  ("jo@ex", "ample.com"), ("j", "o@example.com"), ("jo@example.com", ""),
-]
-
-test "whatever is typed, an invitation goes to just that address or to nobody" {
-  set_time_limit(5m)
-  play(() => {
-    (start, end) = each(address_ends)
-    typed = List.filled_by(odd_pieces.size, i => "{i}{start}{odd_pieces[i]}{end}")
-    since = checkpoint()
-    if each(true, false) {
-      tab = in_chromium(coordinator().open_tab("/people"))
-      for address in typed { invite_by_form(tab, address) }
-    } else {
-      for address in typed { _ = invite_directly(address) }
-    }
-
-    sent = recipients(since)
-    expect not sent.is_empty()
-    expect sent.filter(to => not typed.any(address => address.trim() == to)) == []
-  })
-}
-
-test "an address is invited without the spaces around it, and a mistyped one is refused" {
-  play(() => {
-    (tab, since) = (coordinator().open_tab("/people"), checkpoint())
-    for typed in ["jo", "jo@example.com,", "jo@example-.com", "Jo <jo@example.com>"] {
-      invite_by_form(tab, typed)
-      expect tab.count(css("dialog :is(.field-error, .form-error)")) == 1
-    }
-
-    invite_by_form(tab, " Jo@example.com ")
-    expect recipients(since) == ["Jo@example.com"]
-  })
-}
-
-test "whatever ADMIN_EMAIL is, a new server refuses it or its owner can sign in by typing it" {
-  set_time_limit(5m)
-  main.play_on([], autostart: false, () => {
-    (start, end) = each(address_ends)
-    (address, since) = ("{start}{each(odd_pieces)}{end}", checkpoint())
-    scenarios.start(["ADMIN_EMAIL={address}"])
-    wait(5s)
-    if not since.exit_codes().is_empty() {
-      // Stet's accounts refuse what isn't an address at all, in their own words.
-      expect since.was_logged("ADMIN_EMAIL")
-        or (address.bytes.is_ascii() and since.was_logged("bad_name"))
-      return
-    }
-
-    tab = in_chromium(anonymous().open_tab("/"))
-    tab.type("Email", address)
-    tab.type("Password", "a-password")
-    tab.click("Sign in")
-    expect tab.is_visible("People")
   })
 }

@@ -57,12 +57,8 @@ Invitation is backend.Change {
       )
     }
 
-    address = @email.trim()
-    if addresses.has_impossible_domain(address) {
-      fail calls.invalid("That address's domain isn't valid.", field: "email")
-    }
-
-    invitee = password_reset.invite(edit tx, address, members.as_staff(staff), database)
+    if addresses.refusal_of(@email) is some(reason) { fail calls.invalid(reason, field: "email") }
+    invitee = password_reset.invite(edit tx, @email.trim(), members.as_staff(staff), database)
 
     // A second invitation could otherwise turn a guest into a founding member.
     if db.people.has(invitee.id) {

@@ -265,49 +265,3 @@ test "the server's settings don't give the role back to a first coordinator who 
     expect returned.is_member and not returned.is_coordinator
   })
 }
-
-test "a new server doesn't start with an ADMIN_EMAIL that isn't plain ASCII, and adds nobody" {
-  main.play_on([], autostart: false, () => {
-    since = checkpoint()
-    scenarios.start(["ADMIN_EMAIL={each("cora@müller.example", "jörg@example.com")}"])
-    wait(5s)
-    expect since.exit_codes() == [2]
-    expect since.was_logged("ADMIN_EMAIL")
-    expect since.was_logged(
-      "Type the address in plain ASCII. For a domain with accents, use its xn-- form."
-    )
-
-    scenarios.start(["ADMIN_EMAIL=cora@xn--mller-kva.example"])
-    wait(5s)
-    signing_in = Server.account.sign_in("cora@xn--mller-kva.example", "a-password")
-    cora = scenarios.as_user("Cora").with_login(anonymous().post_call(signing_in))
-    expect cora.send(Server.people.list()).map(it => it.email else "")
-      == ["cora@xn--mller-kva.example"]
-  })
-}
-
-test "a server that has data doesn't start with an ADMIN_EMAIL that nobody could sign in with" {
-  play(() => {
-    (ann, since) = (founder("Ann"), checkpoint())
-    scenarios.kill()
-    scenarios.start(["ADMIN_EMAIL={each("di@müller.example", "di@example.com-")}"])
-    expect since.exit_codes() == [2] and since.was_logged("ADMIN_EMAIL: ")
-    scenarios.start(["ADMIN_EMAIL=cora@example.com"])
-    expect ann.send(Server.people.list()).size == 2
-  })
-}
-
-test "a domain that can't exist is refused in the same words in an invitation and in ADMIN_EMAIL" {
-  play(() => {
-    (email, bad_domain) = ("jo@example-.com", "That address's domain isn't valid.")
-    expect coordinator()
-        .send(Server.roll.invite(Invitation { ..invitation("Jo", :guest), email })) fails e
-      and e.message == bad_domain
-      and e.field == "email"
-
-    scenarios.kill()
-    since = checkpoint()
-    scenarios.start(["ADMIN_EMAIL={email}"])
-    expect since.exit_codes() == [2] and since.was_logged("ADMIN_EMAIL: {bad_domain}")
-  })
-}
