@@ -1,5 +1,6 @@
-// Who may see and do what. Queries and mutations get their rows from these functions, and don't
-// test the caller themselves. An export that's only for coordinators says so by taking `Staff`.
+// Who may see and do what. An export that's only for coordinators says so by taking `Staff`, and
+// others have their caller checked here. Many then read the tables themselves, so only a
+// concern's text and author are out of reach without these functions.
 import calls
 import codec
 import sha256

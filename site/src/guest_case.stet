@@ -1,4 +1,5 @@
-// The part of a guest's screen where members weigh in, and a coordinator admits them.
+// The part of a guest's screen where members weigh in, and a coordinator gives notice and
+// admits them.
 import locale
 import ../../src/advice { Advice }
 import ../../src/guests { Case }
@@ -11,7 +12,7 @@ import ./verdict { Verdict }
 import ./vouch_list { VouchList }
 import ./vouch_panel { VouchPanel }
 
-pub view GuestCase(guest: Named, case: Case, may_admit: Bool) {
+pub view GuestCase(guest: Named, case: Case, is_coordinator: Bool) {
   live counted = case.readiness.counted
 
   <Seats counted={@counted}/>
@@ -19,7 +20,7 @@ pub view GuestCase(guest: Named, case: Case, may_admit: Bool) {
     guest={guest}
     readiness={case.readiness}
     unmailed_count={case.unmailed_count}
-    may_admit={may_admit}
+    is_coordinator={is_coordinator}
   />
   <div class="case">
     <div class="stack actions">
@@ -38,7 +39,7 @@ pub view GuestCase(guest: Named, case: Case, may_admit: Bool) {
           <Lineup vouches={case.vouches} projects={case.projects} counted={@counted}/>
         </div>
       }
-      if @counted.size < 3 { <Openings guest={guest} case={case}/> }
+      if @counted.size < 3 { <NextSteps guest={guest} case={case}/> }
       if not case.vouches.is_empty() {
         <div><h2>"What members say"</h2><VouchList vouches={case.vouches}/></div>
       }
@@ -46,7 +47,8 @@ pub view GuestCase(guest: Named, case: Case, may_admit: Bool) {
   </div>
 }
 
-view Openings(guest: Named, case: Case) {
+// Who could add the next vouch, and what work the guest still needs.
+view NextSteps(guest: Named, case: Case) {
   advice = wording(guest, case.outlook.advice)
 
   <div class="openings">
@@ -67,10 +69,10 @@ view Openings(guest: Named, case: Case) {
         "No single vouch would help yet. Someone who has vouched has to cite more of their projects first."
       </p>
     }
-    if advice is some(needed) {
+    if advice is some(sentence) {
       <h2>"Work still needed"</h2>
       <p class="muted">
-        "Even if everyone vouched, the work so far would give {case.outlook.most_possible} of 3. {needed}"
+        "Even if everyone vouched, the work so far would give {case.outlook.most_possible} of 3. {sentence}"
       </p>
     }
   </div>

@@ -30,7 +30,7 @@ view PersonScreen(id: Text) at "/people/{id}" in Shell {
   </header>
   if not @person.profile.about.is_blank() { <p class="written">{@person.profile.about}</p> }
   if @case is some(case) {
-    <GuestCase guest={@guest} case={case} may_admit={@me.is_coordinator}/>
+    <GuestCase guest={@guest} case={case} is_coordinator={@me.is_coordinator}/>
   }
   if @past.shelved is some(shelved) { <BeforeTheyLeft guest={@guest} case={shelved}/> }
   if @past.joining is some(joining) { <HowTheyJoined joining={joining}/> }

@@ -7,7 +7,7 @@ import ../../src/names { Named }
 import ../../src/roll
 import ./notice_parts { CancelButton, MailWarning, NoticeForm }
 
-pub view Verdict(guest: Named, readiness: Readiness, unmailed_count: Int, may_admit: Bool) {
+pub view Verdict(guest: Named, readiness: Readiness, unmailed_count: Int, is_coordinator: Bool) {
   live is_ready = readiness.stage is :ready
   live is_warning = readiness.stage is :on_hold or unmailed_count > 0
 
@@ -24,7 +24,7 @@ pub view Verdict(guest: Named, readiness: Readiness, unmailed_count: Int, may_ad
         <MailWarning unmailed_count={unmailed_count}/>
       }
     </div>
-    if may_admit {
+    if is_coordinator {
       if readiness.stage is :needs_notice { <NoticeForm guest={guest}/> }
       if readiness.notice is some(notice) { <CancelButton guest={guest} notice={notice}/> }
       <AdmitButton guest={guest} readiness={readiness} unmailed_count={unmailed_count}/>
