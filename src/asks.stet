@@ -18,8 +18,11 @@ export mutation ask(user: User, edit db: State, edit tx: Tx, handle: Text) {
     db.asks.row((decided.0, user.id)) == decided.1
   }
 
-  claim every id: Text { tally.has_three(db, id) == tally.has_three(old db, id) }
   claim every id: Text { tally.true_count(db, id) == tally.true_count(old db, id) }
+
+  // This follows from the claim above, but `State.rules` needs it in this form, to prove that an
+  // ask leaves every notice deserved.
+  claim every id: Text { tally.has_three(db, id) == tally.has_three(old db, id) }
 
   (project_id, made) = decide(db, user, handle, tx.now)
   ask_mail.add(db, edit tx, user.id, project_id, made.members)

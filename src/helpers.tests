@@ -5,8 +5,8 @@
 import calls { Edit, ExportCall, Seen }
 import test_tabs { BrowserTab, css }
 import server/scenarios {
-  Behavior, Checkpoint, TestClient, anonymous, as_user, becomes_true, checkpoint,
-  last_as_reply, set_peer_behavior, wait,
+  Behavior, Checkpoint, TestClient, anonymous, as_user, becomes_true, checkpoint, last_as_reply,
+  set_peer_behavior, wait,
 }
 import ./account { Profile }
 import ./admissions

@@ -14,19 +14,10 @@ fn are_separate(a: Link, b: Link) -> Bool {
 // Returns as many links as can count together, up to the three that are needed.
 pub fn best_set(links: [Link]) -> List<Link> {
   // Nothing is made up, and no member or project counts twice.
-  claim result.size <= needed and every link in result { links.has(link) }
+  claim every link in result { links.has(link) }
   claim repeats_nothing(result)
 
   // No larger set is missed.
-  claim links.is_empty() or result.size >= 1
-  claim every link in links {
-    if is_one_of_two(link, links) { result.size >= 2 }
-  }
-
-  claim every link in links {
-    if is_one_of_three(link, links) { result.size == 3 }
-  }
-
   claim result.size == most_separate(link => links.has(link))
 
   firsts = worth_trying(links)
@@ -159,7 +150,7 @@ spec fn is_one_of_two(a: Link, links: [Link]) -> Bool {
   any b in links { differ(a, b) }
 }
 
-pub spec fn is_one_of_three(a: Link, links: [Link]) -> Bool {
+spec fn is_one_of_three(a: Link, links: [Link]) -> Bool {
   any b in links {
     any c in links { differ(a, b) and differ(a, c) and differ(b, c) }
   }

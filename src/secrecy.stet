@@ -19,8 +19,8 @@ import ./rows
 import ./tally
 import ./vouches
 
-// The exports that show notices, or show or change concerns, give a guest the same answer, whatever
-// is saved.
+// The exports that show vouches or notices, or show or change concerns, give a guest the same
+// answer, whatever is saved.
 pub fn guests_are_turned_away(
   edit db: State,
   edit tx: Tx,
@@ -36,17 +36,10 @@ pub fn guests_are_turned_away(
     and is_refused(() => { _ = concerns.about(user, db, guest_id) })
     and is_refused(() => { _ = guests.case_for(user, db, guest_id) })
     and is_refused(() => { _ = admissions.readiness(user, db, guest_id) })
+    and is_refused(() => { _ = history.of(user, db, guest_id) })
+    and is_refused(() => { _ = vouches.mine(user, db, guest_id) })
     and is_refused(() => { _ = concerns.raise(user, edit db, edit tx, guest_id, text) })
     and is_refused(() => concerns.withdraw(user, edit db, guest_id, concern_id))
-}
-
-// The exports that show vouches, or the concerns about someone who has left, turn a guest away too.
-pub fn guests_read_no_vouch(db: State, user: User, id: Text) -> Bool fails nothing {
-  claim result
-
-  if db.standing(user.id) is :member { return true }
-  is_refused(() => { _ = history.of(user, db, id) })
-    and is_refused(() => { _ = vouches.mine(user, db, id) })
 }
 
 fn is_refused(call: fn() fails CallError | error.Error) -> Bool {
@@ -57,31 +50,35 @@ fn is_refused(call: fn() fails CallError | error.Error) -> Bool {
   false
 }
 
-// A guest's own screen is the same if the concerns and notices are swapped for any others, or none.
-pub fn progress_ignores_concerns_and_notices(edit db: State, user: User, other: State) -> Bool
-    fails nothing {
+// Swaps each table that a guest must learn nothing of for the one in `other`. This lists those that
+// are kept, so a new table is secret unless it's added here. A guest is sent their count, so each
+// proof deals with the vouches itself.
+fn swap_secrets(edit db: State, other: State) {
+  var swapped = copy other
+  swapped.people = copy db.people
+  swapped.projects = copy db.projects
+  swapped.vouches = copy db.vouches
+  swapped.admissions = copy db.admissions
+  swapped.asks = copy db.asks
+  db = swapped
+}
+
+// A guest's own screen is the same whatever the secret tables hold.
+pub fn progress_ignores_secrets(edit db: State, user: User, other: State) -> Bool fails nothing {
   claim result
 
   before = progress.mine(user, db) catch _ { return false }
-  db.concerns = copy other.concerns
-  db.notices = copy other.notices
-  db.unmailed = copy other.unmailed
+  swap_secrets(edit db, other)
   after = progress.mine(user, db) catch _ { return false }
   before == after
 }
 
-// The same screen shows their account, which owes nothing to concerns, notices or vouches.
-pub fn account_ignores_concerns_notices_and_vouches(
-  edit db: State,
-  user: User,
-  other: State,
-) -> Bool fails nothing {
+// The same screen shows their account, which owes nothing to the vouches either.
+pub fn account_ignores_secrets(edit db: State, user: User, other: State) -> Bool fails nothing {
   claim result
 
   before = own_account(db, user)
-  db.concerns = copy other.concerns
-  db.notices = copy other.notices
-  db.unmailed = copy other.unmailed
+  swap_secrets(edit db, other)
   db.vouches = copy other.vouches
   own_account(db, user) == before
 }
@@ -118,8 +115,8 @@ pub fn progress_hides_who_vouched(edit db: State, user: User, other: State) -> B
   before.count != after.count or before == after
 }
 
-// An ask is refused in the same words, or saved with the same names, whatever the concerns and the
-// notices, and for any two sets of vouches that come to the same count.
+// An ask is refused in the same words, or saved with the same names, whatever the secret tables
+// hold, and for any two sets of vouches that come to the same count.
 pub fn asking_tells_nothing(
   edit db: State,
   user: User,
@@ -131,9 +128,7 @@ pub fn asking_tells_nothing(
 
   spec earlier = db
   (count, before) = (tally.counted(db, user.id).size, answer_to_ask(db, user, handle, now))
-  db.concerns = copy other.concerns
-  db.notices = copy other.notices
-  db.unmailed = copy other.unmailed
+  swap_secrets(edit db, other)
   db.vouches = copy other.vouches
   if tally.counted(db, user.id).size != count { return true }
   after = answer_to_ask(db, user, handle, now)
