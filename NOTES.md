@@ -4,6 +4,8 @@
 None.
 
 ## Rules that always hold
+Throughout, "members" includes coordinators, and founders who haven't yet accepted.
+
 Who may see and do what:
 - A **visitor** can only sign in or reset a password, and **someone who has left** can't sign in. Everyone comes in by an invitation, which goes to the address that was typed, or to nobody.
 - A **guest** sees their true count, their own projects and teammates, and whom they've asked for a vouch. Nothing but the count tells them who vouched. Nothing that they're shown or sent depends on a notice, its mail or a concern, and even once admitted they're told of no concern about them.
@@ -32,7 +34,7 @@ Notice and admission:
 - No mail mentions a concern that was raised, or shows anyone else's address.
 
 ## Other rules
-Here, "members" includes coordinators, and founders who haven't yet accepted. Screens give dates and times in the reader's own zone.
+Screens give dates and times in the reader's own zone.
 
 Vouches and asks:
 - A member has one vouch for each guest. It may cite several projects, and the app picks the one that helps most. After the admission it can't be changed, and the new member can read it.
